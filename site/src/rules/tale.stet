@@ -64,7 +64,7 @@ pub fn Tale.after(self, move: Move) -> Tale {
       == if move.size_of(measure) is some(size) { some(size) } else { @stated(measure) }
   }
 
-  Tale { moves: @moves + [move] }
+  Tale { moves: copy @moves + [move] }
 }
 
 // The tale as it stood after its first `count` moves.

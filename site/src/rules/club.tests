@@ -1,0 +1,87 @@
+import json
+import ./applause { applause, rank }
+import ./helpers { retract, state }
+
+fn club_after(moves: [Move]) -> Club {
+  var club = Club()
+  for move in moves { expect club.play(move) }
+
+  club
+}
+
+test "the founding record is a tale that could really be told" {
+  expect is_complete(club_after(founding_tale.moves).tale)
+}
+
+test "the boasts can't be taken out of order, or while a challenge stands" {
+  expect not allows(Tale {}, state(:snow, 5)) and not allows(Tale {}, state(:boat, 50))
+  challenged = club_after([state(:fish, 20)]).tale
+  expect not allows(challenged, state(:snow, 5)) and not allows(challenged, state(:pan, 20))
+  expect allows(challenged, state(:boat, 13)) and not allows(challenged, state(:boat, 12))
+}
+
+test "a prop that fell short can't be stretched again without a retraction" {
+  tale = club_after([state(:fish, 20), state(:boat, 13)]).tale
+  expect challenge(tale)?.objection == :cargo
+  expect not allows(tale, state(:boat, 40)) and allows(tale, retract(:boat, 40))
+  expect not allows(tale, retract(:boat, 13)) and not allows(tale, retract(:pan, 9))
+}
+
+test "an explanation has to bear on the challenge, and can be given once" {
+  expect not allows(club_after([state(:fish, 3)]).tale, :explain(:hollow))
+  tale = club_after([state(:fish, 100), :explain(:hollow)]).tale
+  expect allows(tale, :explain(:oily))
+  expect not allows(tale, :explain(:hollow)) and not allows(tale, :explain(:bears))
+}
+
+test "the room won't take a fifth explanation" {
+  tale = club_after([
+    state(:fish, 100), :explain(:hollow), :explain(:oily), state(:boat, 200), :explain(:green),
+    state(:pine, 200), :explain(:soil),
+  ]).tale
+  expect challenge(tale)?.objection == :frying and not allows(tale, :explain(:curled))
+}
+
+test "the highest rank can be reached, with a fish as long as the tape" {
+  tale = club_after([
+    state(:fish, 100), :explain(:hollow), :explain(:oily), state(:boat, 200), state(:pine, 200),
+    :explain(:soil), :explain(:curled), state(:pan, 48), state(:snow, 46), state(:ox, 46),
+    state(:barn, 100), state(:road, 12), state(:stack, 192), state(:board, 150),
+  ]).tale
+  expect is_complete(tale) and rank(applause(tale)) == "Liar Laureate"
+}
+
+test "a finished yarn is next year's record, even if it's smaller" {
+  var club = club_after([state(:fish, 3), state(:snow, 1), state(:road, 1)])
+  expect not club.finish() and club.year() == 1908 and club.record().size(:fish) == 9
+  expect club.play(state(:board, 2)) and club.finish()
+  expect club.year() == 1909 and club.record().size(:fish) == 3 and not club.finish()
+  expect club.yarn_of(1907) == founding_tale and club.yarn_of(1908) == club.record()
+  expect club.yarn_of(1906) is none and club.yarn_of(1909) is none
+}
+
+// Every move that's worth trying with a number, most of which the rules will refuse.
+fn candidates(size: Int) -> List<Move> {
+  Measure.all.map(measure => Move.state(Measurement.nearest(measure, size)))
+    + Explanation.all.map(explanation => Move.explain(explanation))
+}
+
+test "from any tale, retracting the challenged numbers leads to the end" (choices: List<(u8, u8)>) {
+  var club = Club()
+  for (pick, size) in choices {
+    open = candidates(size).filter(move => allows(club.tale, move))
+    if not open.is_empty() { expect club.play(open[Int(pick) % open.size]) }
+  }
+
+  expect json.try_decode<Club>(json.encode(club)) == club
+  while not club.finish() {
+    if challenge(club.tale) is some(sum) {
+      stretched = sum.objection.measures().first_where(it => club.tale.size(it) > it.least)
+      measure = stretched else panic("a challenge has no number to retract")
+      expect club.play(retract(measure, measure.least))
+    } else {
+      boast = club.tale.next_boast() else panic("a complete tale wasn't finished")
+      expect club.play(state(boast, boast.least))
+    }
+  }
+}
