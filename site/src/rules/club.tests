@@ -45,7 +45,7 @@ test "the room won't take a fifth explanation" {
 test "the highest rank can be reached, with a fish as long as the tape" {
   tale = club_after([
     state(:fish, 100), :explain(:hollow), :explain(:oily), state(:boat, 200), state(:pine, 200),
-    :explain(:soil), :explain(:curled), state(:pan, 48), state(:snow, 46), state(:ox, 46),
+    :explain(:soil), :explain(:curled), state(:pan, 50), state(:snow, 46), state(:ox, 46),
     state(:barn, 100), state(:road, 12), state(:stack, 192), state(:board, 150),
   ]).tale
   expect is_complete(tale) and rank(applause(tale)) == "Liar Laureate"

@@ -91,7 +91,7 @@ pub table effect(explanation: Explanation, objection: Objection) -> Effect? {
   :hollow    | :helpings          => :backfires(3)
   :oily      | :cargo             => :eases(2)
   :oily      | :lard              => :eases(4)
-  :curled    | :frying            => :eases(3)
+  :curled    | :frying            => :eases(2)
   :curled    | :hauling           => :eases(2)
   :green     | :keel or :posts    => :eases(2)
   :soil      | :rings or :fodder  => :eases(2)

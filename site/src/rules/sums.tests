@@ -19,7 +19,7 @@ test "each sum agrees with one done by hand" {
   expect totals(:keel, sample) == (50, 60)
   expect totals(:rings, sample) == (120, 200)
   expect totals(:frying, sample) == (21, 23)
-  expect totals(:lard, sample) == (264, 300)
+  expect totals(:lard, sample) == (264, 320)
   expect totals(:hauling, sample) == (4630, 6760)
   expect totals(:wading, sample) == (7, 13)
   expect totals(:roof, sample) == (70, 95)
@@ -37,7 +37,7 @@ test "an exact fit isn't a conflict, and one foot more is" {
 }
 
 test "a fraction goes in the teller's favor" {
-  curled = [state(:fish, 11), Move.explain(:curled)]
+  curled = [state(:fish, 7), Move.explain(:curled)]
   expect totals(:frying, curled) == (3, 3) and conflict(:frying, tale_of(curled)) is none
 }
 

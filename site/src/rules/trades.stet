@@ -16,7 +16,7 @@ pub table Lore    | listener: Listener | number: Int | label: Str {
   pitch           | :carpenter         | 5           | "lb a foot of height"
   post_and_rafter | :carpenter         | 2           | "post and rafter"
   greasing        | :cook              | 2           | "greasing rule"
-  larder          | :cook              | 300         | "lb in the county"
+  larder          | :cook              | 320         | "lb in the county"
   appetite        | :cook              | 10          | "a mile, per foot"
   thickness       | :cook              | 50          | "to the foot"
   balance         | :cook              | 4           | "widths high"
