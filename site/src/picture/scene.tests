@@ -1,0 +1,42 @@
+import ../rules/explanations { Explanation }
+import ../rules/helpers { state, tale_of }
+import ../rules/measures { Measurement }
+import ../rules/objections { Objection }
+import ../rules/tale { Move }
+import ./camera { picture_height, picture_width }
+
+test "whatever is being measured is all in the picture" (
+  sizes: List<Measurement>,
+  explanations: List<Explanation>,
+  measure: Measure,
+  objection: Objection?,
+) {
+  tale = tale_of(sizes.map(it => Move.state(it)) + explanations.map(it => Move.explain(it)))
+  shot = Shot.of_pull(measure, objection)
+  scene = lay_out(tale, tale_of([state(:fish, 100)]), shot.place)
+  lens = scene.camera(shot)
+  expect shot.subjects.has(measure)
+  for subject in shot.subjects {
+    extent = scene.extent(subject)
+    expect 0.0 < lens.x(extent.left) and lens.x(extent.right) < picture_width
+    expect 0.0 < lens.y(extent.top) and lens.y(extent.bottom) < picture_height
+  }
+}
+
+test "a mile of road is 5,280 feet" {
+  expect lay_out(tale_of([state(:road, 3)]), none, :county).road.size == 15_840.0
+}
+
+test "snowshoes keep the ox out of two thirds of the snow" {
+  moves = [state(:fish, 3), state(:snow, 12)]
+  expect lay_out(tale_of(moves), none, :trail).ox.y == 0.0
+  expect lay_out(tale_of(moves + [:explain(:snowshoes)]), none, :trail).ox.y == 8.0
+}
+
+test "the camera comes to rest exactly on its target" {
+  target = Camera { left: -10.0, bottom: -5.0, width: 30.0 }
+  var lens = Camera { left: 0.0, bottom: -9000.0, width: 250_000.0 }
+  for _ in 0..200 { lens = lens.toward(target, 0.1) }
+
+  expect lens == target and target.bar() == 5
+}
