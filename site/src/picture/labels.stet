@@ -1,0 +1,96 @@
+// The tapes and words that are laid over the picture. They're drawn in the picture's own units, so
+// they stay readable however far away the camera is.
+import ../rules/measures { Measure }
+import ./camera { Camera, feet_in_a_mile, picture_height, picture_width }
+import ./landscape { peaks }
+import ./scene { Scene }
+
+// A tape, from one end to the other, and the place for its tag.
+data Line { from: (F64, F64), to: (F64, F64), tag: (F64, F64) }
+
+const clearance = 16.0
+
+fn line_for(measure: Measure, scene: Scene, camera: Camera) -> Line {
+  extent = scene.extent(measure)
+  (left, right) = (camera.x(extent.left), camera.x(extent.right))
+  (top, bottom) = (camera.y(extent.top), camera.y(extent.bottom))
+  match measure {
+    :fish => level(left, right, top - clearance, -24.0)
+    :boat | :pan | :board | :road => level(left, right, camera.y(0.0) + clearance, 24.0)
+    :snow => upright(right, bottom, top)
+    :pine | :barn | :ox | :stack => upright(left - 8.0, bottom, top)
+  }
+}
+
+fn level(left: F64, right: F64, y: F64, tag_offset: F64) -> Line {
+  Line { from: (left, y), to: (right, y), tag: ((left + right) / 2.0, y + tag_offset) }
+}
+
+fn upright(x: F64, bottom: F64, top: F64) -> Line {
+  Line { from: (x, bottom), to: (x, top), tag: (x, top - 20.0) }
+}
+
+// The tape is marked every foot, or as often as there's room for.
+fn tick_spacing(camera: Camera) -> F64 {
+  feet = [1, 10, 100, feet_in_a_mile].first_where(it => F64(it) * camera.scale() >= 6.0)
+  F64(feet else feet_in_a_mile) * camera.scale()
+}
+
+pub view Gauge(measure: Measure, size: Int, scene: Scene, camera: Camera) {
+  live line = line_for(measure, scene, camera)
+  live path = "M {@line.from.0} {@line.from.1} L {@line.to.0} {@line.to.1}"
+  live words = "{measure.label} {measure.show(size)}"
+  live width = F64(@words.size) * 9.0 + 18.0
+
+  <g class="gauge">
+    <path class="edge" d={@path}/>
+    <path class="ribbon" d={@path}/>
+    <path class="ticks" d={@path} stroke-dasharray="1.5 {tick_spacing(camera) - 1.5}"/>
+    <g transform="translate({@line.tag.0.clamp(@width, picture_width - @width)} {@line.tag.1})">
+      <g class="lettering">
+        <rect x={-@width / 2.0} y="-13" width={@width} height="26" rx="5"/>
+        <text y="6">{@words}</text>
+      </g>
+    </g>
+  </g>
+}
+
+pub view Note(x: F64, y: F64, words: Str, is_light: Bool = false) {
+  <g transform="translate({x} {y})">
+    <text class="note lettering" class.light={is_light}>{words}</text>
+  </g>
+}
+
+// Points out something that has become too small to find.
+pub view Pointer(x: F64, y: F64, words: Str) {
+  <path class="pointer" d="M {x} {y - 4.0} l -5 -9 h 10 Z"/>
+  <Note x={x} y={y - 19.0} words={words}/>
+}
+
+// Names the mountains that are big enough to carry a name.
+pub view PeakNames(camera: Camera) {
+  for peak in peaks {
+    (x, y) = (camera.x(peak.x()), camera.y(peak.height))
+    if peak.height * camera.scale() > 30.0 and 100.0 < x < picture_width - 100.0 and y > 40.0 {
+      <Note x={x} y={y - 10.0} words={peak.name}/>
+    }
+  }
+}
+
+pub view ScaleBar(camera: Camera) {
+  live feet = camera.bar()
+  live length = F64(@feet) * camera.scale()
+
+  <g class="scale-bar" transform="translate(22 {picture_height - 16.0})">
+    <path d="M 0 -7 v 7 h {@length} v -7"/>
+    <g transform="translate({@length + 8.0} 0)">
+      <text class="lettering">
+        if @feet < feet_in_a_mile {
+          "{@feet.with_commas()} ft"
+        } else {
+          "{@feet / feet_in_a_mile} mi"
+        }
+      </text>
+    </g>
+  </g>
+}
