@@ -1,10 +1,43 @@
+import ./evening
+import ./hall/lectern { Lectern }
 import ./picture/picture { Picture }
 import ./picture/shots { Shot }
-import ./rules/club { founding_tale }
+import ./rules/applause { applause }
 
 view Page() {
-  <main class="flow">
-    <h1>"It Was This Big"</h1>
-    <Picture tale={founding_tale} shot={Shot.of(:fish)}/>
-  </main>
+  <div class="light hall">
+    <Banner/>
+    <main class="contest">
+      <Stage/>
+      <Lectern/>
+    </main>
+  </div>
+}
+
+view Banner() {
+  <header class="banner">
+    <hgroup>
+      <h1>"It Was " <em>"This"</em> " Big"</h1>
+      <p>"The Lake Perhaps Liars’ Contest of {evening.club.year()}"</p>
+    </hgroup>
+    <dl class="scores">
+      <div><dt>"Applause"</dt><dd id="applause">{applause(evening.tale).with_commas()}</dd></div>
+      <div>
+        <dt>"Last year"</dt><dd id="to-beat">{applause(evening.club.record()).with_commas()}</dd>
+      </div>
+    </dl>
+  </header>
+}
+
+view Stage() {
+  live objection = evening.challenged?.objection
+  live shot = match (evening.on_tape, @objection) {
+    (some(measure), _) => Shot.of_pull(measure, @objection)
+    (none, some(raised)) => Shot.of_objection(raised)
+    (none, none) => Shot.of_objection(:helpings)
+  }
+
+  <div class="stage">
+    <Picture tale={evening.imagined} shot={@shot} record={evening.club.record()}/>
+  </div>
 }

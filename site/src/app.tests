@@ -1,7 +1,81 @@
-import test_tabs { css, open_tab }
+import test_tabs { css, open_tab, wait }
+import ./helpers { pull_to, reading, say, shown, tape }
 
-test "a 9 ft fish is half as long again as the teller is tall" with test_tabs {
+with test_tabs
+
+test "the words, the picture and the applause follow the tape" {
   tab = open_tab("/")
+  expect tab.is_disabled("Say it") and shown(tab, "#to-beat") == "192"
+  pull_to(tab, 14)
+  expect shown(tab, ".line") == "“I hooked a pike on Lake Perhaps, and it was 14 ft long.”"
+  expect shown(tab, ".gauge") == "fish 14 ft" and shown(tab, ".gain") == "+165 applause"
+  expect shown(tab, "#applause") == "0"
+  tab.click("Say it")
+  expect shown(tab, "#applause") == "165"
+}
+
+test "the tape stops at its ends, and comes straight back from them" {
+  tab = open_tab("/")
+  tab.click("A little less")
+  expect reading(tab) == 3
+  tab.click("A little more")
+  expect reading(tab) == 4
+  tab.press_in(tape, "end")
+  tab.press("PageUp")
+  tab.press("left")
+  expect reading(tab) == 99
+}
+
+test "a double click states one boast" {
+  tab = open_tab("/")
+  pull_to(tab, 3)
+  tab.double_click("Say it")
+  expect shown(tab, ".lectern h2") == "Boast 2 of 4 · The Storm" and tab.is_disabled("Say it")
+}
+
+test "the tape follows a drag, and stays where it's let go" {
+  tab = open_tab("/")
+  width = tab.bounding_box(tape).width
+  tab.point_at(tape, width * 0.1, 40.0)
+  tab.pointer_down()
+  tab.point_at(tape, width * 0.55, 40.0)
+  tab.pointer_up()
+  tab.point_at(tape, width * 0.9, 40.0)
+  expect reading(tab) == 27
+}
+
+test "a second finger doesn't move the tape, and an interrupted drag springs back" {
+  tab = open_tab("/")
+  pull_to(tab, 8)
+  width = tab.bounding_box(tape).width
+  tab.finger_down(tape, width * 0.55, 40.0)
+  tab.finger_down(tape, width * 0.9, 40.0, finger: 2)
+  expect reading(tab) == 27
+  tab.cancel_touch()
+  expect reading(tab) == 8
+}
+
+test "a tale outlasts a reload" {
+  tab = open_tab("/")
+  say(tab, 3)
+  say(tab, 4)
+  tab.reload()
+  expect shown(tab, ".lectern h2") == "Boast 3 of 4 · The Way Home"
+    and shown(tab, "#applause") == "30"
+}
+
+test "a number that was pulled for the fish isn't used for the snow, when another tab moves on" {
+  (first, second) = (open_tab("/"), open_tab("/"))
+  pull_to(first, 50)
+  say(second, 3)
+  wait(1s)
+  expect shown(first, ".gauge") == "snow 1 ft" and first.is_disabled("Say it")
+}
+
+test "a 9 ft fish is half as long again as the teller is tall" {
+  tab = open_tab("/")
+  pull_to(tab, 9)
+  wait(2s)
   fish = tab.bounding_box(css(".measured.fish"))
   teller = tab.bounding_box(css(".measured.teller"))
   expect (fish.width / teller.height).is_near(1.5, 0.02)

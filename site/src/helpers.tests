@@ -1,0 +1,25 @@
+// Steps that the page tests share.
+import test_tabs { BrowserTab, css }
+
+pub const tape = "Tape measure"
+
+pub fn reading(tab: BrowserTab) -> Int {
+  (tab.attribute(tape, "aria-valuenow") else "").to_int() else panic("the tape has no reading")
+}
+
+// Pulls the tape to `size` with the keyboard.
+pub fn pull_to(tab: BrowserTab, size: Int) {
+  tab.press_in(tape, "home")
+  distance = size - reading(tab)
+  for _ in 0..distance / 10 { tab.press("PageUp") }
+  for _ in 0..distance % 10 { tab.press("right") }
+
+  expect reading(tab) == size
+}
+
+pub fn say(tab: BrowserTab, size: Int) {
+  pull_to(tab, size)
+  tab.click("Say it")
+}
+
+pub fn shown(tab: BrowserTab, selector: Str) -> Text { tab.texts(css(selector)).join(" | ") }
