@@ -25,7 +25,8 @@ body {
     var(--wood);
 }
 
-.hall { max-width: 80rem; min-height: 100dvh; margin-inline: auto; padding: 0.6rem 1.25rem 2rem; color: var(--paper) }
+.hall { max-width: 80rem; min-height: 100dvh; margin-inline: auto; padding: 0.6rem 1.25rem 2rem; color: var(--paper); background: none }
+p, h1, h2, h3, dl, ul, ol { margin-block: 0 }
 
 .paper { padding: 1rem 1.25rem; border-radius: 10px; color: var(--ink); background: var(--paper); box-shadow: 0 4px 14px #0006 }
 .eyebrow { color: var(--red); font-size: 0.8rem; font-weight: 700; letter-spacing: 0.09em; text-transform: uppercase }
@@ -49,3 +50,6 @@ body {
 }
 .stage { grid-area: stage; overflow: hidden; border: 5px solid #7a4a28; border-radius: 10px; box-shadow: 0 4px 14px #0006 }
 .lectern { grid-area: lectern }
+
+dialog { color: var(--ink); background: var(--paper) }
+dialog > header { display: flex; align-items: center; justify-content: space-between; gap: 1rem }

@@ -1,4 +1,5 @@
 import ./evening
+import ./hall/bench { Bench }
 import ./hall/lectern { Lectern }
 import ./picture/picture { Picture }
 import ./picture/shots { Shot }
@@ -9,6 +10,7 @@ view Page() {
     <Banner/>
     <main class="contest">
       <Stage/>
+      <Bench/>
       <Lectern/>
     </main>
   </div>

@@ -23,3 +23,8 @@ pub fn say(tab: BrowserTab, size: Int) {
 }
 
 pub fn shown(tab: BrowserTab, selector: Str) -> Text { tab.texts(css(selector)).join(" | ") }
+
+// The sums on the slate, without their labels, as in "12 × 12 × 3".
+pub fn chalked(tab: BrowserTab) -> Text {
+  tab.texts(css(".factor > .sign, .factor > b")).filter(it => not it.is_empty()).join(" ")
+}

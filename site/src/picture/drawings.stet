@@ -39,7 +39,8 @@ pub view Teller(is_lifting: Bool) {
       stroke-width="2.2"
       stroke-linecap="round"
     />
-    <path d="M -12 -79 v -10 q 1 -11 12 -11 t 12 11 v 10 h -3.5 v -9 h -17 v 9 Z" fill="#e0a52f"/>
+    <path d="M -12 -79 v -10 q 1 -11 12 -11 t 12 11 v 10 h -3.5 v -9 h -17 v 9 Z" fill="#3b4a3a"/>
+    <rect x="-12" y="-93" width="24" height="6" rx="3" fill="#d8c39a"/>
   </g>
 }
 

@@ -35,10 +35,10 @@ pub view Mountains() {
   }
 }
 
-const tree_spacing = 11.0
+const tree_spacing = 7.0
 
 // Beyond this many feet of picture, a tree is too small to see.
-const widest_woods = 9000.0
+const widest_woods = 3000.0
 
 // The ordinary trees that are in view. None is taller than the 40 feet that the carpenter knows of.
 fn woods(camera: Camera) -> Text {
@@ -46,9 +46,9 @@ fn woods(camera: Camera) -> Text {
   first = (camera.left / tree_spacing).to_int_clamped() - 1
   var path = ""
   for tree in first..first + (camera.width / tree_spacing).to_int_clamped() + 4 {
-    tier = F64(2 + (tree * tree * 7 + tree * 3).floor_mod(11)) * 0.8
+    tier = F64(5 + (tree * tree * 7 + tree * 3 + 4).floor_mod(11)) * 0.32
     (out, back) = (tier * 0.55, tier * 0.3)
-    x = F64(tree) * tree_spacing + F64((tree * 5).floor_mod(7))
+    x = F64(tree) * tree_spacing + F64((tree * 5 + 5).floor_mod(7)) * 0.6
     path.add(
       "M {x} {-3.0 * tier} l {out} {tier} h {-back} l {out} {tier} h {-back} l {out} {tier} "
     )
@@ -60,7 +60,7 @@ fn woods(camera: Camera) -> Text {
   path
 }
 
-pub view Woods(camera: Camera) { <path d={woods(camera)} fill="#a6c4ba"/> }
+pub view Woods(camera: Camera) { <path d={woods(camera)} fill="#b0cdc2"/> }
 
 // The snow is drawn cut away, once behind the things in it and once thinly in front.
 pub view Snow(scene: Scene, is_popcorn: Bool, is_in_front: Bool) {

@@ -11,6 +11,7 @@ import ./supper { Stack, SupperTable }
 
 // The camera goes about two thirds of the way to its target in this time.
 const glide_ms = 130.0
+const frame_ms = 16.0
 
 pub view Picture(tale: Tale, shot: Shot, record: Tale? = none) {
   live scene = lay_out(tale, record, shot.place)
@@ -18,20 +19,15 @@ pub view Picture(tale: Tale, shot: Shot, record: Tale? = none) {
   live is_downhill = tale.has_accepted(:downhill) and shot.place is :trail | :county
   var camera = lay_out(tale, record, shot.place).camera(shot)
 
-  task follow {
+  task glide {
     restart on @target
 
-    glide()
-  }
-
-  action glide() {
-    skip if running
-
     if Window.matches_media("(prefers-reduced-motion: reduce)") { @camera = @target }
-    var last_frame = await Window.next_frame()
+    var last_frame: F64? = none
     while @camera != @target {
       now = await Window.next_frame()
-      @camera = @camera.toward(@target, 1.0 - ((last_frame - now) / glide_ms).exp())
+      elapsed = now - (last_frame else now - frame_ms)
+      @camera = @camera.toward(@target, 1.0 - (-elapsed / glide_ms).exp())
       last_frame = now
     }
   }

@@ -28,6 +28,8 @@ pub spec fn exact_product(factors: [Factor]) -> Int {
 // Listeners drop any fraction, which gives the teller the benefit of it.
 pub fn Sum.needed(self) -> Int { product(@times) / product(@over) }
 
+pub fn Sum.has_fraction(self) -> Bool { product(@times) % product(@over) != 0 }
+
 pub fn Sum.available(self) -> Int { product(@limit) }
 
 pub fn Sum.is_conflict(self) -> Bool {

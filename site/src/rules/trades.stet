@@ -11,7 +11,7 @@ pub table Listener | called: Str   | trade: Str {
 // length in feet.
 pub table Lore    | listener: Listener | number: Int | label: Str {
   log_weight      | :carpenter         | 2           | "as for a wet log"
-  hull            | :carpenter         | 3           | "boatwright's rule"
+  hull            | :carpenter         | 3           | "boatwright’s rule"
   snow_weight     | :carpenter         | 10          | "lb a foot"
   pitch           | :carpenter         | 5           | "lb a foot of height"
   post_and_rafter | :carpenter         | 2           | "post and rafter"
@@ -21,11 +21,11 @@ pub table Lore    | listener: Listener | number: Int | label: Str {
   thickness       | :cook              | 50          | "to the foot"
   balance         | :cook              | 4           | "widths high"
   seconds         | :cook              | 2           | "helpings a guest"
-  carving         | :cook              | 3           | "carver's rule"
+  carving         | :cook              | 3           | "carver’s rule"
   growth          | :teacher           | 2           | "years a foot"
   great_fire      | :teacher           | 200         | "years since the fire"
   pike_weight     | :teacher           | 2           | "as for a pike"
-  draft           | :teacher           | 40          | "almanac's rule"
+  draft           | :teacher           | 40          | "almanac’s rule"
   trudge          | :teacher           | 40          | "minutes a mile"
   winter_day      | :teacher           | 480         | "minutes of daylight"
   head_count      | :teacher           | 150         | "in the census"

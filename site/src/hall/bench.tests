@@ -1,0 +1,47 @@
+import test_tabs { css, open_tab }
+import ../helpers { chalked, pull_to, say, shown }
+
+with test_tabs
+
+test "a challenge shows its arithmetic, and where each number came from" {
+  tab = open_tab("/")
+  say(tab, 15)
+  expect shown(tab, ".speech h2") == "Gus objects"
+  expect shown(tab, ".question")
+    .starts_with("“That’s 1,687 lb of fish, and a boat of 12 ft goes under past 432.")
+  expect chalked(tab) == "15 × 15 × 15 ÷ 2 12 × 12 × 3"
+  expect shown(tab, ".total") == "The fish weighs 1,687 lb | The boat carries 432 lb"
+  expect tab.texts(css(".factor small")) == [
+    "your fish", "your fish", "your fish", "as for a wet log", "usual boat", "usual boat",
+    "boatwright’s rule",
+  ]
+  expect tab.has_text(css(".verdict"), "1,687 is more than 432.")
+  expect tab.is_visible("The fraction is dropped, in your favor.")
+}
+
+test "an honest fish goes unchallenged" {
+  tab = open_tab("/")
+  say(tab, 3)
+  expect tab.count(css(".speech")) == 0 and tab.has_text(css(".lull"), "No objections")
+}
+
+test "the listeners grow doubtful as the tape passes what they'd believe" {
+  tab = open_tab("/")
+  expect shown(tab, ".doubtful b") == ""
+  pull_to(tab, 9)
+  expect shown(tab, ".doubtful b") == "Mabel"
+  pull_to(tab, 10)
+  expect shown(tab, ".doubtful b") == "Gus | Mabel"
+  tab.click("Say it")
+  expect shown(tab, ".objecting b") == "Gus" and shown(tab, ".doubtful b") == "Mabel"
+}
+
+test "a listener will show the sums that came out right too" {
+  tab = open_tab("/")
+  tab.click(css(".seat", showing: "Gus"))
+  expect tab.is_visible("Nothing you’ve said so far concerns a carpenter.")
+  tab.click("Close")
+  say(tab, 3)
+  tab.click(css(".seat", showing: "Gus"))
+  expect shown(tab, "dialog .total b") == "13 lb | 432 lb | 12 ft | 40 ft"
+}

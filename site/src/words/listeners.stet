@@ -1,0 +1,103 @@
+// What the listeners say. Every figure in it comes from the tale or from the listener's sum.
+import ../rules/explanations { Explanation }
+import ../rules/measures { Measure }
+import ../rules/objections { Objection }
+import ../rules/sums { Factor, Sum, challenge, conflict }
+import ../rules/tale { Tale }
+
+pub fn question(sum: Sum, tale: Tale) -> Text {
+  (need, have) = (sum.needed().with_commas(), sum.available().with_commas())
+  (fish, boat, pine, pan) =
+    (size(tale, :fish), size(tale, :boat), size(tale, :pine), size(tale, :pan))
+  (snow, ox, barn, road) =
+    (size(tale, :snow), size(tale, :ox), size(tale, :barn), size(tale, :road))
+  match sum.objection {
+    :cargo => "That’s {need} lb of fish, and a boat of {boat} goes under past {have}. How come you’re not at the bottom of the lake?"
+    :keel => "A keel is one piece of wood. You’d want a {need} ft log for that boat, and the tallest pine going is {pine}."
+    :rings => "A pine of {pine} takes {need} years to grow. The whole county burned flat {have} years ago. We covered this in class."
+    :frying => "You’ve {need} ft of fish to lay flat, and a pan {pan} across. I won’t hear of cutting it. What did you fry it in?"
+    :lard => "It takes {need} lb of lard to grease a pan of {pan}. There’s {have} lb in the county, and I know where all of it is."
+    :hauling => "That’s {need} lb to drag through the snow, and an ox of {ox} can pull {have}. How did you get the thing home?"
+    :wading => "An ox of {ox}, wading through {need} ft of snow. Would you tell the class how she was breathing?"
+    :roof => "{snow} of snow puts {need} lb on every square foot of your barn roof. It would have come in past {have}, and I saw it standing Tuesday."
+    :posts => "A barn of {barn} wants {need} ft of straight timber from one tree. The tallest pine going is {pine}."
+    :daylight => "{road} through {snow} of snow is {need} minutes behind that ox. A winter day has {have}. And you were home for supper?"
+    :fodder => "An ox of {ox} won’t go {road} on less than {need} flapjacks, and you’d only {have} along. What did she eat?"
+    :toppling => "Flapjacks out of a {pan} pan will stack to {have} ft, and then they’re on the floor. Yours had to stand as steady as {need}."
+    :helpings => "That table calls for {need} helpings, and I could get {have} off a fish of {fish}. Who went hungry?"
+    :census => "You’d need {need} of our people to fill that table. I took the census myself, and there are {have} of us."
+  }
+}
+
+fn size(tale: Tale, measure: Measure) -> Text { measure.show(tale.size(measure)) }
+
+// The headings of the two sides of a sum.
+pub table headings(objection: Objection) -> (Str, Str) {
+  :cargo    => ("The fish weighs", "The boat carries")
+  :keel     => ("The keel takes", "The pine gives")
+  :rings    => ("The pine took", "It had at most")
+  :frying   => ("The fish takes up", "The pan spans")
+  :lard     => ("Lard for the pan", "Lard to be had")
+  :hauling  => ("The load to pull", "The ox can pull")
+  :wading   => ("Snow to wade", "The ox stands")
+  :roof     => ("On a square foot of roof", "The roof bears")
+  :posts    => ("The barn’s frame takes", "The pine gives")
+  :daylight => ("The trip takes", "The day lasts")
+  :fodder   => ("The ox eats", "The stack holds")
+  :toppling => ("The stack sways like one of", "It can stand to")
+  :helpings => ("The guests eat", "The fish makes")
+  :census   => ("Neighbors at the table", "The county has")
+}
+
+pub table concession(objection: Objection) -> Str {
+  :cargo    => "Huh. She’d float."
+  :keel     => "That’d make a keel, all right."
+  :rings    => "Botanically possible. Go on."
+  :frying   => "Well, that would fit."
+  :lard     => "I suppose it wouldn’t stick."
+  :hauling  => "The ox could manage that."
+  :wading   => "Her nose is clear. Proceed."
+  :roof     => "That roof would hold."
+  :posts    => "You could frame it with that."
+  :daylight => "Home before dark. Full marks."
+  :fodder   => "That’s a fed ox."
+  :toppling => "It’d stand, if nobody sneezed."
+  :helpings => "Then nobody went hungry."
+  :census   => "All present and accounted for."
+}
+
+// What a listener adds when one of the teller's own explanations has made things worse.
+table reminder(explanation: Explanation) -> Str {
+  :hollow    => "You said yourself it was mostly air, and air isn’t filling."
+  :popcorn   => "And a sled won’t slide on popcorn."
+  :snowshoes => "And nobody hurries in snowshoes."
+  :cold      => "And a cold ox eats double."
+  :downhill  => "And you stacked them on a slope."
+  :bears     => "And I’ve seen bears eat."
+  else       => "And that’s going by your own account."
+}
+
+pub fn reminders(sum: Sum) -> List<Str> {
+  sum.times.filter_map(it => if it.source is :explained(explanation) {
+    reminder(explanation)
+  } else {
+    none
+  })
+}
+
+// Where a number in a sum came from.
+pub fn origin(factor: Factor) -> Text {
+  match factor.source {
+    :stated(measure) => "your {measure.label}"
+    :ordinary(measure) => "usual {measure.label}"
+    :lore(lore) => lore.label
+    :explained(explanation) => explanation.label
+  }
+}
+
+// The objection that the teller's last move put to rest, if it did.
+pub fn just_settled(tale: Tale) -> Objection? {
+  if tale.moves.is_empty() { return none }
+  objection = (try challenge(tale.rewound(tale.moves.size - 1))).objection
+  if conflict(objection, tale) is none { objection } else { none }
+}
