@@ -1,6 +1,7 @@
 // The state of the contest: the club's saved tales, and the move that the teller is lining up.
 import storage
 import ./rules/club { Club, allows }
+import ./rules/explanations { Explanation }
 import ./rules/measures { Measure, Measurement }
 import ./rules/sums { challenge }
 import ./rules/tale { Move, Tale }
@@ -12,25 +13,47 @@ pub live club: Club = @saved.value
 pub live tale: Tale = @club.tale
 pub live challenged = challenge(@tale)
 
+// The kinds of answer. Choosing one says nothing yet, and only shows what would follow from it.
+pub type Answer = exaggerate(Measure) | retract(Measure) | explain(Explanation)
+
+pub var answer: Answer? = none
+
 // How far the tape has been pulled. This is none until it's touched, so that a double click can't
 // state the next boast too.
 var pulled: Int? = none
 
-pub live on_tape: Measure? = if @challenged is none { @tale.next_boast() } else { none }
+pub live on_tape: Measure? = match @answer {
+  some(:exaggerate(measure)) | some(:retract(measure)) => measure
+  some(:explain(_)) => none
+  none => if @challenged is none { @tale.next_boast() } else { none }
+}
 
 pub live reading: Measurement? =
   @on_tape.map(measure => Measurement.nearest(measure, @pulled else @tale.size(measure)))
 
-live draft: Move? = @reading.map(it => Move.state(it))
+live draft: Move? = match @answer {
+  some(:explain(explanation)) => Move.explain(explanation)
+  some(:retract(_)) => @reading.map(it => Move.retract(it))
+  else => @reading.map(it => Move.state(it))
+}
 
 // The tale as it would be if the teller spoke now.
 pub live imagined: Tale = if @draft is some(move) { @tale.after(move) } else { @tale }
 
-pub live can_speak = @pulled is not none and @draft is some(move) and allows(@tale, move)
+pub live can_speak =
+  @draft is some(move) and allows(@tale, move) and (@pulled is not none or move is :explain(_))
+
+pub fn choose(chosen: Answer) {
+  @answer = chosen
+  @pulled = none
+}
 
 pub fn pull(size: Int) { @pulled = size }
 
-pub fn put_down() { @pulled = none }
+pub fn put_down() {
+  @answer = none
+  @pulled = none
+}
 
 pub fn speak() {
   move = @draft else return

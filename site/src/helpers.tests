@@ -28,3 +28,13 @@ pub fn shown(tab: BrowserTab, selector: Str) -> Text { tab.texts(css(selector)).
 pub fn chalked(tab: BrowserTab) -> Text {
   tab.texts(css(".factor > .sign, .factor > b")).filter(it => not it.is_empty()).join(" ")
 }
+
+pub fn exaggerate(tab: BrowserTab, prop: Str, size: Int) {
+  tab.click("Stretch the {prop}")
+  say(tab, size)
+}
+
+pub fn explain(tab: BrowserTab, label: Str) {
+  tab.click("Explain: {label}")
+  tab.click("Say it")
+}

@@ -1,4 +1,4 @@
-.lectern { display: flex; flex-direction: column; gap: 0.5rem; min-height: 15rem }
+.lectern { display: flex; flex-direction: column; gap: 0.5rem; min-height: 14.5rem; outline: none }
 
 .line { font-size: 1.35rem; line-height: 1.35 }
 .line strong { padding: 0 0.3em; border-radius: 4px; background: var(--tape); white-space: nowrap }

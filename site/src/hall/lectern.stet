@@ -1,28 +1,63 @@
-// Where the teller works: the tape for a boast.
+// Where the teller works: pulling the tape, picking an answer, and saying it.
 import icons { Icon }
 import ../evening
 import ../rules/applause { applause }
+import ../rules/explanations { Explanation }
 import ../rules/measures { Measurement, boasts }
-import ../words/teller { chapter_title, wording }
+import ../rules/sums { settling_sizes }
+import ../words/teller { chapter_title, excuse, retraction, wording }
+import ./answers { Answers }
 import ./tape { Tape }
 
 pub view Lectern() {
-  <section class="lectern paper" aria-label="Your turn">
-    if evening.reading is some(reading) { <Pulling reading={reading} key={reading.measure}/> }
+  // The lectern takes the focus when the button that had it goes away.
+  <section
+    class="lectern paper"
+    aria-label="Your turn"
+    tabindex="-1"
+    on.keydown.escape={evening.put_down()}
+  >
+    if evening.reading is some(reading) {
+      <Pulling reading={reading} key={(reading.measure, evening.answer)}/>
+    } else if evening.answer is some(:explain(explanation)) {
+      <Explaining explanation={explanation}/>
+    } else if evening.challenged is some(sum) {
+      <Answers objection={sum.objection}/>
+    }
   </section>
 }
 
 view Pulling(reading: Measurement) {
   live measure = reading.measure
-  live (before, after) = wording(@measure)
-
-  if boasts.find(@measure) is some(index) {
-    <h2 class="eyebrow">"Boast {index + 1} of {boasts.size} · {chapter_title(@measure)}"</h2>
+  live taken_back = evening.tale.stated(@measure)
+  live objection = evening.challenged?.objection
+  live is_disputed = @objection is some(raised) and raised.mentions(@measure)
+  live settling = if @is_disputed and @objection is some(raised) {
+    settling_sizes(raised, @measure, evening.tale)
+  } else {
+    none
   }
-  <p class="line">"“{@before}"<strong>{@measure.show(reading.size)}</strong>"{@after}”"</p>
+
+  if @taken_back is some(size) {
+    (before, after) = retraction(@measure, size)
+    <h2 class="eyebrow">"An open retraction"</h2>
+    <Line before={before} reading={reading} after={after}/>
+  } else {
+    (before, after) = wording(@measure)
+    <h2 class="eyebrow">
+      if boasts.find(@measure) is some(index) {
+        "Boast {index + 1} of {boasts.size} · {chapter_title(@measure)}"
+      } else {
+        "Another exaggeration"
+      }
+    </h2>
+    <Line before={before} reading={reading} after={after}/>
+  }
   <Tape
     reading={reading}
     record={evening.club.record().stated(@measure)}
+    settling={@settling}
+    takes_focus={evening.answer is not none}
     on.pull={evening.pull(value)}
     on.enter={evening.speak()}
   />
@@ -34,19 +69,50 @@ view Pulling(reading: Measurement) {
       <Icon name={icons.plus}/>
     </button>
     <p class="hint">
-      if not evening.can_speak { "Pull the tape. The bigger the claim, the louder the room." }
+      if @settling is some((low, high)) {
+        "{low} to {@measure.show(high)} would settle it."
+      } else if @is_disputed {
+        "Nothing on this tape would settle it alone."
+      } else if @taken_back is not none {
+        "Pull the tape to what you meant."
+      } else {
+        "Pull the tape. The bigger the claim, the louder the room."
+      }
     </p>
-    <SayIt/>
+    <Buttons/>
   </footer>
 }
 
-view SayIt() {
+view Line(before: Str, reading: Measurement, after: Str) {
+  <p class="line">"“{before}"<strong>{reading.measure.show(reading.size)}</strong>"{after}”"</p>
+}
+
+view Explaining(explanation: Explanation) {
+  <h2 class="eyebrow">"A sly explanation"</h2>
+  <p class="line">"“{excuse(explanation)}”"</p>
+  <footer>
+    <p class="hint">
+      "Once they accept this, it’s true for the rest of the tale, whether that suits you or not."
+    </p>
+    <Buttons/>
+  </footer>
+}
+
+view Buttons() {
   live gain = applause(evening.imagined) - applause(evening.tale)
 
   if evening.can_speak {
     <span class="gain" class.loss={@gain < 0}>"{signed(@gain)} applause"</span>
   }
-  <button id="say" class="primary" disabled={not evening.can_speak} on.click={evening.speak()}>
+  if evening.answer is not none {
+    <button class="ghost" on.click={evening.put_down()}>"Never mind"</button>
+  }
+  <button
+    class="primary"
+    autofocus={evening.answer is some(:explain(_))}
+    disabled={not evening.can_speak}
+    on.click={evening.speak()}
+  >
     "Say it"
   </button>
 }

@@ -41,6 +41,8 @@
 }
 .track:focus-visible .hook { outline: 3px solid var(--red); outline-offset: 2px }
 
+.settling { position: absolute; bottom: -8px; height: 6px; min-width: 4px; border-radius: 3px; background: #58a86b }
+
 .record { position: absolute; top: 0; translate: -50%; color: var(--faded); font-size: 0.8rem; font-style: italic; white-space: nowrap }
 .record::after { content: ""; position: absolute; top: 100%; left: 50%; height: 42px; border-left: 1.5px solid }
 

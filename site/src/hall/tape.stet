@@ -6,7 +6,15 @@ import ./stretch { numbering, reach_of, size_at }
 // The pointer that has hold of the tape, and what the tape read when it took hold.
 data Grip { pointer: Int, size_before: Int }
 
-pub view Tape(reading: Measurement, record: Int?, on.pull: Int, on.enter) {
+// `settling` has the least and the most that would answer the challenge.
+pub view Tape(
+  reading: Measurement,
+  record: Int?,
+  settling: (Int, Int)?,
+  takes_focus: Bool,
+  on.pull: Int,
+  on.enter,
+) {
   live (measure, size) = (reading.measure, reading.size)
   var grip: Grip? = none
 
@@ -51,6 +59,7 @@ pub view Tape(reading: Measurement, record: Int?, on.pull: Int, on.enter) {
       class.held={@grip is not none}
       role="slider"
       tabindex="0"
+      autofocus={takes_focus}
       aria-label="Tape measure"
       aria-valuemin={@measure.least}
       aria-valuemax={@measure.most}
@@ -64,6 +73,13 @@ pub view Tape(reading: Measurement, record: Int?, on.pull: Int, on.enter) {
     >
       if record is some(best) {
         <span class="record" style.left="{reach_of(@measure, best) * 100.0}%">"record {best}"</span>
+      }
+      if settling is some((low, high)) {
+        <span
+          class="settling"
+          style.left="{reach_of(@measure, low) * 100.0}%"
+          style.right="{100.0 - reach_of(@measure, high) * 100.0}%"
+        ></span>
       }
       <Ribbon reading={reading}/>
     </div>

@@ -1,7 +1,7 @@
 // A listener's arithmetic. A verdict is worked out from the same factors that the page shows, so
 // the two can't disagree.
 import ./explanations { Explanation }
-import ./measures { Measure }
+import ./measures { Measure, Measurement }
 import ./objections { Objection, Term, effect }
 import ./tale { Tale }
 import ./trades { Lore, expert_on }
@@ -139,6 +139,20 @@ fn look_up(term: Term, objection: Objection, tale: Tale) -> Factor? {
 pub fn conflict(objection: Objection, tale: Tale) -> Sum? {
   sum = try reckon(objection, tale)
   if sum.is_conflict() { sum } else { none }
+}
+
+// The smallest and largest sizes for one measure at which an objection would be dropped, if there
+// are any. Each sum only rises or only falls with a measure, so every size between them will do
+// too.
+pub fn settling_sizes(objection: Objection, measure: Measure, tale: Tale) -> (Int, Int)? {
+  var found: (Int, Int)? = none
+  for size in measure.least..=measure.most {
+    if conflict(objection, tale.after(:state(Measurement { measure, size }))) is none {
+      found = (found?.0 else size, size)
+    }
+  }
+
+  found
 }
 
 // The challenge that the teller has to answer now.

@@ -100,3 +100,21 @@ test "every objection has an explanation that eases it" {
     expect Explanation.all.any(it => effect(it, objection) is some(:eases(_)))
   }
 }
+
+test "the sizes that would settle an objection" {
+  tale = tale_of([state(:fish, 20)])
+  expect settling_sizes(:cargo, :boat, tale) == (37, 250)
+  expect settling_sizes(:cargo, :fish, tale) == (3, 9)
+  expect settling_sizes(:cargo, :boat, tale_of([state(:fish, 100)])) is none
+}
+
+test "a size settles an objection just when it's within those" (
+  sizes: List<Measurement>,
+  objection: Objection,
+  given: Measurement,
+) {
+  tale = tale_of(sample + sizes.map(it => Move.state(it)))
+  is_within = settling_sizes(objection, given.measure, tale) is some((low, high))
+    and low <= given.size <= high
+  expect is_within == (conflict(objection, tale.after(:state(given))) is none)
+}

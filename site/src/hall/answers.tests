@@ -1,0 +1,94 @@
+import test_tabs { BrowserTab, css, open_tab }
+import ../helpers { chalked, exaggerate, explain, pull_to, reading, say, shown, tape }
+
+with test_tabs
+
+fn after_fish(size: Int) -> BrowserTab {
+  tab = open_tab("/")
+  say(tab, size)
+  tab
+}
+
+test "a bigger boat settles the carpenter, and the slate shows when it's big enough" {
+  tab = after_fish(20)
+  tab.click("Stretch the boat")
+  expect tab.is_focused(tape) and shown(tab, ".hint") == "37 to 250 ft would settle it."
+  pull_to(tab, 36)
+  expect shown(tab, ".verdict") == "4,000 is more than 3,888. It doesn’t add up."
+  tab.press("right")
+  expect shown(tab, ".verdict") == "4,000 is no more than 4,107. That adds up."
+  tab.press("enter")
+  expect shown(tab, ".concession") == "Gus: “Huh. She’d float.”"
+  expect shown(tab, ".speech h2") == "Mabel objects" and shown(tab, "#applause") == "280"
+}
+
+test "an exaggeration has to be bigger than usual" {
+  tab = after_fish(20)
+  tab.click("Stretch the boat")
+  pull_to(tab, 12)
+  tab.press("enter")
+  expect tab.is_disabled("Say it") and shown(tab, "#applause") == "255"
+}
+
+test "a boat that fell short stands until it's retracted, which costs applause" {
+  tab = after_fish(20)
+  exaggerate(tab, "boat", 30)
+  expect tab.is_visible("You said 30 ft for the boat, and that stands.")
+  expect not tab.is_visible("Stretch the boat") and tab.count(css(".concession")) == 0
+  tab.click("Take back the 30 ft boat")
+  expect reading(tab) == 30 and tab.is_disabled("Say it")
+  pull_to(tab, 40)
+  expect shown(tab, ".line") == "“Did I say 30 ft for the boat? I take that back. It was 40 ft.”"
+  expect shown(tab, ".gain") == "−50 applause"
+  tab.click("Say it")
+  expect shown(tab, "#applause") == "223"
+}
+
+test "an answer that's abandoned changes nothing, and isn't carried into the next" {
+  tab = after_fish(20)
+  tab.click("Take back the 20 ft fish")
+  pull_to(tab, 50)
+  tab.press("escape")
+  expect shown(tab, ".gauge") == "fish 20 ft | boat 12 ft"
+  tab.click("Explain: mostly air")
+  expect chalked(tab) == "20 × 20 × 20 ÷ 2 ÷ 3 12 × 12 × 3"
+  tab.click("Never mind")
+  expect chalked(tab) == "20 × 20 × 20 ÷ 2 12 × 12 × 3"
+    and shown(tab, "#explain small") == "4 of 4 left"
+  tab.click("Stretch the boat")
+  expect reading(tab) == 12 and shown(tab, "#applause") == "255"
+}
+
+test "each explanation says whether it would be enough" {
+  tab = after_fish(13)
+  expect shown(tab, ".answer small") == "Settles it. | Helps, but isn’t enough."
+}
+
+test "what the carpenter accepted helps with the teacher, and comes back to bite with the cook" {
+  tab = after_fish(13)
+  explain(tab, "mostly air")
+  exaggerate(tab, "frying pan", 13)
+  say(tab, 2)
+  expect shown(tab, ".lectern h2") == "Boast 3 of 4 · The Way Home"
+  say(tab, 1)
+  say(tab, 100)
+  expect chalked(tab) == "100 × 2 × 3 13 × 13 × 3"
+  expect shown(tab, ".question")
+    .ends_with("You said yourself it was mostly air, and air isn’t filling.”")
+}
+
+test "the explanations run out after four" {
+  tab = after_fish(100)
+  tab.click("Stretch the boat")
+  expect shown(tab, ".hint") == "Nothing on this tape would settle it alone."
+  tab.click("Never mind")
+  explain(tab, "mostly air")
+  explain(tab, "oily fish")
+  expect tab.is_visible("You’ve used every explanation that bears on this.")
+  exaggerate(tab, "boat", 200)
+  explain(tab, "green timber")
+  exaggerate(tab, "pine", 200)
+  expect tab.is_visible("That’s a local fact. No tape will stretch it.")
+  explain(tab, "rich soil")
+  expect tab.is_visible("The room has swallowed all it can.") and tab.count(css(".answer.sly")) == 0
+}
