@@ -44,7 +44,7 @@ p, h1, h2, h3, dl, ul, ol { margin-block: 0 }
 
 .contest {
   display: grid;
-  grid-template: "stage bench" auto "lectern bench" 1fr / minmax(0, 1fr) 25rem;
+  grid-template: "stage bench" auto "lectern bench" 1fr "yarn ledger" auto / minmax(0, 1fr) 25rem;
   align-items: start;
   gap: 0.75rem 1.25rem;
 }

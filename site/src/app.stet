@@ -1,6 +1,7 @@
 import ./evening
 import ./hall/bench { Bench }
 import ./hall/lectern { Lectern }
+import ./hall/minutes { Ledger, YarnSoFar }
 import ./picture/picture { Picture }
 import ./picture/shots { Shot }
 import ./rules/applause { applause }
@@ -12,6 +13,10 @@ view Page() {
       <Stage/>
       <Bench/>
       <Lectern/>
+      if not evening.tale.moves.is_empty() {
+        <Ledger/>
+        <YarnSoFar/>
+      }
     </main>
   </div>
 }

@@ -3,9 +3,10 @@ import icons { Icon }
 import ../evening
 import ../rules/applause { applause }
 import ../rules/explanations { Explanation }
-import ../rules/measures { Measurement, boasts }
+import ../rules/measures { Measure, Measurement, boasts }
 import ../rules/sums { settling_sizes }
-import ../words/teller { chapter_title, excuse, retraction, wording }
+import ../words/teller { chapter_title, excuse }
+import ../words/yarn { lead_in }
 import ./answers { Answers }
 import ./tape { Tape }
 
@@ -29,7 +30,8 @@ pub view Lectern() {
 
 view Pulling(reading: Measurement) {
   live measure = reading.measure
-  live taken_back = evening.tale.stated(@measure)
+  live (before, after) = lead_in(@measure, evening.tale)
+  live is_retraction = evening.answer is some(:retract(_))
   live objection = evening.challenged?.objection
   live is_disputed = @objection is some(raised) and raised.mentions(@measure)
   live settling = if @is_disputed and @objection is some(raised) {
@@ -38,21 +40,8 @@ view Pulling(reading: Measurement) {
     none
   }
 
-  if @taken_back is some(size) {
-    (before, after) = retraction(@measure, size)
-    <h2 class="eyebrow">"An open retraction"</h2>
-    <Line before={before} reading={reading} after={after}/>
-  } else {
-    (before, after) = wording(@measure)
-    <h2 class="eyebrow">
-      if boasts.find(@measure) is some(index) {
-        "Boast {index + 1} of {boasts.size} · {chapter_title(@measure)}"
-      } else {
-        "Another exaggeration"
-      }
-    </h2>
-    <Line before={before} reading={reading} after={after}/>
-  }
+  <h2 class="eyebrow">{heading(@measure, @is_retraction)}</h2>
+  <p class="line">"“{@before}"<strong>{@measure.show(reading.size)}</strong>"{@after}”"</p>
   <Tape
     reading={reading}
     record={evening.club.record().stated(@measure)}
@@ -73,7 +62,7 @@ view Pulling(reading: Measurement) {
         "{low} to {@measure.show(high)} would settle it."
       } else if @is_disputed {
         "Nothing on this tape would settle it alone."
-      } else if @taken_back is not none {
+      } else if @is_retraction {
         "Pull the tape to what you meant."
       } else {
         "Pull the tape. The bigger the claim, the louder the room."
@@ -83,8 +72,10 @@ view Pulling(reading: Measurement) {
   </footer>
 }
 
-view Line(before: Str, reading: Measurement, after: Str) {
-  <p class="line">"“{before}"<strong>{reading.measure.show(reading.size)}</strong>"{after}”"</p>
+fn heading(measure: Measure, is_retraction: Bool) -> Text {
+  if is_retraction { return "An open retraction" }
+  index = boasts.find(measure) else return "Another exaggeration"
+  "Boast {index + 1} of {boasts.size} · {chapter_title(measure)}"
 }
 
 view Explaining(explanation: Explanation) {

@@ -23,7 +23,7 @@ pub fn question(sum: Sum, tale: Tale) -> Text {
     :posts => "A barn of {barn} wants {need} ft of straight timber from one tree. The tallest pine going is {pine}."
     :daylight => "{road} through {snow} of snow is {need} minutes behind that ox. A winter day has {have}. And you were home for supper?"
     :fodder => "An ox of {ox} won’t go {road} on less than {need} flapjacks, and you’d only {have} along. What did she eat?"
-    :toppling => "Flapjacks out of a {pan} pan will stack to {have} ft, and then they’re on the floor. Yours had to stand as steady as {need}."
+    :toppling => "Flapjacks from a pan of {pan} will stack to {have} ft, and then they’re on the floor. By my count you’re asking for {need}."
     :helpings => "That table calls for {need} helpings, and I could get {have} off a fish of {fish}. Who went hungry?"
     :census => "You’d need {need} of our people to fill that table. I took the census myself, and there are {have} of us."
   }
@@ -44,9 +44,27 @@ pub table headings(objection: Objection) -> (Str, Str) {
   :posts    => ("The barn’s frame takes", "The pine gives")
   :daylight => ("The trip takes", "The day lasts")
   :fodder   => ("The ox eats", "The stack holds")
-  :toppling => ("The stack sways like one of", "It can stand to")
+  :toppling => ("The stack counts as", "It can stand to")
   :helpings => ("The guests eat", "The fish makes")
   :census   => ("Neighbors at the table", "The county has")
+}
+
+// A short name for what an objection counts.
+pub table topic(objection: Objection) -> Str {
+  :cargo    => "boat’s load"
+  :keel     => "keel timber"
+  :rings    => "pine’s age"
+  :frying   => "pan needed"
+  :lard     => "lard"
+  :hauling  => "ox’s load"
+  :wading   => "wading depth"
+  :roof     => "roof load"
+  :posts    => "barn timber"
+  :daylight => "travel time"
+  :fodder   => "ox’s feed"
+  :toppling => "stack’s sway"
+  :helpings => "helpings"
+  :census   => "neighbors"
 }
 
 pub table concession(objection: Objection) -> Str {
