@@ -1,4 +1,6 @@
+import widgets/toasts
 import ./evening
+import ./gazette/gazette { Gazette }
 import ./hall/bench { Bench }
 import ./hall/lectern { Lectern }
 import ./hall/minutes { Ledger, YarnSoFar }
@@ -9,16 +11,25 @@ import ./rules/applause { applause }
 view Page() {
   <div class="light hall">
     <Banner/>
-    <main class="contest">
-      <Stage/>
-      <Bench/>
-      <Lectern/>
-      if not evening.tale.moves.is_empty() {
-        <Ledger/>
-        <YarnSoFar/>
-      }
-    </main>
+    if evening.open_year is some(year) and evening.club.yarn_of(year) is some(yarn) {
+      <Gazette year={year} yarn={yarn} key={year}/>
+    } else {
+      <Contest/>
+    }
+    <toasts.ToastList/>
   </div>
+}
+
+view Contest() {
+  <main class="contest">
+    <Stage/>
+    <Bench/>
+    <Lectern/>
+    if not evening.tale.moves.is_empty() {
+      <Ledger/>
+      <YarnSoFar/>
+    }
+  </main>
 }
 
 view Banner() {

@@ -59,3 +59,18 @@ pub fn speak() {
   move = @draft else return
   if @can_speak and @saved.change(it => it.play(move)) { put_down() }
 }
+
+// The year whose yarn is being read, in place of the contest.
+pub var open_year: Int? = none
+
+pub fn swear() {
+  year = @club.year()
+  if @saved.change(it => it.finish()) { read_yarn(year) }
+}
+
+pub fn read_yarn(year: Int) {
+  put_down()
+  @open_year = year
+}
+
+pub fn return_to_hall() { @open_year = none }

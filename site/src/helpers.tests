@@ -38,3 +38,12 @@ pub fn explain(tab: BrowserTab, label: Str) {
   tab.click("Explain: {label}")
   tab.click("Say it")
 }
+
+// This earns 75 + 14 + 40 + 40 + 43 applause.
+pub fn tell_small_tale(tab: BrowserTab) {
+  say(tab, 8)
+  exaggerate(tab, "frying pan", 10)
+  for size in [5, 3, 45] { say(tab, size) }
+
+  tab.click("Swear it’s all true")
+}

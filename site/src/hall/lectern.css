@@ -5,6 +5,7 @@
 
 footer { display: flex; flex-wrap: wrap; align-items: center; justify-content: end; gap: 0.5rem; margin-top: auto; padding-top: 0.4rem }
 .hint { flex: 1 1 10rem; color: var(--faded); font-style: italic; line-height: 1.25 }
+.swear { align-self: start; margin-top: 0.6rem; font-size: 1.15rem }
 .gain { color: var(--green); font-weight: 700 }
 .gain.loss { color: var(--red) }
 

@@ -24,6 +24,8 @@ pub view Lectern() {
       <Explaining explanation={explanation}/>
     } else if evening.challenged is some(sum) {
       <Answers objection={sum.objection}/>
+    } else {
+      <Swearing/>
     }
   </section>
 }
@@ -87,6 +89,15 @@ view Explaining(explanation: Explanation) {
     </p>
     <Buttons/>
   </footer>
+}
+
+view Swearing() {
+  <h2 class="eyebrow">"The last word"</h2>
+  <p class="line">"“And that’s just how it happened.”"</p>
+  <p>
+    "Three pencils are down, and nobody can find a hole in it. Swear to it, and it’s next year’s record."
+  </p>
+  <button class="primary swear" on.click={evening.swear()}>"Swear it’s all true"</button>
 }
 
 view Buttons() {

@@ -1,0 +1,115 @@
+// A finished yarn, as the next morning's front page.
+import icons { Icon }
+import extra/zoomable { Zoomable }
+import widgets/toasts
+import ../evening
+import ../hall/prose { Prose }
+import ../picture/picture { Picture }
+import ../picture/shots { Shot }
+import ../rules/applause { applause, rank }
+import ../rules/measures { Measure, boasts }
+import ../rules/tale { Tale }
+import ../words/teller { chapter_title }
+import ../words/yarn { Chapter, chapters, plain_text }
+
+pub view Gazette(year: Int, yarn: Tale) {
+  live previous = evening.club.yarn_of(year - 1)
+
+  <main class="gazette paper">
+    <header>
+      <p class="masthead">"The Lake Perhaps Gazette"</p>
+      <p class="dateline">
+        <span>"Winter {year}"</span><span>"Every figure checked"</span><span>"Two cents"</span>
+      </p>
+      <h2 tabindex="-1" autofocus>{headline(yarn)}</h2>
+      <p class="standfirst">"Teller named " <b>{rank(applause(yarn))}</b> ". {standing(year)}"</p>
+    </header>
+    <Figures yarn={yarn} previous={@previous}/>
+    <Actions year={year} yarn={yarn}/>
+    <div class="chapters">
+      for chapter in chapters(yarn) {
+        <Story chapter={chapter} yarn={yarn} previous={@previous}/>
+      }
+    </div>
+  </main>
+}
+
+fn headline(yarn: Tale) -> Text {
+  "{yarn.size(:fish)}-Foot Pike Hauled {yarn.size(:road).with_noun("Mile", "Miles")} to Supper"
+}
+
+fn standing(year: Int) -> Text {
+  verb = if year + 1 == evening.club.year() { "is" } else { "was" }
+  "This {verb} the local record for {year + 1}."
+}
+
+view Figures(yarn: Tale, previous: Tale?) {
+  <dl class="figures">
+    for boast in boasts {
+      <Figure
+        label={boast.label}
+        shown={boast.show(yarn.size(boast))}
+        change={previous.map(it => yarn.size(boast) - it.size(boast))}
+      />
+    }
+    <Figure
+      label="applause"
+      shown={applause(yarn).with_commas()}
+      change={previous.map(it => applause(yarn) - applause(it))}
+    />
+  </dl>
+}
+
+view Figure(label: Str, shown: Str, change: Int?) {
+  <div>
+    <dt>{label}</dt>
+    <dd class="figure">{shown}</dd>
+    match change {
+      some(0) => <dd class="change">"same as last year"</dd>
+      some(more) if more > 0 => <dd class="change up">"up {more.with_commas()} on last year"</dd>
+      some(less) => <dd class="change">"down {(-less).with_commas()} on last year"</dd>
+      none => {}
+    }
+  </div>
+}
+
+view Actions(year: Int, yarn: Tale) {
+  action copy_yarn() {
+    skip if running
+
+    if await Clipboard.write("{headline(yarn)} ({year})\n\n{plain_text(yarn)}") {
+      toasts.show("The yarn is copied. Go and tell someone.", kind: :success)
+    } else {
+      toasts.show("This browser wouldn’t copy it.", kind: :error)
+    }
+  }
+
+  <div class="actions">
+    <button on.click={copy_yarn()}><Icon name={icons.clipboard}/>"Copy the yarn"</button>
+    <button class="primary" on.click={evening.return_to_hall()}>
+      "On to the contest of {evening.club.year()}"
+    </button>
+  </div>
+}
+
+// A chapter's plate shows its boast, and whichever of the things nearby were given a size.
+fn plate(boast: Measure, yarn: Tale) -> Shot {
+  nearby: List<Measure> = match boast {
+    :fish => [:boat, :pine]
+    :snow => [:ox, :barn]
+    :board => [:pan, :stack]
+    else => []
+  }
+
+  Shot { ..Shot.of(boast), subjects: nearby.filter(it => yarn.stated(it) is not none) + [boast] }
+}
+
+view Story(chapter: Chapter, yarn: Tale, previous: Tale?) {
+  <article>
+    <Zoomable class="plate" label={chapter_title(chapter.boast)}>
+      <Picture tale={yarn} shot={plate(chapter.boast, yarn)} record={previous}/>
+    </Zoomable>
+    <h3>{chapter_title(chapter.boast)}</h3>
+    <Prose chapter={chapter}/>
+  </article>
+}

@@ -1,0 +1,53 @@
+import test_tabs { css, open_tab }
+import ../helpers { say, shown, tell_small_tale }
+
+with test_tabs
+
+test "a sworn yarn makes the front page, and is compared with last year's" {
+  tab = open_tab("/")
+  tell_small_tale(tab)
+  expect shown(tab, ".gazette h2") == "8-Foot Pike Hauled 3 Miles to Supper"
+  expect shown(tab, ".standfirst")
+    == "Teller named Honest to a Fault. This is the local record for 1909."
+  expect shown(tab, ".figure") == "8 ft | 5 ft | 3 mi | 45 ft | 212"
+  expect tab.texts(css(".change")) == [
+    "down 1 on last year",
+    "up 1 on last year",
+    "same as last year",
+    "up 25 on last year",
+    "up 20 on last year",
+  ]
+  expect shown(tab, ".gauge")
+    == "fish 8 ft | snow 5 ft | road home 3 mi | frying pan 10 ft | supper table 45 ft"
+}
+
+test "the yarn is next year's record, on the tape, in the lake and on the banner" {
+  tab = open_tab("/")
+  expect shown(tab, ".record") == "record 9" and tab.is_visible("the record, 9 ft")
+  tell_small_tale(tab)
+  tab.click("On to the contest of 1909")
+  expect shown(tab, ".record") == "record 8" and tab.is_visible("the record, 8 ft")
+  expect shown(tab, "#applause, #to-beat") == "0 | 212"
+  tab.reload()
+  expect tab.is_visible("The Lake Perhaps Liars’ Contest of 1909")
+}
+
+test "a yarn can't be sworn to while a challenge stands" {
+  tab = open_tab("/")
+  for size in [3, 1, 1, 14] { say(tab, size) }
+
+  expect not tab.is_visible("Swear it’s all true")
+  tab.click("Take back the 14 ft supper table")
+  say(tab, 13)
+  tab.double_click("Swear it’s all true")
+  expect tab.is_visible("On to the contest of 1909")
+}
+
+test "the yarn can be copied" {
+  tab = open_tab("/")
+  tell_small_tale(tab)
+  tab.click("Copy the yarn")
+  copied = tab.copied() else ""
+  expect copied.starts_with("8-Foot Pike Hauled 3 Miles to Supper (1908)\n\nThe Catch\nI hooked")
+  expect copied.ends_with("the supper table ran 45 ft, with a guest to every foot.")
+}
