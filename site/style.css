@@ -42,6 +42,10 @@ p, h1, h2, h3, dl, ul, ol { margin-block: 0 }
 .scores dd { margin: 0; font-size: 1.6rem; font-weight: 700; line-height: 1.1 }
 #applause { color: var(--tape) }
 
+.tools { display: flex; gap: 0.4rem }
+.tools button { display: flex; align-items: center; gap: 0.4rem; padding: 0.4rem 0.7rem; border: 1px solid #d9c29a55; border-radius: 8px; color: var(--paper); white-space: nowrap }
+.tools button:hover:enabled { background: #fff2 }
+
 .contest {
   display: grid;
   grid-template: "stage bench" auto "lectern bench" 1fr "yarn ledger" auto / minmax(0, 1fr) 25rem;

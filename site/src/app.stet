@@ -1,12 +1,18 @@
+import icons { Icon }
+import widgets/dialog
 import widgets/toasts
 import ./evening
 import ./gazette/gazette { Gazette }
+import ./gazette/record_book { RecordBook }
 import ./hall/bench { Bench }
 import ./hall/lectern { Lectern }
 import ./hall/minutes { Ledger, YarnSoFar }
 import ./picture/picture { Picture }
 import ./picture/shots { Shot }
 import ./rules/applause { applause }
+
+// Starting over is the one way to lose a stated measurement without retracting it.
+claim before evening.start_over() { dialog.confirm returned true }
 
 view Page() {
   <div class="light hall">
@@ -16,6 +22,7 @@ view Page() {
     } else {
       <Contest/>
     }
+    <dialog.ConfirmDialog/>
     <toasts.ToastList/>
   </div>
 }
@@ -38,13 +45,48 @@ view Banner() {
       <h1>"It Was " <em>"This"</em> " Big"</h1>
       <p>"The Lake Perhaps Liars’ Contest of {evening.club.year()}"</p>
     </hgroup>
-    <dl class="scores">
-      <div><dt>"Applause"</dt><dd id="applause">{applause(evening.tale).with_commas()}</dd></div>
-      <div>
-        <dt>"Last year"</dt><dd id="to-beat">{applause(evening.club.record()).with_commas()}</dd>
-      </div>
-    </dl>
+    if evening.open_year is none { <Scores/> }
+    <Tools/>
   </header>
+}
+
+view Scores() {
+  <dl class="scores">
+    <div><dt>"Applause"</dt><dd id="applause">{applause(evening.tale).with_commas()}</dd></div>
+    <div>
+      <dt>"Last year"</dt><dd id="to-beat">{applause(evening.club.record()).with_commas()}</dd>
+    </div>
+  </dl>
+}
+
+view Tools() {
+  var is_book_open = false
+
+  action ask_to_start_over() {
+    skip if running
+
+    if await dialog.confirm(
+      "Start this tale over?",
+      detail: "The room will forget all that you’ve said tonight. The record book stays.",
+      accept: "Throw it away",
+      decline: "Keep telling it",
+      is_destructive: true,
+    ) {
+      evening.start_over()
+    }
+  }
+
+  <div class="tools">
+    <button class="plain" on.click={@is_book_open = true}>
+      <Icon name={icons.book_open}/><span>"Record book"</span>
+    </button>
+    if evening.open_year is none {
+      <button class="plain" disabled={evening.tale.moves.is_empty()} on.click={ask_to_start_over()}>
+        <Icon name={icons.rotate_ccw}/><span>"Start over"</span>
+      </button>
+    }
+  </div>
+  if @is_book_open { <RecordBook on.close={@is_book_open = false}/> }
 }
 
 view Stage() {

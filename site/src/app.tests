@@ -1,5 +1,5 @@
 import test_tabs { css, open_tab, wait }
-import ./helpers { pull_to, reading, say, shown, tape }
+import ./helpers { pull_to, reading, say, shown, tape, tell_small_tale }
 
 with test_tabs
 
@@ -80,4 +80,18 @@ test "the camera backs away until the whole fish shows, at the teller's scale" {
   teller = tab.bounding_box(css(".measured.teller"))
   expect (fish.width / teller.height).is_near(7.5, 0.1)
   expect fish.width < tab.bounding_box(css(".picture")).width
+}
+
+test "starting over asks first, and keeps the records" {
+  tab = open_tab("/")
+  tell_small_tale(tab)
+  tab.click("On to the contest of 1909")
+  say(tab, 20)
+  tab.click("Start over")
+  tab.click("Keep telling it")
+  expect shown(tab, "#applause") == "255"
+  tab.click("Stretch the boat")
+  tab.click("Start over")
+  tab.click("Throw it away")
+  expect shown(tab, "#applause, #to-beat") == "0 | 212" and shown(tab, ".gauge") == "fish 3 ft"
 }

@@ -60,6 +60,11 @@ pub fn speak() {
   if @can_speak and @saved.change(it => it.play(move)) { put_down() }
 }
 
+pub fn start_over() {
+  @saved.change(it => it.start_over())
+  put_down()
+}
+
 // The year whose yarn is being read, in place of the contest.
 pub var open_year: Int? = none
 

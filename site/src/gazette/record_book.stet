@@ -1,0 +1,70 @@
+// The club's book of every year's yarn.
+import fields
+import extra/data_table
+import widgets/dialog
+import ../evening
+import ../rules/applause { applause }
+import ../rules/club { Club, founding_year }
+
+pub data Entry { year: Int, fish: Int, snow: Int, road: Int, board: Int, applause: Int }
+
+pub Entry is fields.Fields
+
+// The newest is first.
+fn entries(club: Club) -> List<Entry> {
+  var found = List<Entry>()
+  for year in reverse founding_year..club.year() {
+    yarn = club.yarn_of(year) else panic("every past year has a yarn")
+    found.push(Entry {
+      year,
+      fish: yarn.size(:fish),
+      snow: yarn.size(:snow),
+      road: yarn.size(:road),
+      board: yarn.size(:board),
+      applause: applause(yarn),
+    })
+  }
+
+  found
+}
+
+pub view RecordBook(on.close) {
+  live columns = [
+    data_table.column("year", "Year"),
+    data_table.column("fish", "Fish, ft", numeric: true),
+    data_table.column("snow", "Snow, ft", numeric: true),
+    data_table.column("road", "Road, mi", numeric: true),
+    data_table.column("board", "Table, ft", numeric: true),
+    data_table.column("applause", "Applause", numeric: true),
+  ]
+  live table =
+    data_table.table(entries(evening.club), entry => "{entry.year}", @columns, is_paged: false)
+
+  fn open(year: Int) {
+    evening.read_yarn(year)
+    on.close()
+  }
+
+  <dialog.Dialog class="record-book" aria-label="The record book" on.close={on.close()}>
+    <header>
+      <h2>"The record book"</h2>
+      <button on.click={on.close()}>"Close"</button>
+    </header>
+    <p>"Each year’s yarn is the record until the next is sworn to. Pick a year to read it."</p>
+    <data_table.Table table={@table} label="Yarns" style.max-height="60vh">
+      view cell(entry, field) {
+        if field == "year" {
+          <button
+            class="link"
+            aria-label="Read the yarn of {entry.year}"
+            on.click={open(entry.year)}
+          >
+            "{entry.year}"
+          </button>
+        } else {
+          "{@table.cell_text(entry, field)}"
+        }
+      }
+    </data_table.Table>
+  </dialog.Dialog>
+}

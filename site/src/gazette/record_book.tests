@@ -1,0 +1,25 @@
+import test_tabs { css, open_tab }
+import ../helpers { say, shown, tell_small_tale }
+
+with test_tabs
+
+test "the book lists every year, newest first" {
+  tab = open_tab("/")
+  tell_small_tale(tab)
+  tab.click("Record book")
+  expect tab.texts(css("dialog tbody td"))
+    == ["1908", "8", "5", "3", "45", "212", "1907", "9", "4", "3", "20", "192"]
+  tab.click("Read the yarn of 1907")
+  expect shown(tab, ".gazette h2") == "9-Foot Pike Hauled 3 Miles to Supper"
+  expect tab.has_text(css(".standfirst"), "This was the local record for 1908.")
+  expect tab.count(css(".change")) == 0
+}
+
+test "reading an old yarn leaves the one that's being told as it was" {
+  tab = open_tab("/")
+  say(tab, 20)
+  tab.click("Record book")
+  tab.click("Read the yarn of 1907")
+  tab.click("On to the contest of 1908")
+  expect shown(tab, "#applause") == "255" and shown(tab, ".speech h2") == "Gus objects"
+}
