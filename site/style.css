@@ -57,3 +57,8 @@ p, h1, h2, h3, dl, ul, ol { margin-block: 0 }
 
 dialog { color: var(--ink); background: var(--paper) }
 dialog > header { display: flex; align-items: center; justify-content: space-between; gap: 1rem }
+
+/* In one column, the picture stays in view while the tape is pulled. */
+@media (width < 62rem) {
+  .contest { grid-template: "stage" "bench" "lectern" "ledger" "yarn" / minmax(0, 1fr); max-width: 44rem; margin-inline: auto }
+}

@@ -7,8 +7,7 @@ import ./gazette/record_book { RecordBook }
 import ./hall/bench { Bench }
 import ./hall/lectern { Lectern }
 import ./hall/minutes { Ledger, YarnSoFar }
-import ./picture/picture { Picture }
-import ./picture/shots { Shot }
+import ./hall/stage { Stage }
 import ./rules/applause { applause }
 
 // Starting over is the one way to lose a stated measurement without retracting it.
@@ -87,17 +86,4 @@ view Tools() {
     }
   </div>
   if @is_book_open { <RecordBook on.close={@is_book_open = false}/> }
-}
-
-view Stage() {
-  live objection = evening.challenged?.objection
-  live shot = match (evening.on_tape, @objection) {
-    (some(measure), _) => Shot.of_pull(measure, @objection)
-    (none, some(raised)) => Shot.of_objection(raised)
-    (none, none) => Shot.of_objection(:helpings)
-  }
-
-  <div class="stage">
-    <Picture tale={evening.imagined} shot={@shot} record={evening.club.record()}/>
-  </div>
 }

@@ -95,3 +95,15 @@ test "starting over asks first, and keeps the records" {
   tab.click("Throw it away")
   expect shown(tab, "#applause, #to-beat") == "0 | 212" and shown(tab, ".gauge") == "fish 3 ft"
 }
+
+test "the room gets louder with the claim, and goes quiet at a retraction" {
+  tab = open_tab("/")
+  expect shown(tab, ".noise") == "Somebody coughs." and tab.count(css(".cheering")) == 0
+  pull_to(tab, 27)
+  expect shown(tab, ".noise") == "Whoops and whistles!" and tab.count(css(".cheering")) == 14
+  say(tab, 100)
+  expect shown(tab, ".noise") == "The roof is coming off!" and tab.count(css(".cheering")) == 26
+  tab.click("Retract the fish")
+  say(tab, 99)
+  expect shown(tab, ".noise") == "Somebody coughs."
+}
