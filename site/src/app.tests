@@ -72,16 +72,6 @@ test "a number that was pulled for the fish isn't used for the snow, when anothe
   expect shown(first, ".gauge") == "snow 1 ft" and first.is_disabled("Say it")
 }
 
-test "the camera backs away until the whole fish shows, at the teller's scale" {
-  tab = open_tab("/")
-  pull_to(tab, 45)
-  wait(2s)
-  fish = tab.bounding_box(css(".measured.fish"))
-  teller = tab.bounding_box(css(".measured.teller"))
-  expect (fish.width / teller.height).is_near(7.5, 0.1)
-  expect fish.width < tab.bounding_box(css(".picture")).width
-}
-
 test "starting over asks first, and keeps the records" {
   tab = open_tab("/")
   tell_small_tale(tab)

@@ -18,7 +18,7 @@ test "a sworn yarn makes the front page, and is compared with last year's" {
     "up 20 on last year",
   ]
   expect shown(tab, ".gauge")
-    == "fish 8 ft | snow 5 ft | road home 3 mi | frying pan 10 ft | supper table 45 ft"
+    == "fish 8 ft | snow 5 ft | road 3 mi | frying pan 10 ft | supper table 45 ft"
 }
 
 test "the yarn is next year's record, on the tape, in the lake and on the banner" {

@@ -1,4 +1,5 @@
-// The sky, the woods, the mountains, the snow and the lake. All but the sun are drawn in feet.
+// The sky, the woods, the mountains, the snow and the lake. All but the sun and the falling
+// flakes are drawn in feet.
 import ./camera { Camera, feet_in_a_mile }
 import ./drawings { Mountain }
 import ./scene { Scene }
@@ -62,19 +63,54 @@ fn woods(camera: Camera) -> Text {
 
 pub view Woods(camera: Camera) { <path d={woods(camera)} fill="#b0cdc2"/> }
 
-// The snow is drawn cut away, once behind the things in it and once thinly in front.
-pub view Snow(scene: Scene, is_popcorn: Bool, is_in_front: Bool) {
-  live depth = scene.snow.size
-  live slope = min(@depth / 2.0, 4.0)
+// The snow from the ground up to a share of its depth.
+fn snowbank(scene: Scene, share: F64) -> Text {
+  depth = scene.snow.size * share
+  slope = min(depth / 2.0, 4.0)
+  "M {scene.shore} 0 q 0 {-depth} {slope} {-depth} H {scene.snow_end + 3.0 - slope} q {slope} 0 {slope} {depth} Z"
+}
+
+// The snow is cut away to show what's in it. It gets darker farther down, and whatever is packed
+// under the ox's feet is darker still.
+pub view Snow(scene: Scene, is_popcorn: Bool) {
+  live shade: Literal = if is_popcorn { "#e8b64a" } else { "#7fa3cf" }
 
   <path
-    class.measured={not is_in_front}
-    class="snow"
-    class.popcorn={is_popcorn}
-    d="M {scene.shore} 0 q 0 {-@depth} {@slope} {-@depth} H {scene.snow_end + 3.0 - @slope} q {@slope} 0 {@slope} {@depth} Z"
-    fill={if is_popcorn { "#fff0b8" } else { "#f1f6fc" }}
-    opacity={if is_in_front { 0.2 } else { 1.0 }}
+    class="measured snow"
+    d={snowbank(scene, 1.0)}
+    fill={if is_popcorn { "#fff6d2" } else { "#ffffff" }}
   />
+  for layer in 1..=5 {
+    <path d={snowbank(scene, 1.1 - F64(layer) * 0.2)} fill={@shade} opacity="0.09"/>
+  }
+  if scene.ox.y > 0.0 {
+    <path
+      class="crust"
+      d={snowbank(scene, scene.ox.y / scene.snow.size)}
+      fill={@shade}
+      opacity="0.45"
+    />
+  }
+}
+
+// A thin layer of snow in front of things, which makes them look buried.
+pub view Veil(scene: Scene) {
+  <path d={snowbank(scene, 1.0)} fill="#ffffff" opacity="0.18"/>
+}
+
+// The flakes are close to the eye, so they have no size in feet. There are two screens of them, one
+// above the other, and the style sheet slides them down by one.
+pub view Snowfall(is_popcorn: Bool) {
+  <g class="snowfall" fill={if is_popcorn { "#ffe9a0" } else { "#ffffff" }}>
+    for flake in 0..90 {
+      seed = flake % 45
+      <circle
+        cx={seed * seed * 37 % 997}
+        cy={seed * 211 % 500 - flake / 45 * 500}
+        r={if is_popcorn { 3 + seed % 3 } else { 1 + seed % 3 }}
+      />
+    }
+  </g>
 }
 
 // The water is drawn over the boat, and lets it show through.
@@ -86,6 +122,15 @@ pub view Ground(camera: Camera, shore: F64) {
 
   <path d="{@bank} H {min(@left, shore - @depth)} V 0 Z" fill="#1f6474" opacity="0.86"/>
   <path d="{@bank} H {@right} V 0 Z" fill="#54463f"/>
+  for band in 1..=3 {
+    <rect
+      x={@left}
+      y={F64(band * band) * 18.0 / camera.scale()}
+      width={@right - @left}
+      height={@depth}
+      opacity="0.07"
+    />
+  }
   <path d="M {@left} 0 H {shore}" stroke="#d8f1ec" stroke-width={3.0 / camera.scale()}/>
   <rect x={shore} width={@right - shore} height={7.0 / camera.scale()} fill="#dfe8ee"/>
 }

@@ -4,7 +4,7 @@ import ./camera { Camera, picture_height, picture_width }
 import ./drawings { Barn, Boat, Ox, Pan, Pine, Sled, Teller }
 import ./fish { Fish, RecordFish }
 import ./labels { Gauge, Note, PeakNames, Pointer, ScaleBar }
-import ./landscape { Ground, Mountains, Snow, Sun, Woods }
+import ./landscape { Ground, Mountains, Snow, Snowfall, Sun, Veil, Woods }
 import ./scene { Scene, Spot, is_curled, lay_out }
 import ./shots { Shot }
 import ./supper { Stack, SupperTable }
@@ -43,6 +43,7 @@ pub view Picture(tale: Tale, shot: Shot, record: Tale? = none) {
       <World tale={tale} shot={shot} scene={@scene} camera={@camera}/>
       <Labels tale={tale} shot={shot} scene={@scene} camera={@camera}/>
     </g>
+    if shot.place is :barnyard | :trail { <Snowfall is_popcorn={tale.has_accepted(:popcorn)}/> }
     <ScaleBar camera={@camera}/>
   </svg>
 }
@@ -54,14 +55,12 @@ fn describe(tale: Tale, shot: Shot) -> Text {
 
 // Everything in here is in feet, under the one transform that scales it.
 view World(tale: Tale, shot: Shot, scene: Scene, camera: Camera) {
-  live is_popcorn = tale.has_accepted(:popcorn)
-
   <g transform="translate({camera.x(0.0)} {camera.y(0.0)}) scale({camera.scale()})">
     <Mountains/>
     <Woods camera={camera}/>
-    <Snow scene={scene} is_popcorn={@is_popcorn} is_in_front={false}/>
+    <Snow scene={scene} is_popcorn={tale.has_accepted(:popcorn)}/>
     <Cast tale={tale} scene={scene} shot={shot}/>
-    <Snow scene={scene} is_popcorn={@is_popcorn} is_in_front={true}/>
+    <Veil scene={scene}/>
     <Ground camera={camera} shore={scene.shore}/>
     if scene.record_fish is some(spot) { <Sized spot={spot}><RecordFish/></Sized> }
   </g>
@@ -81,12 +80,12 @@ view Cast(tale: Tale, scene: Scene, shot: Shot) {
   <Harness sled={scene.sled} ox={scene.ox}/>
   <Sized spot={scene.sled}><Sled/></Sized>
   <Sized spot={scene.ox}><Ox has_snowshoes={tale.has_accepted(:snowshoes)}/></Sized>
-  if tale.stated(:stack) is not none or shot.subjects.has(:stack) {
+  if shot.subjects.has(:stack) or (tale.stated(:stack) is not none and shot.place != :trail) {
     <g transform="translate({scene.stack.x} 0)">
       <Stack height={scene.stack.size} width={scene.pan.size} is_syruped={@is_syruped}/>
     </g>
   }
-  <Sized spot={scene.fish}>
+  <Sized spot={scene.fish()}>
     <Fish
       is_curled={is_curled(tale, shot.place)}
       is_hollow={tale.has_accepted(:hollow)}
@@ -99,7 +98,7 @@ view Cast(tale: Tale, scene: Scene, shot: Shot) {
       <SupperTable length={length} has_bears={tale.has_accepted(:bears)}/>
     </g>
   }
-  <Sized spot={scene.teller}><Teller is_lifting={shot.place == :lake}/></Sized>
+  <Sized spot={scene.teller()}><Teller is_lifting={shot.place == :lake}/></Sized>
   <Sized spot={scene.boat}><Boat is_green={@is_green}/></Sized>
 }
 
@@ -113,7 +112,7 @@ view Harness(sled: Spot, ox: Spot) {
 }
 
 view Labels(tale: Tale, shot: Shot, scene: Scene, camera: Camera) {
-  live teller = scene.teller
+  live teller = scene.teller()
 
   if shot.place == :county {
     <PeakNames camera={camera}/>

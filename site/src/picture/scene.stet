@@ -35,92 +35,96 @@ fn Spot.extent(self, across: F64, up: F64) -> Extent {
 }
 
 pub data Scene {
+  place: Place,
   shore: F64,
-  teller: Spot,
-  fish: Spot,
-  // How tall the fish stands, as a share of its length.
-  fish_height: F64,
-  record_fish: Spot?,
   boat: Spot,
+  record_fish: Spot?,
   pine: Spot,
   barn: Spot,
   sled: Spot,
   ox: Spot,
-  // The snow lies from the shore to `snow_end`. Its spot is where it's measured.
-  snow: Spot,
+  snow: Spot,  // This is where the snow is measured. It lies from the shore to `snow_end`.
   snow_end: F64,
   stack: Spot,
   pan: Spot,
   board: Spot,
   road: Spot,
+  fish_height: F64,  // How tall the fish stands, as a share of its length.
 }
 
 fn feet(tale: Tale, measure: Measure) -> F64 {
   F64(tale.size(measure) * if measure == :road { feet_in_a_mile } else { 1 })
 }
 
-// Sets aside the next `width` feet of ground, and returns the middle of it.
-fn take_room(edit edge: F64, width: F64) -> F64 {
+// Stands a thing on the next free ground past `edge`, and moves the edge past it.
+fn stand(edit edge: F64, size: F64, width: F64, y: F64 = 0.0) -> Spot {
   edge += gap + width
-  edge - width / 2.0
+  Spot { x: edge - width / 2.0, y, size }
 }
 
 pub fn lay_out(tale: Tale, record: Tale?, place: Place) -> Scene {
-  (fish, pan, ox) = (feet(tale, :fish), feet(tale, :pan), feet(tale, :ox))
-  record_fish = record.map(it => swimming(feet(it, :fish), feet(tale, :boat)))
+  (fish, ox_size, pan_size) = (feet(tale, :fish), feet(tale, :ox), feet(tale, :pan))
   boat = Spot { x: 0.0, y: -draft(tale), size: feet(tale, :boat) }
+  record_fish = record.map(it => swimming(feet(it, :fish), boat.size))
   shore = max(max(fish, boat.size), record_fish?.size else 0.0) / 2.0 + gap
+  road = Spot { x: shore + feet(tale, :road) / 2.0, size: feet(tale, :road) }
+  depth = F64(tale.stated(:snow) else 0)
 
   var edge = shore
-  pine = Spot { x: take_room(edit edge, feet(tale, :pine) * pine_spread), size: feet(tale, :pine) }
-  barn = Spot { x: take_room(edit edge, feet(tale, :barn) * barn_spread), size: feet(tale, :barn) }
-  barn_door = take_room(edit edge, gap)
-  crust = crust_height(tale)
-  sled = Spot { x: take_room(edit edge, fish), y: crust, size: fish }
-  team = Spot { x: take_room(edit edge, ox * ox_spread), y: crust, size: ox }
-  lead = take_room(edit edge, 0.0)
-  stack_x = take_room(edit edge, pan)
-  if place == :county { edge = shore + feet(tale, :road) }
-  snow_end = if place == :trail { edge } else { edge - pan - gap }
-  pan_x = take_room(edit edge, max(fish, pan * (1.0 + 2.0 * pan_handle)))
-  hearth = take_room(edit edge, 0.0) - gap / 2.0
-  board = Spot { x: take_room(edit edge, feet(tale, :board)), size: feet(tale, :board) }
+  pine = stand(edit edge, feet(tale, :pine), feet(tale, :pine) * pine_spread)
+  barn = stand(edit edge, feet(tale, :barn), feet(tale, :barn) * barn_spread)
+  yard_snow = stand(edit edge, depth, barn.size * 0.6)
+  sled = stand(edit edge, fish, fish, y: crust_height(tale))
+  ox = stand(edit edge, ox_size, ox_size * ox_spread, y: sled.y)
+  trail_snow = stand(edit edge, depth, gap + (fish + ox_size) * 0.3)
+  stack = stand(edit edge, feet(tale, :stack), pan_size)
+  if place == :county { edge = shore + road.size }
+  snow_end = if place == :trail { edge + 100.0 } else { edge - pan_size - gap }
+  if place == :trail { edge = snow_end }
+  pan = stand(edit edge, pan_size, max(fish, pan_size * (1.0 + 2.0 * pan_handle)) + gap)
+  board = stand(edit edge, feet(tale, :board), feet(tale, :board))
 
-  deck = boat.y + boat.size * boat_side - 1.0
-  (teller_x, teller_y) = match place {
-    :lake => (0.0, deck)
-    :barnyard => (barn_door - gap, 0.0)
-    :trail | :county => (lead, crust)
-    :kitchen => (hearth, 0.0)
-  }
-
-  (fish_x, fish_y) = match place {
-    :lake => (0.0, deck + teller_height)
-    :barnyard | :trail | :county => (sled.x, crust + fish * sled_height)
-    :kitchen => (pan_x, pan * pan_rim * 0.85)
-  }
-
+  snow = if place == :barnyard { yard_snow } else { trail_snow }
   Scene {
+    place,
     shore,
-    teller: Spot { x: teller_x, y: teller_y, size: teller_height },
-    fish: Spot { x: fish_x, y: fish_y, size: fish },
-    fish_height: fish_height(tale, place),
-    record_fish,
     boat,
+    record_fish,
     pine,
     barn,
     sled,
-    ox: team,
-    snow: Spot {
-      x: if place == :barnyard { barn_door } else { lead + gap / 2.0 },
-      size: F64(tale.stated(:snow) else 0),
-    },
+    ox,
+    snow,
     snow_end,
-    stack: Spot { x: stack_x, size: feet(tale, :stack) },
-    pan: Spot { x: pan_x, size: pan },
+    stack,
+    pan,
     board,
-    road: Spot { x: shore + feet(tale, :road) / 2.0, size: feet(tale, :road) },
+    road,
+    fish_height: fish_height(tale, place),
   }
+}
+
+// The teller goes wherever the talk is, so there's always someone to compare things with.
+pub fn Scene.teller(self) -> Spot {
+  (x, y) = match @place {
+    :lake => (@boat.x, @boat.y + @boat.size * boat_side - 1.0)
+    :barnyard => (@barn.x + @barn.size * barn_spread / 2.0 + gap / 2.0, 0.0)
+    :trail | :county => (@ox.x + @ox.size * ox_spread / 2.0 + gap * 0.75, @ox.y)
+    :kitchen => (@board.x - @board.size / 2.0 - gap, 0.0)
+  }
+
+  Spot { x, y, size: teller_height }
+}
+
+// The fish is held overhead, lies on the sled or is in the pan.
+pub fn Scene.fish(self) -> Spot {
+  (x, y) = match @place {
+    :lake => (@boat.x, @teller().y + teller_height)
+    :barnyard | :trail | :county => (@sled.x, @sled.y + @sled.size * sled_height)
+    :kitchen => (@pan.x, @pan.size * pan_rim * 0.85)
+  }
+
+  Spot { x, y, size: @sled.size }
 }
 
 // The record fish swims just under the keel.
@@ -149,7 +153,7 @@ fn fish_height(tale: Tale, place: Place) -> F64 {
 
 pub fn Scene.extent(self, measure: Measure) -> Extent {
   match measure {
-    :fish => @fish.extent(1.0, @fish_height)
+    :fish => @fish().extent(1.0, @fish_height)
     :snow => @snow.extent(0.0, 1.0)
     :road => @road.extent(1.0, 0.0)
     :board => Extent { ..@board.extent(1.0, 0.0), top: teller_height }
@@ -176,7 +180,7 @@ table setting(place: Place) -> List<Measure> {
 }
 
 pub fn Scene.camera(self, shot: Shot) -> Camera {
-  var subject = @teller.extent(0.7, 1.0)
+  var subject = @teller().extent(0.7, 1.0)
   for measure in setting(shot.place) + shot.subjects { subject = subject.joined(@extent(measure)) }
 
   if shot.place == :lake and @record_fish is some(fish) {

@@ -7,7 +7,7 @@ import json { Json }
 pub table Measure | label: Str       | unit: Str | least: Int | most: Int | delight: Int {
   fish            | "fish"           | "ft"      | 3          | 100       | 15
   snow            | "snow"           | "ft"      | 1          | 60        | 10
-  road            | "road home"      | "mi"      | 1          | 40        | 20
+  road            | "road"           | "mi"      | 1          | 40        | 20
   board           | "supper table"   | "ft"      | 2          | 400       | 1
   boat            | "boat"           | "ft"      | 12         | 250       | 1
   pine            | "pine"           | "ft"      | 40         | 250       | 1
