@@ -25,8 +25,12 @@ body {
     var(--wood);
 }
 
-.hall { max-width: 80rem; min-height: 100dvh; margin-inline: auto; padding: 0.6rem 1.25rem 2rem; color: var(--paper); background: none }
+/* The hall is only as wide as lets the picture and the tape share a short window. */
+.hall { max-width: clamp(63rem, (100dvh - 20.5rem) * 1.77 + 29rem, 92rem); min-height: 100dvh; margin-inline: auto; padding: 0.6rem 1.25rem 2rem; color: var(--paper); background: none }
 p, h1, h2, h3, dl, ul, ol { margin-block: 0 }
+
+/* The look's controls and tables take their colors from the paper. */
+.paper, dialog { --background: var(--paper); --card: var(--paper); --secondary: #e9dbb8; --muted: #efe3c4; --accent: #e9dbb8; --border: var(--rule) }
 
 .paper { padding: 1rem 1.25rem; border-radius: 10px; color: var(--ink); background: var(--paper); box-shadow: 0 4px 14px #0006 }
 .eyebrow { color: var(--red); font-size: 0.8rem; font-weight: 700; letter-spacing: 0.09em; text-transform: uppercase }
@@ -34,8 +38,8 @@ p, h1, h2, h3, dl, ul, ol { margin-block: 0 }
 .banner { display: flex; flex-wrap: wrap; align-items: center; gap: 0.4rem 1.5rem; margin-bottom: 0.7rem }
 .banner hgroup { flex: 1 1 auto }
 .banner h1 { font-size: 2rem; font-weight: 700; line-height: 1.1 }
-.banner h1 em { padding: 0 0.2em 0 0.45em; color: var(--ink); background: var(--tape); letter-spacing: 0.3em; font-style: normal }
-.banner p { margin: 0; color: var(--lamplight); font-style: italic }
+.banner h1 em { border-right: 5px solid #9a9a9a; border-radius: 2px; padding: 0 0.2em 0 0.45em; color: var(--ink); background: var(--tape); letter-spacing: 0.3em; font-style: normal }
+.banner hgroup p { margin: 0; color: var(--lamplight); font-style: italic }
 
 .scores { display: flex; gap: 1.5rem; text-align: center }
 .scores dt { color: var(--lamplight); font-size: 0.75rem; letter-spacing: 0.09em; text-transform: uppercase }
@@ -48,17 +52,42 @@ p, h1, h2, h3, dl, ul, ol { margin-block: 0 }
 
 .contest {
   display: grid;
-  grid-template: "stage bench" auto "lectern bench" 1fr "yarn ledger" auto / minmax(0, 1fr) 25rem;
+  grid-template: "stage side" auto "lectern side" auto "yarn side" 1fr / minmax(0, 1fr) 25rem;
   align-items: start;
   gap: 0.75rem 1.25rem;
 }
 .stage { grid-area: stage; overflow: hidden; border: 5px solid #7a4a28; border-radius: 10px; box-shadow: 0 4px 14px #0006 }
 .lectern { grid-area: lectern }
+.yarn { grid-area: yarn }
+.sidelines { grid-area: side; display: grid; gap: 0.75rem }
 
 dialog { color: var(--ink); background: var(--paper) }
 dialog > header { display: flex; align-items: center; justify-content: space-between; gap: 1rem }
 
-/* In one column, the picture stays in view while the tape is pulled. */
+/* In one column, the question comes just before the answers, and the slate after them. */
 @media (width < 62rem) {
-  .contest { grid-template: "stage" "bench" "lectern" "ledger" "yarn" / minmax(0, 1fr); max-width: 44rem; margin-inline: auto }
+  .contest { display: flex; flex-direction: column; align-items: stretch; gap: 0.6rem; max-width: 40rem; margin-inline: auto }
+  .sidelines { display: contents }
+  .lectern { order: 1 }
+  .ledger, .yarn { order: 3 }
+}
+
+@media (width < 40rem) {
+  .hall { padding-inline: 0.6rem }
+  .paper { padding: 0.75rem 0.9rem }
+  .banner { gap: 0.2rem 0.6rem; margin-bottom: 0.5rem }
+  .banner h1 { font-size: 1.35rem }
+  .banner hgroup { flex-basis: 12rem }
+  .banner hgroup p { font-size: 0.75rem }
+  .scores { order: 1; justify-content: center; width: 100% }
+  .scores div { display: flex; align-items: baseline; gap: 0.4rem }
+  .scores dd { font-size: 1.15rem }
+  .tools span { position: absolute; width: 1px; overflow: hidden; clip-path: inset(50%) }
+  .tools button { padding: 0.6rem }
+}
+
+/* On a phone the picture stays in view while the tape is pulled. */
+@media (width < 40rem) and (height > 40rem) {
+  .stage { position: sticky; top: 0; z-index: 2 }
+  html { scroll-padding-top: 60vw }
 }

@@ -27,14 +27,16 @@ view Page() {
 }
 
 view Contest() {
+  live has_begun = not evening.tale.moves.is_empty()
+
   <main class="contest">
     <Stage/>
-    <Bench/>
     <Lectern/>
-    if not evening.tale.moves.is_empty() {
-      <Ledger/>
-      <YarnSoFar/>
-    }
+    <div class="sidelines">
+      <Bench/>
+      if @has_begun { <Ledger/> }
+    </div>
+    if @has_begun { <YarnSoFar/> }
   </main>
 }
 

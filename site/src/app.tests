@@ -97,3 +97,23 @@ test "the room gets louder with the claim, and goes quiet at a retraction" {
   say(tab, 99)
   expect shown(tab, ".noise") == "Somebody coughs."
 }
+
+test "the hall and the front page fit a phone" {
+  tab = open_tab("/")
+  tab.resize(360, 740)
+  say(tab, 100)
+  expect not tab.overflows_horizontally(css("html"))
+  tab.click("Take back the 100 ft fish")
+  tab.press("end")
+  expect not tab.overflows_horizontally(css("html"))
+  tab.click("Record book")
+  tab.click("Read the yarn of 1907")
+  expect not tab.overflows_horizontally(css("html"))
+}
+
+test "the tape and its button show without scrolling on a small laptop" {
+  tab = open_tab("/")
+  tab.resize(1366, 660)
+  button = tab.bounding_box("Say it")
+  expect button.y + button.height <= 660.0
+}

@@ -57,7 +57,11 @@ pub fn put_down() {
 
 pub fn speak() {
   move = @draft else return
-  if @can_speak and @saved.change(it => it.play(move)) { put_down() }
+  if not @can_speak or not @saved.change(it => it.play(move)) { return }
+  put_down()
+
+  // On a small screen, the listeners may have been scrolled out of sight.
+  Window.scroll_into_view("seats")
 }
 
 pub fn start_over() {

@@ -18,4 +18,9 @@ dd { margin: 0 }
 
 .chapters { display: grid; grid-template-columns: repeat(auto-fit, minmax(min(26rem, 100%), 1fr)); gap: 1.5rem 2rem }
 .plate { overflow: hidden; border: 2px solid var(--ink); border-radius: 0 }
+.plate :global(.zoomable-buttons) { inset: 0.4rem 0.4rem auto auto; opacity: 0.75 }
 h3 { margin-top: 0.5rem; font-size: 1.3rem; font-weight: 700 }
+
+@media (width < 40rem) {
+  .dateline :nth-child(2) { display: none }
+}

@@ -1,2 +1,2 @@
-.record-book { width: min(46rem, 100% - 2rem); max-width: none }
+.record-book { width: min(48rem, 100% - 2rem); max-width: none }
 p { margin-block: 0.5rem; color: var(--faded) }

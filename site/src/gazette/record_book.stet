@@ -30,12 +30,12 @@ fn entries(club: Club) -> List<Entry> {
 
 pub view RecordBook(on.close) {
   live columns = [
-    data_table.column("year", "Year"),
-    data_table.column("fish", "Fish, ft", numeric: true),
-    data_table.column("snow", "Snow, ft", numeric: true),
-    data_table.column("road", "Road, mi", numeric: true),
-    data_table.column("board", "Table, ft", numeric: true),
-    data_table.column("applause", "Applause", numeric: true),
+    data_table.column("year", "Year", width: 80),
+    data_table.column("fish", "Fish, ft", width: 110, numeric: true),
+    data_table.column("snow", "Snow, ft", width: 110, numeric: true),
+    data_table.column("road", "Road, mi", width: 110, numeric: true),
+    data_table.column("board", "Table, ft", width: 110, numeric: true),
+    data_table.column("applause", "Applause", width: 110, numeric: true),
   ]
   live table =
     data_table.table(entries(evening.club), entry => "{entry.year}", @columns, is_paged: false)

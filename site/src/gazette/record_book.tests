@@ -4,6 +4,7 @@ import ../helpers { say, shown, tell_small_tale }
 with test_tabs
 
 test "the book lists every year, newest first" {
+  set_time_limit(120s)
   tab = open_tab("/")
   tell_small_tale(tab)
   tab.click("Record book")

@@ -2,7 +2,7 @@
 .answers > div { display: grid; gap: 0.4rem }
 h2 small { color: var(--faded); font-size: inherit; font-style: italic; font-weight: 400; letter-spacing: 0; text-transform: none }
 
-.answer { display: flex; align-items: center; gap: 0.5rem; padding: 0.45rem 0.7rem; border: 1.5px solid var(--rule); border-radius: 8px; background: #fffaee; line-height: 1.25; text-align: start; white-space: normal }
+.answer { display: flex; justify-content: start; align-items: center; gap: 0.5rem; padding: 0.45rem 0.7rem; border: 1.5px solid var(--rule); border-radius: 8px; background: #fffaee; line-height: 1.25; text-align: start; white-space: normal }
 .answer:hover { border-color: var(--ink) }
 .answer small { color: #2f5f8a; font-style: italic; white-space: nowrap }
 .stretch { padding-block: 0.9rem; border-color: #a47b0b; background: var(--tape); font-weight: 700 }

@@ -1,5 +1,6 @@
-.bench { grid-area: bench; display: grid; gap: 0.6rem }
+.bench { display: grid; gap: 0.6rem }
 .talk { display: grid; gap: 0.6rem }
+.talk:empty { margin-top: -0.6rem }
 
 .seats { display: grid; grid-template-columns: repeat(3, 1fr) }
 .seat { position: relative; display: grid; justify-items: center; gap: 0; color: var(--paper); line-height: 1.2 }
@@ -23,15 +24,22 @@
 .question { font-size: 1.1rem; line-height: 1.35 }
 
 .concession { order: 1; padding: 0.3rem 0.8rem; border-radius: 8px; color: #d9f2cc; background: #2c6b4566 }
-.lull { display: grid; order: 2; gap: 0.7rem; padding: 0.9rem 1.1rem; border: 1px solid #d9c29a44; border-radius: 10px; font-size: 1.1rem; line-height: 1.4 }
+.lull { display: grid; gap: 0.7rem; padding: 0.9rem 1.1rem; border: 1px solid #d9c29a44; border-radius: 10px; font-size: 1.1rem; line-height: 1.4 }
 .lull b { color: var(--tape) }
 
 .notebook[open] { display: grid; gap: 0.75rem }
 
 @keyframes arrive { from { opacity: 0; translate: 0 -6px } }
 
+@media (width < 62rem) {
+  .bench { display: contents }
+  .working-out, .lull { order: 2 }
+}
+
 @media (width < 40rem) {
-  .cameo { width: 3.5rem }
+  .seat small { display: none }
+  .seat b { font-size: 0.85rem }
+  .cameo { width: 3.2rem; margin-bottom: 0 }
   .flag { left: calc(50% + 1rem) }
   .question, .lull { font-size: 1rem }
 }

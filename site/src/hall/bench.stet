@@ -10,7 +10,7 @@ import ./slate { Slate }
 
 pub view Bench() {
   <section class="bench" aria-label="The listeners">
-    <div class="seats">
+    <div id="seats" class="seats">
       for listener in Listener.all { <Seat listener={listener}/> }
     </div>
     <div class="talk" aria-live="polite">
@@ -19,15 +19,15 @@ pub view Bench() {
       }
       if evening.challenged is some(sum) {
         <Question sum={sum} key={sum.objection}/>
-      } else {
-        <Lull/>
       }
     </div>
 
     // The slate follows the move that's being lined up, to show whether it would be enough.
     if evening.challenged is some(raised)
         and reckon(raised.objection, evening.imagined) is some(sum) {
-      <Slate sum={sum}/>
+      <div class="working-out"><Slate sum={sum}/></div>
+    } else {
+      <Lull/>
     }
   </section>
 }
@@ -85,7 +85,7 @@ view Lull() {
         ", or "
         <b>"retract"</b> "."
       </p>
-      <p>"They remember every word."</p>
+      <p>"Watch their faces as you pull. They remember every word."</p>
     } else {
       <p>"No objections so far. Pick a listener to look over their sums."</p>
     }

@@ -10,7 +10,7 @@ test "a challenge shows its arithmetic, and where each number came from" {
   expect shown(tab, ".question")
     .starts_with("“That’s 1,687 lb of fish, and a boat of 12 ft goes under past 432.")
   expect chalked(tab) == "15 × 15 × 15 ÷ 2 12 × 12 × 3"
-  expect shown(tab, ".total") == "The fish weighs 1,687 lb | The boat carries 432 lb"
+  expect shown(tab, ".total") == "The load aboard 1,687 lb | The boat carries 432 lb"
   expect tab.texts(css(".factor small")) == [
     "your fish", "your fish", "your fish", "as for a wet log", "usual boat", "usual boat",
     "boatwright’s rule",

@@ -11,5 +11,6 @@ footer { display: flex; flex-wrap: wrap; align-items: center; justify-content: e
 
 @media (width < 40rem) {
   /* There's room for the longest line, so that the tape stays put under a finger as the number grows. */
-  .line { min-height: 4.05em; font-size: 1.1rem }
+  .line:has(strong) { min-height: 4.05em }
+  .line { font-size: 1.1rem }
 }

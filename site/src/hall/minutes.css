@@ -1,5 +1,3 @@
-.yarn { grid-area: yarn }
-.ledger { grid-area: ledger }
 h3 { margin-top: 0.7rem; font-size: 1.1rem; font-weight: 700 }
 
 ul { padding: 0; list-style: none }

@@ -46,6 +46,12 @@
 .record { position: absolute; top: 0; translate: -50%; color: var(--faded); font-size: 0.8rem; font-style: italic; white-space: nowrap }
 .record::after { content: ""; position: absolute; top: 100%; left: 50%; height: 42px; border-left: 1.5px solid }
 
+@keyframes beckon { 10%, 30% { translate: 7px } 0%, 20%, 40% { translate: 0 } }
+
+@media (prefers-reduced-motion: no-preference) {
+  .track:not(:focus) .hook { animation: beckon 2.4s 1s 3 }
+}
+
 @media (width < 40rem) {
   .case { width: 44px }
   .mark { font-size: 0.65rem }

@@ -16,5 +16,5 @@ text { font-family: var(--font-sans); text-anchor: middle }
 
 /* The picture shrinks on a phone, and its words mustn't shrink with it. */
 @media (width < 40rem) {
-  .lettering { scale: 1.7 }
+  .lettering { scale: 1.5 }
 }

@@ -39,11 +39,11 @@ pub view Picture(tale: Tale, shot: Shot, record: Tale? = none) {
     aria-label={describe(tale, shot)}
   >
     <Sun is_frozen={tale.has_accepted(:cold)}/>
+    if shot.place is :barnyard | :trail { <Snowfall is_popcorn={tale.has_accepted(:popcorn)}/> }
     <g transform="rotate({if @is_downhill { 3 } else { 0 }} {picture_width / 2.0} {picture_height / 2.0})">
       <World tale={tale} shot={shot} scene={@scene} camera={@camera}/>
       <Labels tale={tale} shot={shot} scene={@scene} camera={@camera}/>
     </g>
-    if shot.place is :barnyard | :trail { <Snowfall is_popcorn={tale.has_accepted(:popcorn)}/> }
     <ScaleBar camera={@camera}/>
   </svg>
 }
@@ -121,7 +121,9 @@ view Labels(tale: Tale, shot: Shot, scene: Scene, camera: Camera) {
   } else if shot.place != :lake and @teller.size * camera.scale() < 32.0 {
     <Pointer x={camera.x(@teller.x)} y={camera.y(@teller.y + @teller.size)} words="me"/>
   }
-  if shot.place == :lake and scene.record_fish is some(fish) {
+  if shot.place == :lake
+      and scene.record_fish is some(fish)
+      and camera.y(fish.y) > camera.y(0.0) + 50.0 {
     <Note
       x={camera.x(fish.x)}
       y={camera.y(fish.y) + 24.0}

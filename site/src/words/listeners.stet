@@ -15,10 +15,11 @@ pub fn question(sum: Sum, tale: Tale) -> Text {
     :cargo => "That’s {need} lb of fish, and a boat of {boat} goes under past {have}. How come you’re not at the bottom of the lake?"
     :keel => "A keel is one piece of wood. You’d want a {need} ft log for that boat, and the tallest pine going is {pine}."
     :rings => "A pine of {pine} takes {need} years to grow. The whole county burned flat {have} years ago. We covered this in class."
-    :frying => "You’ve {need} ft of fish to lay flat, and a pan {pan} across. I won’t hear of cutting it. What did you fry it in?"
+    :frying => "That fish takes up {need} ft of pan, and the pan’s {pan} across. I won’t hear of cutting it. What did you fry it in?"
     :lard => "It takes {need} lb of lard to grease a pan of {pan}. There’s {have} lb in the county, and I know where all of it is."
     :hauling => "That’s {need} lb to drag through the snow, and an ox of {ox} can pull {have}. How did you get the thing home?"
-    :wading => "An ox of {ox}, wading through {need} ft of snow. Would you tell the class how she was breathing?"
+    :wading =>
+      "An ox of {ox}, sunk {need} ft into the snow. Would you tell the class how she was breathing?"
     :roof => "{snow} of snow puts {need} lb on every square foot of your barn roof. It would have come in past {have}, and I saw it standing Tuesday."
     :posts => "A barn of {barn} wants {need} ft of straight timber from one tree. The tallest pine going is {pine}."
     :daylight => "{road} through {snow} of snow is {need} minutes behind that ox. A winter day has {have}. And you were home for supper?"
@@ -33,13 +34,13 @@ fn size(tale: Tale, measure: Measure) -> Text { measure.show(tale.size(measure))
 
 // The headings of the two sides of a sum.
 pub table headings(objection: Objection) -> (Str, Str) {
-  :cargo    => ("The fish weighs", "The boat carries")
+  :cargo    => ("The load aboard", "The boat carries")
   :keel     => ("The keel takes", "The pine gives")
   :rings    => ("The pine took", "It had at most")
   :frying   => ("The fish takes up", "The pan spans")
   :lard     => ("Lard for the pan", "Lard to be had")
   :hauling  => ("The load to pull", "The ox can pull")
-  :wading   => ("Snow to wade", "The ox stands")
+  :wading   => ("The ox sinks", "The ox stands")
   :roof     => ("On a square foot of roof", "The roof bears")
   :posts    => ("The barn’s frame takes", "The pine gives")
   :daylight => ("The trip takes", "The day lasts")
@@ -87,12 +88,12 @@ pub table concession(objection: Objection) -> Str {
 // What a listener adds when one of the teller's own explanations has made things worse.
 table reminder(explanation: Explanation) -> Str {
   :hollow    => "You said yourself it was mostly air, and air isn’t filling."
-  :popcorn   => "And a sled won’t slide on popcorn."
-  :snowshoes => "And nobody hurries in snowshoes."
-  :cold      => "And a cold ox eats double."
-  :downhill  => "And you stacked them on a slope."
-  :bears     => "And I’ve seen bears eat."
-  else       => "And that’s going by your own account."
+  :popcorn   => "Remember, a sled won’t slide on popcorn."
+  :snowshoes => "Remember, nobody hurries in snowshoes."
+  :cold      => "That’s counting your cold snap, when an ox eats double."
+  :downhill  => "You did say it was all on a slope."
+  :bears     => "You brought bears, and I’ve seen bears eat."
+  else       => "That’s going by your own account."
 }
 
 pub fn reminders(sum: Sum) -> List<Str> {

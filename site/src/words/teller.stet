@@ -25,8 +25,8 @@ pub table excuse(explanation: Explanation) -> Str {
   :oily      => "It was so oily that it bobbed like a cork and basted itself."
   :curled    => "It bit its own tail and wouldn’t let go. Round as a hoop, it was."
   :green     => "I build with green timber. It goes on growing after it’s nailed."
-  :soil      => "My soil’s so rich that whatever I plant comes up double."
-  :popcorn   => "Most of that snow was popcorn. The corn crib had caught fire."
+  :soil      => "My soil’s so rich that pines shoot up, and the buckwheat’s twice as filling."
+  :popcorn   => "The corn crib had caught fire, so that snow was mostly popcorn. Light, and good eating."
   :snowshoes => "My ox wears snowshoes. She laces them herself."
   :cold      => "It was so cold that the drifts crusted and the sun froze to the sky."
   :downhill  => "It’s downhill from the lake to my place. It’s downhill going back, too."
