@@ -117,3 +117,52 @@ test "the tape and its button show without scrolling on a small laptop" {
   button = tab.bounding_box("Say it")
   expect button.y + button.height <= 660.0
 }
+
+test "a saved size that no tape could show is refused, and the contest starts afresh" {
+  tab = open_tab("/")
+  say(tab, 20)
+  saved = tab.stored(:local, "it-was-this-big") else panic("nothing was saved")
+  tab.store(:local, "it-was-this-big", saved.replace("20", "2000"))
+  tab.reload()
+  expect shown(tab, ".gauge") == "fish 3 ft" and shown(tab, "#applause") == "0"
+}
+
+test "a tale can be told when there's no room to save it" {
+  tab = open_tab("/")
+  tab.set_storage_full(true)
+  tell_small_tale(tab)
+  expect shown(tab, ".gazette h2") == "8-Foot Pike Hauled 3 Miles to Supper"
+}
+
+test "a tab that hasn't heard of another's boast can't restate it" {
+  (first, second) = (open_tab("/"), open_tab("/"))
+  say(first, 20)
+  with_fish = first.stored(:local, "it-was-this-big")
+  first.store(:local, "it-was-this-big", none)
+  wait(1s)
+  pull_to(second, 50)
+  second.store(:local, "it-was-this-big", with_fish, is_heard: false)
+  second.click("Say it")
+  expect second.stored(:local, "it-was-this-big") == with_fish
+  expect shown(second, ".measurement b") == "20 ft" and shown(second, ".speech h2") == "Gus objects"
+}
+
+test "a yarn that one tab swears to is over in the other too" {
+  (first, second) = (open_tab("/"), open_tab("/"))
+  for size in [3, 1, 1, 2] { say(first, size) }
+
+  wait(1s)
+  expect second.is_visible("Swear it’s all true")
+  first.click("Swear it’s all true")
+  wait(1s)
+  expect second.is_visible("The Lake Perhaps Liars’ Contest of 1909")
+  expect not second.is_visible("Swear it’s all true")
+}
+
+test "nothing that's pressed at random breaks the page" {
+  set_time_limit(120s)
+  tab = open_tab("/")
+  tab.set_reduced_motion(true)
+  say(tab, 60)
+  tab.run_random_steps(150)
+}

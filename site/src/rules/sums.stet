@@ -90,6 +90,9 @@ pub fn reckon(objection: Objection, tale: Tale) -> Sum? {
     }
   }
 
+  // Once every size has been stated, no sum goes undone.
+  claim if (every measure: Measure { tale.stated(measure) is not none }) { result is not none }
+
   if tale.stated(objection.chapter) is none { return none }
   formula = objection.formula()
   var times = try look_up_all(formula.times, objection, tale)
@@ -109,6 +112,7 @@ pub fn reckon(objection: Objection, tale: Tale) -> Sum? {
 
 fn look_up_all(terms: [Term], objection: Objection, tale: Tale) -> List<Factor>? {
   claim if result is some(factors) { are_fair(factors, objection, tale) }
+  claim (result is none) == any term in terms { look_up(term, objection, tale) is none }
 
   var factors = List<Factor>()
   for term in terms { factors.push(try look_up(term, objection, tale)) }
