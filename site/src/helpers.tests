@@ -1,5 +1,5 @@
 // Steps that the page tests share.
-import test_tabs { BrowserTab, css }
+import test_tabs { BrowserTab, css, wait }
 
 pub const tape = "Tape measure"
 
@@ -36,6 +36,7 @@ pub fn exaggerate(tab: BrowserTab, prop: Str, size: Int) {
 
 pub fn explain(tab: BrowserTab, label: Str) {
   tab.click("Explain: {label}")
+  wait(400ms)
   tab.click("Say it")
 }
 

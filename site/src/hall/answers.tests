@@ -92,3 +92,19 @@ test "the explanations run out after four" {
   explain(tab, "rich soil")
   expect tab.is_visible("The room has swallowed all it can.") and tab.count(css(".answer.sly")) == 0
 }
+
+test "an explanation is only previewed by a double click, even where Say it takes its place" {
+  tab = after_fish(20)
+  tab.resize(390, 1200)
+  tab.click("Explain: mostly air")
+  button = tab.bounding_box("Say it")
+  tab.click("Never mind")
+  (x, y) = (button.x + button.width / 2.0, button.y + button.height / 2.0)
+  tab.point_at(css("html"), x, y)
+  for _ in 0..2 {
+    tab.pointer_down()
+    tab.pointer_up()
+  }
+
+  expect shown(tab, ".lectern h2") == "A sly explanation" and shown(tab, "#applause") == "255"
+}

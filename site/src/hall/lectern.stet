@@ -70,7 +70,7 @@ view Pulling(reading: Measurement) {
         "Pull the tape. The bigger the claim, the louder the room."
       }
     </p>
-    <Buttons/>
+    <Buttons on.say={evening.speak()}/>
   </footer>
 }
 
@@ -81,13 +81,16 @@ fn heading(measure: Measure, is_retraction: Bool) -> Text {
 }
 
 view Explaining(explanation: Explanation) {
+  // Say it can appear under the second half of a double click, and an explanation can't be unsaid.
+  task wait_out_double_click { await sleep(350ms) }
+
   <h2 class="eyebrow">"A sly explanation"</h2>
   <p class="line">"“{excuse(explanation)}”"</p>
   <footer>
     <p class="hint">
       "Once they accept this, it’s true for the rest of the tale, whether that suits you or not."
     </p>
-    <Buttons/>
+    <Buttons on.say={if not wait_out_double_click.running { evening.speak() }}/>
   </footer>
 }
 
@@ -100,7 +103,7 @@ view Swearing() {
   <button class="primary swear" on.click={evening.swear()}>"Swear it’s all true"</button>
 }
 
-view Buttons() {
+view Buttons(on.say) {
   live gain = applause(evening.imagined) - applause(evening.tale)
 
   if evening.can_speak {
@@ -113,7 +116,7 @@ view Buttons() {
     class="primary"
     autofocus={evening.answer is some(:explain(_))}
     disabled={not evening.can_speak}
-    on.click={evening.speak()}
+    on.click={on.say()}
   >
     "Say it"
   </button>
