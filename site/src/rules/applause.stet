@@ -26,7 +26,6 @@ pub proof fn bigger_is_better(tale: Tale, small: Measurement, big: Measurement) 
   claim applause(tale.after(:state(small))) < applause(tale.after(:state(big)))
 
   (modest, bold) = (tale.after(:state(small)), tale.after(:state(big)))
-  prove modest.moves.sum(reaction) == bold.moves.sum(reaction)
   prove every measure: Measure {
     measure == big.measure or modest.size(measure) == bold.size(measure)
   }
