@@ -1,7 +1,7 @@
 // These measure the drawings as a browser lays them out.
 import json
 import test_tabs { BrowserTab, css, open_tab, wait }
-import ../helpers { pull_to, shown }
+import ../helpers { explain, pull_to, say, shown }
 import ../rules/club { Club }
 import ../rules/helpers as moves
 import ../rules/measures { Measure }
@@ -70,4 +70,13 @@ test "the road is drawn at the scale of its bar" {
   expect shown(tab, ".scale-bar") == "2 mi"
   bar = tab.bounding_box(css(".scale-bar path")).width
   expect is_about(tab.bounding_box(css(".gauge .ribbon")).width / bar, 6.0)
+}
+
+test "a curled fish is drawn about half its length across, as the cook reckons it" {
+  tab = open_tab("/")
+  say(tab, 8)
+  explain(tab, "curled up")
+  tab.click("Stretch the frying pan")
+  wait(2s)
+  expect 4.0 <= tab.bounding_box(css(".fish.curled")).width / foot(tab) <= 4.7
 }

@@ -1,4 +1,4 @@
-import ./helpers { state, tale_of }
+import ./helpers { sample, state, tale_of }
 import ./measures { Measurement, boasts }
 import ./tale { Move }
 
@@ -7,12 +7,6 @@ fn totals(objection: Objection, moves: [Move]) -> (Int, Int)? {
   sum = try reckon(objection, tale_of(moves))
   (sum.needed(), sum.available())
 }
-
-// No two sizes are the same, so a formula that reads the wrong one gets a different answer.
-const sample: List<Move> = [
-  state(:fish, 21), state(:snow, 7), state(:road, 11), state(:board, 90), state(:boat, 50),
-  state(:pine, 60), state(:pan, 23), state(:ox, 13), state(:barn, 19), state(:stack, 31),
-]
 
 test "each sum agrees with one done by hand" {
   expect totals(:cargo, sample) == (4630, 7500)
