@@ -36,11 +36,10 @@ fn tick_spacing(camera: Camera) -> F64 {
   F64(feet else feet_in_a_mile) * camera.scale()
 }
 
-pub view Gauge(measure: Measure, size: Int, scene: Scene, camera: Camera) {
+pub view Gauge(measure: Measure, words: Str, scene: Scene, camera: Camera) {
   live line = line_for(measure, scene, camera)
   live path = "M {@line.from.0} {@line.from.1} L {@line.to.0} {@line.to.1}"
-  live words = "{measure.label} {measure.show(size)}"
-  live width = F64(@words.size) * 9.0 + 18.0
+  live width = F64(words.size) * 9.0 + 18.0
 
   <g class="gauge">
     <path class="edge" d={@path}/>
@@ -49,7 +48,7 @@ pub view Gauge(measure: Measure, size: Int, scene: Scene, camera: Camera) {
     <g transform="translate({@line.tag.0.clamp(@width, picture_width - @width)} {@line.tag.1})">
       <g class="lettering">
         <rect x={-@width / 2.0} y="-13" width={@width} height="26" rx="5"/>
-        <text y="6">{@words}</text>
+        <text y="6">{words}</text>
       </g>
     </g>
   </g>

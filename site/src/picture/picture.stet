@@ -81,7 +81,7 @@ view Cast(tale: Tale, scene: Scene, shot: Shot) {
   <Sized spot={scene.sled}><Sled/></Sized>
   <Sized spot={scene.ox}><Ox has_snowshoes={tale.has_accepted(:snowshoes)}/></Sized>
   if shot.subjects.has(:stack) or (tale.stated(:stack) is not none and shot.place != :trail) {
-    <g transform="translate({scene.stack.x} 0)">
+    <g transform="translate({scene.stack.x} {-scene.stack.y})">
       <Stack height={scene.stack.size} width={scene.pan.size} is_syruped={@is_syruped}/>
     </g>
   }
@@ -132,6 +132,12 @@ view Labels(tale: Tale, shot: Shot, scene: Scene, camera: Camera) {
     />
   }
   for measure in shot.subjects {
-    <Gauge measure={measure} size={tale.size(measure)} scene={scene} camera={camera}/>
+    aside = if measure == :fish and is_curled(tale, shot.place) { ", uncurled" } else { "" }
+    <Gauge
+      measure={measure}
+      words="{measure.label} {measure.show(tale.size(measure))}{aside}"
+      scene={scene}
+      camera={camera}
+    />
   }
 }

@@ -79,4 +79,5 @@ test "a curled fish is drawn about half its length across, as the cook reckons i
   tab.click("Stretch the frying pan")
   wait(2s)
   expect 4.0 <= tab.bounding_box(css(".fish.curled")).width / foot(tab) <= 4.7
+  expect shown(tab, ".gauge") == "fish 8 ft, uncurled | frying pan 3 ft"
 }

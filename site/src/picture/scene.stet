@@ -77,7 +77,8 @@ pub fn lay_out(tale: Tale, record: Tale?, place: Place) -> Scene {
   sled = stand(edit edge, fish, fish, y: crust_height(tale))
   ox = stand(edit edge, ox_size, ox_size * ox_spread, y: sled.y)
   trail_snow = stand(edit edge, depth, gap + (fish + ox_size) * 0.3)
-  stack = stand(edit edge, feet(tale, :stack), pan_size)
+  stack =
+    stand(edit edge, feet(tale, :stack), pan_size, y: if place == :trail { sled.y } else { 0.0 })
   if place == :county { edge = shore + road.size }
   snow_end = if place == :trail { edge + 100.0 } else { edge - pan_size - gap }
   if place == :trail { edge = snow_end }
