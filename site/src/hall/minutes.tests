@@ -1,5 +1,5 @@
 import test_tabs { css, open_tab }
-import ../helpers { exaggerate, explain, say, shown }
+import ../helpers { exaggerate, explain, pull_to, reading, say, shown }
 
 with test_tabs
 
@@ -23,4 +23,12 @@ test "a number can be retracted unprompted, and that can reopen a settled challe
   expect shown(tab, ".speech h2") == "Mabel objects"
   expect shown(tab, ".prose del") == "8 ft" and shown(tab, ".prose b") == "8 ft | 9 ft"
   expect shown(tab, ".measurement b") == "9 ft | 8 ft"
+}
+
+test "a half-pulled boast isn't carried into a retraction" {
+  tab = open_tab("/")
+  say(tab, 3)
+  pull_to(tab, 30)
+  tab.click("Retract the fish")
+  expect reading(tab) == 3 and tab.is_disabled("Say it")
 }
