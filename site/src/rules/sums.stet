@@ -1,6 +1,7 @@
 // A listener's arithmetic. A verdict is worked out from the same factors that the page shows, so
 // the two can't disagree.
 import ./explanations { Explanation }
+import ./fairness { applies, are_fair, backfiring, easing, factors_for, is_due, knows }
 import ./measures { Measure, Measurement }
 import ./objections { Objection, Term, effect }
 import ./tale { Tale }
@@ -26,11 +27,23 @@ pub spec fn exact_product(factors: [Factor]) -> Int {
 }
 
 // Listeners drop any fraction, which gives the teller the benefit of it.
-pub fn Sum.needed(self) -> Int { product(@times) / product(@over) }
+pub fn Sum.needed(self) -> Int {
+  claim result * exact_product(@over) <= exact_product(@times) < (result + 1) * exact_product(@over)
 
-pub fn Sum.has_fraction(self) -> Bool { product(@times) % product(@over) != 0 }
+  product(@times) / product(@over)
+}
 
-pub fn Sum.available(self) -> Int { product(@limit) }
+pub fn Sum.has_fraction(self) -> Bool {
+  claim result == (@needed() * exact_product(@over) != exact_product(@times))
+
+  product(@times) % product(@over) != 0
+}
+
+pub fn Sum.available(self) -> Int {
+  claim result == exact_product(@limit)
+
+  product(@limit)
+}
 
 pub fn Sum.is_conflict(self) -> Bool {
   // Rounding never makes a conflict, and it never hides one of a whole unit or more.
@@ -40,38 +53,6 @@ pub fn Sum.is_conflict(self) -> Bool {
   }
 
   @needed() > @available()
-}
-
-// Says that a listener is entitled to a factor. It has to be the teller's own number, a fact of the
-// listener's trade, or an explanation that the room has accepted.
-pub spec fn is_fair(factor: Factor, objection: Objection, tale: Tale) -> Bool {
-  match factor.source {
-    :stated(measure) => tale.stated(measure) == factor.number
-    :ordinary(measure) => tale.stated(measure) is none
-      and expert_on(measure) == objection.listener
-      and factor.number == measure.least
-    :lore(lore) => lore.listener == objection.listener and factor.number == lore.number
-    :explained(explanation) => tale.has_accepted(explanation)
-      and (effect(explanation, objection) == some(:eases(factor.number))
-        or effect(explanation, objection) == some(:backfires(factor.number)))
-  }
-}
-
-pub spec fn are_fair(factors: [Factor], objection: Objection, tale: Tale) -> Bool {
-  every factor in factors { is_fair(factor, objection, tale) }
-}
-
-// Says that a sum takes account of an explanation, if that has any bearing on it.
-pub spec fn applies(explanation: Explanation, sum: Sum) -> Bool {
-  match effect(explanation, sum.objection) {
-    some(:eases(number)) => any factor in sum.over {
-      factor.source == :explained(explanation) and factor.number == number
-    }
-    some(:backfires(number)) => any factor in sum.times {
-      factor.source == :explained(explanation) and factor.number == number
-    }
-    none => true
-  }
 }
 
 // The listener's sum for an objection. There's none until the tale has reached it and the listener
@@ -90,6 +71,19 @@ pub fn reckon(objection: Objection, tale: Tale) -> Sum? {
     }
   }
 
+  // It has each term of the formula and each explanation that bears on it, once, and nothing else.
+  spec terms = objection.formula()
+  spec backfires = Explanation.all.filter_map(it => backfiring(it, objection, tale))
+  spec eases = Explanation.all.filter_map(it => easing(it, objection, tale))
+  claim if result is some(sum) {
+    sum.times == factors_for(terms.times, tale) + backfires
+      and sum.over == factors_for(terms.over, tale) + eases
+      and sum.limit == factors_for(terms.limit, tale)
+  }
+
+  // A listener never skips a sum that they have the numbers for, or starts on one early.
+  claim (result is not none) == is_due(objection, tale)
+
   // Once every size has been stated, no sum goes undone.
   claim if (every measure: Measure { tale.stated(measure) is not none }) { result is not none }
 
@@ -98,7 +92,15 @@ pub fn reckon(objection: Objection, tale: Tale) -> Sum? {
   var times = try look_up_all(formula.times, objection, tale)
   var over = try look_up_all(formula.over, objection, tale)
   limit = try look_up_all(formula.limit, objection, tale)
-  for explanation in Explanation.all {
+  for at, explanation in Explanation.all {
+    invariant times
+      == factors_for(formula.times, tale)
+        + Explanation.all[..at].filter_map(it => backfiring(it, objection, tale))
+    invariant over
+      == factors_for(formula.over, tale)
+        + Explanation.all[..at].filter_map(it => easing(it, objection, tale))
+    invariant are_fair(times, objection, tale) and are_fair(over, objection, tale)
+
     if not tale.has_accepted(explanation) { continue }
     match effect(explanation, objection) {
       some(:eases(number)) => over.push(Factor { source: :explained(explanation), number })
@@ -112,7 +114,8 @@ pub fn reckon(objection: Objection, tale: Tale) -> Sum? {
 
 fn look_up_all(terms: [Term], objection: Objection, tale: Tale) -> List<Factor>? {
   claim if result is some(factors) { are_fair(factors, objection, tale) }
-  claim (result is none) == any term in terms { look_up(term, objection, tale) is none }
+  claim if result is some(factors) { factors == factors_for(terms, tale) }
+  claim (result is not none) == every term in terms { knows(objection.listener, term, tale) }
 
   var factors = List<Factor>()
   for term in terms { factors.push(try look_up(term, objection, tale)) }
@@ -141,6 +144,9 @@ fn look_up(term: Term, objection: Objection, tale: Tale) -> Factor? {
 
 // The sum for an objection, if it shows a conflict.
 pub fn conflict(objection: Objection, tale: Tale) -> Sum? {
+  claim (result is not none) == (reckon(objection, tale) is some(sum) and sum.is_conflict())
+  claim result is none or result == reckon(objection, tale)
+
   sum = try reckon(objection, tale)
   if sum.is_conflict() { sum } else { none }
 }

@@ -40,6 +40,11 @@ test "nobody asks about a chapter that hasn't been told" {
   expect totals(:hauling, [state(:fish, 20), state(:snow, 1)]) == (4000, 1000)
 }
 
+test "the carpenter goes by an ordinary pine until he's told of another" {
+  moves = [state(:fish, 3), state(:snow, 12), state(:ox, 12), state(:barn, 24)]
+  expect challenge(tale_of(moves))?.objection == :posts and totals(:posts, moves) == (48, 40)
+}
+
 test "the cook doesn't guess at an ox, which isn't her trade" {
   moves = [state(:fish, 3), state(:snow, 1), state(:road, 30)]
   expect totals(:fodder, moves) is none
