@@ -1,9 +1,9 @@
 // What makes a listener's sum fair. None of this runs: it's what the claims in sums.stet hold the
 // code to, so keep the two apart even where they look alike.
 import ./explanations { Explanation }
-import ./measures { boasts }
+import ./measures { Measure, boasts }
 import ./objections { Objection, Term, effect }
-import ./sums { Factor, Sum, reckon }
+import ./sums { Factor, Sum, conflict, exact_product, reckon }
 import ./tale { Tale }
 import ./trades { Listener, expert_on }
 
@@ -102,4 +102,93 @@ pub proof fn only_two_sums_wait(objection: Objection, tale: Tale) {
     :fodder => tale.stated(:ox) is none
     else => false
   }
+}
+
+// A stretched prop isn't let off until some later chapter. Any sum that a stretch makes worse has
+// been reached already, unless it's waiting for a boast that it needs.
+pub proof fn a_stretch_is_checked_at_once(answered: Objection, other: Objection) {
+  claim if answered.remedy is some(prop) and other.formula().times.has(:size(prop)) {
+    Int(other.chapter) <= Int(answered.chapter) or other.mentions(other.chapter)
+  }
+}
+
+// Nobody is challenged over ordinary sizes, or over an explanation alone. So each challenge is
+// about a number that the teller made bigger, and can take back.
+pub proof fn a_conflict_is_the_tellers_doing(objection: Objection, tale: Tale) {
+  require every measure: Measure {
+    not objection.mentions(measure) or tale.size(measure) == measure.least
+  }
+
+  claim conflict(objection, tale) is none
+
+  if reckon(objection, tale) is some(sum) {
+    formula = objection.formula()
+    backfires = Explanation.all.filter_map(it => backfiring(it, objection, tale))
+    eases = Explanation.all.filter_map(it => easing(it, objection, tale))
+    products_multiply(factors_for(formula.times, tale), backfires)
+    products_multiply(factors_for(formula.over, tale), eases)
+    backfires_are_bounded(Explanation.all, objection, tale)
+    ordinary_product(formula.times, tale)
+    ordinary_product(formula.over, tale)
+    ordinary_product(formula.limit, tale)
+    ordinary_sizes_leave_room(objection)
+    prove exact_product(sum.times)
+      <= least_product(formula.times) * worst_backfire(Explanation.all, objection)
+    prove exact_product(sum.over) >= least_product(formula.over)
+  }
+}
+
+// The product of some terms, with every size at its least.
+spec fn least_product(terms: [Term]) -> Int {
+  claim result >= 1
+
+  match terms.first() {
+    some(:size(measure)) => measure.least * least_product(terms[1..])
+    some(:lore(lore)) => lore.number * least_product(terms[1..])
+    none => 1
+  }
+}
+
+// What a sum would be multiplied by if all of these had been accepted.
+spec fn worst_backfire(explanations: [Explanation], objection: Objection) -> Int {
+  claim result >= 1
+
+  first = explanations.first() else return 1
+  rest = worst_backfire(explanations[1..], objection)
+  if effect(first, objection) is some(:backfires(number)) { number * rest } else { rest }
+}
+
+spec fn has_room(objection: Objection) -> Bool {
+  formula = objection.formula()
+  least_product(formula.times) * worst_backfire(Explanation.all, objection)
+    <= least_product(formula.limit) * least_product(formula.over)
+}
+
+proof fn ordinary_sizes_leave_room(objection: Objection) {
+  claim has_room(objection)
+
+  prove Objection.all.all(it => has_room(it))
+}
+
+proof fn products_multiply(left: [Factor], right: [Factor]) {
+  claim exact_product(left + right) == exact_product(left) * exact_product(right)
+
+  if not left.is_empty() { products_multiply(left[1..], right) }
+}
+
+proof fn ordinary_product(terms: [Term], tale: Tale) {
+  require every term in terms {
+    if term is :size(measure) { tale.size(measure) == measure.least }
+  }
+
+  claim exact_product(factors_for(terms, tale)) == least_product(terms)
+
+  if not terms.is_empty() { ordinary_product(terms[1..], tale) }
+}
+
+proof fn backfires_are_bounded(explanations: [Explanation], objection: Objection, tale: Tale) {
+  claim exact_product(explanations.filter_map(it => backfiring(it, objection, tale)))
+    <= worst_backfire(explanations, objection)
+
+  if not explanations.is_empty() { backfires_are_bounded(explanations[1..], objection, tale) }
 }
