@@ -32,6 +32,36 @@ pub fn explanations_for(objection: Objection, tale: Tale) -> List<Explanation> {
 }
 
 pub fn allows(tale: Tale, move: Move) -> Bool {
+  spec raised = challenge(tale)?.objection
+
+  // The next boast may be any size on the tape, but it has to wait until a challenge is answered.
+  claim if move is :state(given) and boasts.has(given.measure) {
+    result == (raised is none and tale.next_boast() == given.measure)
+  }
+
+  // A prop may be stretched just when it's the remedy for the challenge, and has no size yet.
+  claim if move is :state(given) and not boasts.has(given.measure) {
+    result
+      == (raised is some(it)
+        and it.remedy == given.measure
+        and tale.stated(given.measure) is none
+        and given.size > given.measure.least)
+  }
+
+  // An explanation has to help with the challenge, and be new, and be one of the first four.
+  claim if move is :explain(explanation) {
+    result
+      == (raised is some(it)
+        and effect(explanation, it) is some(:eases(_))
+        and not tale.moves.has(move)
+        and tale.moves.count(earlier => earlier is :explain(_)) < 4)
+  }
+
+  // Only a number that was stated can be taken back, and only for a different one.
+  claim if move is :retract(given) {
+    result == (tale.stated(given.measure) is not none and tale.stated(given.measure) != given.size)
+  }
+
   objection = challenge(tale)?.objection
   match move {
     :state(given) => tale.stated(given.measure) is none and is_called_for(given, objection, tale)
@@ -48,10 +78,30 @@ fn is_called_for(given: Measurement, objection: Objection?, tale: Tale) -> Bool 
   raised.remedy == given.measure and given.size > given.measure.least
 }
 
-pub fn is_complete(tale: Tale) -> Bool { tale.next_boast() is none and challenge(tale) is none }
+pub fn is_complete(tale: Tale) -> Bool {
+  claim result
+    == ((every boast in boasts { tale.stated(boast) is not none })
+      and (every objection: Objection { conflict(objection, tale) is none }))
+
+  tale.next_boast() is none and challenge(tale) is none
+}
 
 // `tale` is the one that's being told, and `yarns` has those that were finished, oldest first.
 pub type Club { pub readonly tale: Tale = Tale {}, pub readonly yarns: List<Tale> = [] }
+  // These two cover any method that's added later. No yarn is ever changed or lost, and the only
+  // new one is the tale that was being told, once it's complete.
+  claim every method {
+    @yarns == old @yarns or (is_complete(old @tale) and @yarns == old @yarns + [old @tale])
+  }
+
+  // Short of starting over, the tale gains one move that the rules allow, or becomes the record.
+  claim every method except [start_over] {
+    @tale == old @tale
+      or (@tale.moves.last() is some(move)
+        and allows(old @tale, move)
+        and @tale.moves == old @tale.moves + [move])
+      or (@tale.moves.is_empty() and @yarns == old @yarns + [old @tale])
+  }
 
 pub Club is Json
 
@@ -80,9 +130,19 @@ pub fn Club.play(edit self, move: Move) -> Bool {
     }
   }
 
-  // An accepted explanation stays accepted.
+  // The size that's heard is the one that was said, and nobody puts another in the teller's mouth.
+  claim every measure: Measure {
+    if result and move is :state(given) | :retract(given) and given.measure == measure {
+      @tale.stated(measure) == given.size
+    } else {
+      @tale.stated(measure) == (old @tale).stated(measure)
+    }
+  }
+
+  // An accepted explanation stays accepted, and the only new one is the one that was just given.
   claim every explanation: Explanation {
-    if (old @tale).has_accepted(explanation) { @tale.has_accepted(explanation) }
+    @tale.has_accepted(explanation)
+      == ((old @tale).has_accepted(explanation) or (result and move == :explain(explanation)))
   }
 
   // Nobody is ever held to a number that they want to take back.
@@ -105,6 +165,12 @@ pub fn Club.finish(edit self) -> Bool {
       and @yarns == old @yarns + [old @tale]
   } else {
     identical(self, old self)
+  }
+
+  // The yarn is filed under this year, and every other year keeps its own.
+  claim if result { @yarn_of(old @year()) == old @tale }
+  claim every year in founding_year..old @year() {
+    @yarn_of(year) is not none and @yarn_of(year) == old @yarn_of(year)
   }
 
   // No yarn becomes the record with a boast missing, or with a sum that doesn't add up.

@@ -23,12 +23,14 @@ pub fn Move.size_of(self, measure: Measure) -> Int? {
 // The size that the teller has stated, if they have.
 pub fn Tale.stated(self, measure: Measure) -> Int? {
   claim if result is some(size) { measure.least <= size <= measure.most }
+  claim if @moves.is_empty() { result is none }
 
   latest_size(@moves, measure)
 }
 
 fn latest_size(moves: [Move], measure: Measure) -> Int? {
   claim if result is some(size) { measure.least <= size <= measure.most }
+  claim if moves.is_empty() { result is none }
 
   last = try moves.last()
   if last.size_of(measure) is some(size) { return size }
@@ -49,6 +51,8 @@ pub fn Tale.explanations(self) -> List<Explanation> {
 
 // The boast that opens the next chapter, unless they've all been told.
 pub fn Tale.next_boast(self) -> Measure? {
+  claim result == boasts.first_where(boast => @stated(boast) is none)
+
   for boast in boasts {
     if @stated(boast) is none { return boast }
   }
