@@ -9,9 +9,14 @@ import ./hall/lectern { Lectern }
 import ./hall/minutes { Ledger, YarnSoFar }
 import ./hall/stage { Stage }
 import ./rules/applause { applause }
+import ./rules/club { Club }
+
+// Whatever is saved goes through `evening.save`, which makes one of the club's own changes.
+claim never uses Storage.set except [evening.save]
 
 // Starting over is the one way to lose a stated measurement without retracting it.
 claim before evening.start_over() { dialog.confirm returned true }
+claim before Club.start_over(_) { dialog.confirm returned true }
 
 view Page() {
   <div class="light hall">

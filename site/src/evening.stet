@@ -1,6 +1,6 @@
 // The state of the contest: the club's saved tales, and the move that the teller is lining up.
 import storage
-import ./rules/club { Club, allows }
+import ./rules/club { Change, Club, allows }
 import ./rules/explanations { Explanation }
 import ./rules/measures { Measure, Measurement }
 import ./rules/sums { challenge }
@@ -8,6 +8,10 @@ import ./rules/tale { Move, Tale }
 
 // If another tab moves the tale on, whatever was being lined up here no longer fits it.
 live saved = storage.slot("it-was-this-big", Club(), on.outside_change: put_down())
+
+// The one way to change the saved club, as app.stet claims. This says whether the rules allowed it.
+// `it` is the newest saved club, which may be ahead of the one that this tab is showing.
+fn save(change: Change) -> Bool { @saved.change(it => it.apply(change)) }
 
 pub live club: Club = @saved.value
 pub live tale: Tale = @club.tale
@@ -57,7 +61,7 @@ pub fn put_down() {
 
 pub fn speak() {
   move = @draft else return
-  if not @can_speak or not @saved.change(it => it.play(move)) { return }
+  if not @can_speak or not save(:play(move)) { return }
   put_down()
 
   // On a small screen, the listeners may have been scrolled out of sight.
@@ -65,7 +69,7 @@ pub fn speak() {
 }
 
 pub fn start_over() {
-  @saved.change(it => it.start_over())
+  _ = save(:start_over)
   put_down()
 }
 
@@ -73,8 +77,8 @@ pub fn start_over() {
 pub var open_year: Int? = none
 
 pub fn swear() {
-  year = @club.year()
-  if @saved.change(it => it.finish()) { read_yarn(year) }
+  // The year is read afterward, since another tab may have moved it on.
+  if save(:finish) { read_yarn(@club.year() - 1) }
 }
 
 pub fn read_yarn(year: Int) {

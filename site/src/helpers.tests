@@ -2,6 +2,7 @@
 import test_tabs { BrowserTab, css, wait }
 
 pub const tape = "Tape measure"
+pub const slot_key = "it-was-this-big"
 
 pub fn reading(tab: BrowserTab) -> Int {
   (tab.attribute(tape, "aria-valuenow") else "").to_int() else panic("the tape has no reading")

@@ -95,7 +95,7 @@ pub type Club { pub readonly tale: Tale = Tale {}, pub readonly yarns: List<Tale
   }
 
   // Short of starting over, the tale gains one move that the rules allow, or becomes the record.
-  claim every method except [start_over] {
+  claim every method except [start_over, apply] {
     @tale == old @tale
       or (@tale.moves.last() is some(move)
         and allows(old @tale, move)
@@ -192,4 +192,34 @@ pub fn Club.start_over(edit self) {
   claim @tale.moves.is_empty() and @yarns == old @yarns
 
   @tale = Tale {}
+}
+
+// All that the page can do to a club.
+pub type Change = play(Move) | finish | start_over
+
+// Says that a change has done just what the rules call for, which is nothing if they refuse it.
+pub spec fn is_outcome(was: Club, change: Change, now: Club) -> Bool {
+  match change {
+    :play(move) if allows(was.tale, move) =>
+      now.tale.moves == was.tale.moves + [move] and now.yarns == was.yarns
+    :finish if is_complete(was.tale) =>
+      now.tale.moves.is_empty() and now.yarns == was.yarns + [was.tale]
+    :start_over => now.tale.moves.is_empty() and now.yarns == was.yarns
+    else => now == was
+  }
+}
+
+// Makes a change if the rules allow it, and says whether they did.
+pub fn Club.apply(edit self, change: Change) -> Bool {
+  claim is_outcome(old self, change, self)
+  claim result == (change == :start_over or self != old self)
+
+  match change {
+    :play(move) => @play(move)
+    :finish => @finish()
+    :start_over => {
+      @start_over()
+      true
+    }
+  }
 }

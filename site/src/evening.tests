@@ -1,0 +1,90 @@
+// The claims stop at `save`, so these read back what it really leaves in the browser.
+import json
+import test_tabs { BrowserTab, open_tab, wait }
+import ./helpers { exaggerate, explain, say, shown, slot_key }
+import ./rules/helpers as made { retract, state }
+
+with test_tabs
+
+// The moves of each saved yarn, and then those of the tale that's being told.
+fn saved_moves(tab: BrowserTab) -> List<List<Move>> {
+  text = tab.stored(:local, slot_key) else panic("nothing was saved")
+  found = json.try_decode<Club>(text) else panic("what was saved can't be read")
+  (found.yarns + [found.tale]).map(it => it.moves)
+}
+
+const honest: List<Move> = [state(:fish, 3), state(:snow, 1), state(:road, 1), state(:board, 2)]
+
+fn tell_honest_tale(tab: BrowserTab) {
+  for size in [3, 1, 1, 2] { say(tab, size) }
+}
+
+test "what's saved is just what was said, sworn to and thrown away" {
+  tab = open_tab("/")
+  tell_honest_tale(tab)
+  expect saved_moves(tab) == [honest]
+  tab.click("Swear it’s all true")
+  tab.click("On to the contest of 1909")
+  expect saved_moves(tab) == [honest, []]
+  say(tab, 20)
+  explain(tab, "mostly air")
+  exaggerate(tab, "boat", 15)
+  tab.click("Retract the fish")
+  say(tab, 17)
+  told: List<Move> = [state(:fish, 20), :explain(:hollow), state(:boat, 15), retract(:fish, 17)]
+  expect saved_moves(tab) == [honest, told]
+  tab.click("Start over")
+  tab.press("escape")
+  expect saved_moves(tab) == [honest, told]
+  tab.click("Start over")
+  tab.click("Throw it away")
+  expect saved_moves(tab) == [honest, []]
+}
+
+test "nothing that's said while storage is full is lost once there's room" {
+  tab = open_tab("/")
+  say(tab, 3)
+  tab.set_storage_full(true)
+  say(tab, 1)
+  say(tab, 1)
+  tab.set_storage_full(false)
+  say(tab, 2)
+  expect saved_moves(tab) == [honest]
+}
+
+test "two tabs that take turns tell one tale" {
+  tabs = [open_tab("/"), open_tab("/")]
+  for turn, size in [3, 1, 1, 2] {
+    say(tabs[turn % 2], size)
+    wait(1s)
+  }
+
+  expect saved_moves(tabs[0]) == [honest]
+}
+
+// Puts a club in the tab's storage, as another tab would have, without this one hearing of it.
+fn save_unheard(tab: BrowserTab, changes: [Change]) {
+  var other = Club()
+  for change in changes { expect other.apply(change) }
+
+  tab.store(:local, slot_key, json.encode(other), is_heard: false)
+}
+
+test "a tab that hasn't heard of a new challenge can't swear past it" {
+  tab = open_tab("/")
+  tell_honest_tale(tab)
+  challenged_moves = honest + [retract(:fish, 50)]
+  save_unheard(tab, challenged_moves.map(it => Change.play(it)))
+  tab.click("Swear it’s all true")
+  expect saved_moves(tab) == [challenged_moves] and shown(tab, ".speech h2") == "Gus objects"
+}
+
+test "a tab that's a year behind prints the yarn that it swore to" {
+  tab = open_tab("/")
+  tell_honest_tale(tab)
+  plays = honest.map(it => Change.play(it))
+  save_unheard(tab, plays + [:finish] + plays + [:play(retract(:road, 2))])
+  tab.click("Swear it’s all true")
+  expect saved_moves(tab) == [honest, honest + [retract(:road, 2)], []]
+  expect shown(tab, ".gazette h2") == "3-Foot Pike Hauled 2 Miles to Supper"
+}
