@@ -28,3 +28,11 @@ test "every size has a place on the tape that reads as that size" (given: Measur
 test "the tape stops at both ends" {
   expect size_at(:fish, -3.0) == 3 and size_at(:fish, 7.0) == 100
 }
+
+test "a bigger size is always farther along the tape, which is what the crowd goes by" {
+  for measure in Measure.all {
+    for size in measure.least..measure.most {
+      expect reach_of(measure, size) < reach_of(measure, size + 1)
+    }
+  }
+}

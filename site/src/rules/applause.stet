@@ -21,21 +21,45 @@ fn reaction(move: Move) -> Int {
   }
 }
 
+// A bigger size always earns more, whether it's given first or in a retraction.
 pub proof fn bigger_is_better(tale: Tale, small: Measurement, big: Measurement) {
   require small.measure == big.measure and small.size < big.size
   claim applause(tale.after(:state(small))) < applause(tale.after(:state(big)))
+  claim applause(tale.after(:retract(small))) < applause(tale.after(:retract(big)))
 
-  (modest, bold) = (tale.after(:state(small)), tale.after(:state(big)))
-  prove every measure: Measure {
-    measure == big.measure or modest.size(measure) == bold.size(measure)
+  bigger_is_cheered(tale.after(:state(small)), tale.after(:state(big)), big.measure)
+  bigger_is_cheered(tale.after(:retract(small)), tale.after(:retract(big)), big.measure)
+}
+
+// It never pays to start small and retract. That earns less than giving the same size at once.
+pub proof fn retracting_never_pays(tale: Tale, first: Measurement, second: Measurement) {
+  require first.measure == second.measure
+  claim applause(tale.after(:state(first)).after(:retract(second)))
+    < applause(tale.after(:state(second)))
+
+  only_sizes_are_cheered(
+    tale.after(:state(first)).after(:retract(second)),
+    tale.after(:state(second)),
+  )
+}
+
+proof fn only_sizes_are_cheered(one: Tale, other: Tale) {
+  require every measure: Measure { one.size(measure) == other.size(measure) }
+  claim cheers(one) == cheers(other)
+}
+
+proof fn bigger_is_cheered(modest: Tale, bold: Tale, stretched: Measure) {
+  require modest.size(stretched) < bold.size(stretched)
+  require every measure: Measure {
+    measure == stretched or modest.size(measure) == bold.size(measure)
   }
 
-  prove cheer(big.measure, modest.size(big.measure)) < cheer(big.measure, bold.size(big.measure))
+  claim cheers(modest) < cheers(bold)
+
+  prove cheer(stretched, modest.size(stretched)) < cheer(stretched, bold.size(stretched))
   prove every measure: Measure {
     cheer(measure, modest.size(measure)) <= cheer(measure, bold.size(measure))
   }
-
-  prove cheers(modest) < cheers(bold)
 }
 
 // What the club calls the teller of a finished yarn.
