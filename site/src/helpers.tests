@@ -1,8 +1,28 @@
 // Steps that the page tests share.
-import test_tabs { BrowserTab, css, wait }
+import json
+import test_tabs { BrowserTab, css, open_tab, wait }
+import ./rules/club { Club }
+import ./rules/tale { Move }
 
 pub const tape = "Tape measure"
 pub const slot_key = "it-was-this-big"
+
+// Opens the page at a club that has sworn to `yarns`, oldest first, and is partway through `told`.
+pub fn open_club(yarns: [List<Move>], told: [Move]) -> BrowserTab {
+  var club = Club()
+  for yarn in yarns {
+    for move in yarn { expect club.play(move) }
+
+    expect club.finish()
+  }
+
+  for move in told { expect club.play(move) }
+
+  tab = open_tab("/")
+  tab.store(:local, slot_key, json.encode(club))
+  tab.reload()
+  tab
+}
 
 pub fn reading(tab: BrowserTab) -> Int {
   (tab.attribute(tape, "aria-valuenow") else "").to_int() else panic("the tape has no reading")

@@ -1,5 +1,6 @@
 import test_tabs { css, open_tab }
-import ../helpers { say, shown, tell_small_tale }
+import ../helpers { open_club, say, shown, tell_small_tale }
+import ../rules/helpers as made { tall, taller }
 
 with test_tabs
 
@@ -30,6 +31,20 @@ test "the yarn is next year's record, on the tape, in the lake and on the banner
   expect shown(tab, "#applause, #to-beat") == "0 | 212"
   tab.reload()
   expect tab.is_visible("The Lake Perhaps Liars’ Contest of 1909")
+}
+
+test "an old front page has its own figures, and is compared with the year before it" {
+  tab = open_club([tall, taller, tall], tall[..1])
+  tab.click("Record book")
+  expect shown(tab, "dialog tbody td")
+    .starts_with("1910 | 22 | 11 | 3 | 37 | 631 | 1909 | 23 | 13 | 5 | 60 | 764 | 1908")
+  tab.click("Read the yarn of 1909")
+  expect shown(tab, ".figure") == "23 ft | 13 ft | 5 mi | 60 ft | 764"
+  expect shown(tab, ".change").replace(" on last year", "") == "up 1 | up 2 | up 2 | up 23 | up 133"
+  expect tab.texts(css(".gauge")) == [
+    "boat 50 ft", "pine 80 ft", "fish 23 ft", "ox 16 ft", "barn 29 ft", "snow 13 ft", "road 5 mi",
+    "frying pan 25 ft", "flapjack stack 40 ft", "supper table 60 ft",
+  ]
 }
 
 test "a yarn can't be sworn to while a challenge stands" {

@@ -12,3 +12,15 @@ pub const sample: List<Move> = [
   state(:fish, 21), state(:snow, 7), state(:road, 11), state(:board, 90), state(:boat, 50),
   state(:pine, 60), state(:pan, 23), state(:ox, 13), state(:barn, 19), state(:stack, 31),
 ]
+
+// Two tales that can really be told, with every size stated. The second has no size in common with
+// the first.
+pub const tall: List<Move> = [
+  state(:fish, 22), state(:boat, 45), state(:pine, 70), state(:pan, 24), state(:snow, 11),
+  state(:ox, 14), state(:barn, 26), state(:road, 3), state(:stack, 31), state(:board, 37),
+]
+
+pub const taller: List<Move> = [
+  state(:fish, 23), state(:boat, 50), state(:pine, 80), state(:pan, 25), state(:snow, 13),
+  state(:ox, 16), state(:barn, 29), state(:road, 5), state(:stack, 40), state(:board, 60),
+]
