@@ -1,25 +1,15 @@
 // These measure the drawings as a browser lays them out.
-import json
 import test_tabs { BrowserTab, css, open_tab, wait }
-import ../helpers { explain, pull_to, say, shown }
-import ../rules/club { Club }
-import ../rules/helpers as moves
+import ../helpers { explain, open_club, pull_to, say, shown }
+import ../rules/helpers as made { tall, taller }
 import ../rules/measures { Measure }
 
 with test_tabs
 
 // Opens the page at the end of a tale in which everything has been given a different size.
 fn open_tall_tale() -> BrowserTab {
-  var club = Club()
-  sizes: List<(Measure, Int)> = [
-    (:fish, 22), (:boat, 45), (:pine, 70), (:pan, 24), (:snow, 11), (:ox, 14), (:barn, 26),
-    (:road, 3), (:stack, 31), (:board, 37),
-  ]
-  for (measure, size) in sizes { expect club.play(moves.state(measure, size)) }
-
-  tab = open_tab("/")
+  tab = open_club([], tall)
   tab.resize(1400, 900)
-  tab.store(:local, "it-was-this-big", json.encode(club))
   wait(2s)
   tab
 }
@@ -39,6 +29,51 @@ test "every drawing is the size that was stated, at the teller's scale" {
     ("pine", 70.0), ("snow", 11.0), ("ox", 14.0), ("barn", 26.0), ("stack", 31.0),
   ] {
     expect is_about(tab.bounding_box(css(".measured.{name}")).height / foot(tab), height)
+  }
+}
+
+// The ends of the tape that the picture lays beside its subject, and of the subject's drawing, in
+// the direction that it's measured.
+fn ends(tab: BrowserTab, selector: Str, is_upright: Bool) -> (F64, F64) {
+  box = tab.bounding_box(css(selector))
+  if is_upright { (box.y, box.y + box.height) } else { (box.x, box.x + box.width) }
+}
+
+test "each thing is to scale as it's measured, in the frame, and spanned by its tape" {
+  set_time_limit(120s)
+  tab = open_tall_tale()
+  tab.set_reduced_motion(true)
+  for (measure, size, is_upright) in [
+    (Measure.fish, 23, false),
+    (Measure.boat, 46, false),
+    (Measure.pan, 25, false),
+    (Measure.board, 38, false),
+    (Measure.pine, 71, true),
+    (Measure.snow, 12, true),
+    (Measure.ox, 15, true),
+    (Measure.barn, 27, true),
+    (Measure.stack, 32, true),
+  ] {
+    tab.click("Retract the {measure.label}")
+    tab.click("A little more")
+    expect shown(tab, ".gauge") == "{measure.label} {size} ft"
+    (from, to) = ends(tab, ".measured.{measure.name}", is_upright)
+    (tape_from, tape_to) = ends(tab, ".gauge .ribbon", is_upright)
+    (frame_from, frame_to) = ends(tab, ".picture", is_upright)
+    slack = (to - from) * 0.025
+    expect is_about((to - from) / foot(tab), F64(size))
+    expect tape_from.is_near(from, slack) and tape_to.is_near(to, slack)
+    expect frame_from < from and to < frame_to
+  }
+}
+
+test "the front page draws the yarn, and the record that it replaced, to one scale" {
+  tab = open_club([tall], taller)
+  tab.click("Swear it’s all true")
+  teller = tab.bounding_box(css("article:first-child .measured.teller")).height
+  for (name, length) in [("fish", 23.0), ("record-fish", 22.0), ("boat", 50.0)] {
+    drawn = tab.bounding_box(css("article:first-child .measured.{name}")).width
+    expect is_about(drawn / teller * 6.0, length)
   }
 }
 

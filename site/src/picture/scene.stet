@@ -63,6 +63,20 @@ fn stand(edit edge: F64, size: F64, width: F64, y: F64 = 0.0) -> Spot {
 }
 
 pub fn lay_out(tale: Tale, record: Tale?, place: Place) -> Scene {
+  // Wherever the talk is, each thing is laid out at its own size in feet.
+  claim result.fish().size == F64(tale.size(:fish))
+    and result.boat.size == F64(tale.size(:boat))
+    and result.pine.size == F64(tale.size(:pine))
+    and result.barn.size == F64(tale.size(:barn))
+    and result.ox.size == F64(tale.size(:ox))
+    and result.stack.size == F64(tale.size(:stack))
+    and result.pan.size == F64(tale.size(:pan))
+    and result.board.size == F64(tale.size(:board))
+    and result.road.size == F64(tale.size(:road) * 5280)
+    and result.snow.size == F64(tale.stated(:snow) else 0)
+    and result.teller().size == 6.0
+  claim result.record_fish?.size == record.map(it => F64(it.size(:fish)))
+
   (fish, ox_size, pan_size) = (feet(tale, :fish), feet(tale, :ox), feet(tale, :pan))
   boat = Spot { x: 0.0, y: -draft(tale), size: feet(tale, :boat) }
   record_fish = record.map(it => swimming(feet(it, :fish), boat.size))

@@ -35,6 +35,8 @@ pub fn Shot.of_objection(objection: Objection) -> Shot {
 
 // A measure that's on the tape has to be seen, and the challenge is shown too where it can be.
 pub fn Shot.of_pull(measure: Measure, objection: Objection?) -> Shot {
+  claim result.subjects.has(measure)
+
   shot = Shot.of_objection(objection else return Shot.of(measure))
   if shot.subjects.has(measure) { shot } else { Shot.of(measure) }
 }
