@@ -1,6 +1,6 @@
 // The claims take the tables as given, so these tests hold the tables to a plain model. The model
 // spells out each number again, and must not read the tables or call the real arithmetic.
-import ./helpers { sample, tale_of }
+import ./helpers { sample, state, tale_of }
 import ./sums { challenge, reckon }
 import ./tale { Move }
 
@@ -122,4 +122,15 @@ test "each explanation does to each sum what the model says, alone or with anoth
 test "the sums agree with the model after any moves" (moves: List<Move>) {
   expect_agreement(moves)
   expect_agreement(sample + moves)
+}
+
+// The page offers a retraction for each of these, so a missing one could leave the teller stuck.
+test "an objection mentions just the sizes that move its sum" {
+  for (objection, _, chapter, _) in cast {
+    moving = Measure.all.filter(
+      it => plain_totals(objection, chapter, sample + [state(it, it.most)])
+        != plain_totals(objection, chapter, sample)
+    )
+    expect objection.measures() == moving
+  }
 }
