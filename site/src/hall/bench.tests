@@ -1,5 +1,6 @@
 import test_tabs { css, open_tab }
-import ../helpers { chalked, pull_to, say, shown }
+import ../helpers { chalked, open_club, pull_to, say, shown }
+import ../rules/helpers as made { tall }
 
 with test_tabs
 
@@ -44,4 +45,32 @@ test "a listener will show the sums that came out right too" {
   say(tab, 3)
   tab.click(css(".seat", showing: "Gus"))
   expect shown(tab, "dialog .total b") == "13 lb | 432 lb | 12 ft | 40 ft"
+}
+
+test "each listener's notebook has their own sums, and nobody else's" {
+  tab = open_club([], tall)
+  for (listener, totals) in [
+    ("Gus", "5,324 lb | 6,075 lb | 45 ft | 70 ft | 110 lb | 130 lb | 52 ft | 70 ft"),
+    (
+      "Mabel",
+      "22 ft | 24 ft | 288 lb | 320 lb | 420 flapjacks | 1,550 flapjacks | 31 ft | 96 ft | 74 helpings | 1,452 helpings",
+    ),
+    (
+      "Miss Pruitt",
+      "140 years | 200 years | 5,324 lb | 7,840 lb | 11 ft | 14 ft | 94 minutes | 480 minutes | 37 people | 150 people",
+    ),
+  ] {
+    tab.click(css(".seat", showing: listener))
+    expect shown(tab, "dialog .total b") == totals
+    tab.click("Close")
+  }
+}
+
+test "a question quotes what was said, and not what's on the tape" {
+  tab = open_tab("/")
+  say(tab, 15)
+  tab.click("Stretch the boat")
+  pull_to(tab, 20)
+  expect shown(tab, ".question")
+    .starts_with("“That’s 1,687 lb of fish, and a boat of 12 ft goes under past 432.")
 }

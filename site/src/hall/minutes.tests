@@ -32,3 +32,13 @@ test "a half-pulled boast isn't carried into a retraction" {
   tab.click("Retract the fish")
   expect reading(tab) == 3 and tab.is_disabled("Say it")
 }
+
+test "a stated size stands in the yarn until its retraction has been said" {
+  tab = open_tab("/")
+  say(tab, 3)
+  tab.click("Retract the fish")
+  pull_to(tab, 9)
+  expect shown(tab, ".prose b") == "3 ft" and shown(tab, ".prose del") == ""
+  tab.click("Say it")
+  expect shown(tab, ".prose b") == "9 ft" and shown(tab, ".prose del") == "3 ft"
+}

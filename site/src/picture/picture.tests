@@ -32,8 +32,7 @@ test "every drawing is the size that was stated, at the teller's scale" {
   }
 }
 
-// The ends of the tape that the picture lays beside its subject, and of the subject's drawing, in
-// the direction that it's measured.
+// Where something begins and ends on the screen, from top to bottom or from left to right.
 fn ends(tab: BrowserTab, selector: Str, is_upright: Bool) -> (F64, F64) {
   box = tab.bounding_box(css(selector))
   if is_upright { (box.y, box.y + box.height) } else { (box.x, box.x + box.width) }
@@ -64,6 +63,8 @@ test "each thing is to scale as it's measured, in the frame, and spanned by its 
     expect is_about((to - from) / foot(tab), F64(size))
     expect tape_from.is_near(from, slack) and tape_to.is_near(to, slack)
     expect frame_from < from and to < frame_to
+    bar = tab.bounding_box(css(".scale-bar path")).width / foot(tab)
+    expect shown(tab, ".scale-bar") == "{bar.to_fixed(0)} ft"
   }
 }
 
