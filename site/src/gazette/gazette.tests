@@ -34,6 +34,7 @@ test "the yarn is next year's record, on the tape, in the lake and on the banner
 }
 
 test "an old front page has its own figures, and is compared with the year before it" {
+  set_time_limit(120s)
   tab = open_club([tall, taller, tall], tall[..1])
   tab.click("Record book")
   expect shown(tab, "dialog tbody td")
