@@ -88,3 +88,25 @@ test "a tab that's a year behind prints the yarn that it swore to" {
   expect saved_moves(tab) == [honest, honest + [retract(:road, 2)], []]
   expect shown(tab, ".gazette h2") == "3-Foot Pike Hauled 2 Miles to Supper"
 }
+
+test "a yes to starting over spares a tale that was begun while the question was open" {
+  (first, second) = (open_tab("/"), open_tab("/"))
+  tell_honest_tale(first)
+  first.click("Start over")
+  wait(1s)
+  second.click("Swear it’s all true")
+  second.click("On to the contest of 1909")
+  say(second, 30)
+  wait(1s)
+  first.click("Throw it away")
+  expect saved_moves(first) == [honest, [state(:fish, 30)]]
+}
+
+test "a tab that's a year behind can't swear to a tale that it never showed" {
+  tab = open_tab("/")
+  tell_honest_tale(tab)
+  plays = honest.map(it => Change.play(it))
+  save_unheard(tab, plays + [:finish] + plays + [:play(retract(:road, 2))])
+  tab.click("Swear it’s all true")
+  expect saved_moves(tab) == [honest, honest + [retract(:road, 2)]]
+}
