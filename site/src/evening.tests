@@ -1,8 +1,10 @@
 // The claims stop at `save`, so these read back what it really leaves in the browser.
 import json
 import test_tabs { BrowserTab, open_tab, wait }
-import ./helpers { exaggerate, explain, say, shown, slot_key }
+import ./helpers { exaggerate, explain, pull_to, say, shown, slot_key }
+import ./rules/applause { applause }
 import ./rules/helpers as made { retract, state }
+import ./rules/measures { boasts }
 
 with test_tabs
 
@@ -62,12 +64,16 @@ test "two tabs that take turns tell one tale" {
   expect saved_moves(tabs[0]) == [honest]
 }
 
-// Puts a club in the tab's storage, as another tab would have, without this one hearing of it.
-fn save_unheard(tab: BrowserTab, changes: [Change]) {
+fn club_after(changes: [Change]) -> Club {
   var other = Club()
   for change in changes { expect other.apply(change) }
 
-  tab.store(:local, slot_key, json.encode(other), is_heard: false)
+  other
+}
+
+// Puts a club in the tab's storage, as another tab would have, without this one hearing of it.
+fn save_unheard(tab: BrowserTab, changes: [Change]) {
+  tab.store(:local, slot_key, json.encode(club_after(changes)), is_heard: false)
 }
 
 test "a tab that hasn't heard of a new challenge can't swear past it" {
@@ -109,4 +115,56 @@ test "a tab that's a year behind can't swear to a tale that it never showed" {
   save_unheard(tab, plays + [:finish] + plays + [:play(retract(:road, 2))])
   tab.click("Swear it’s all true")
   expect saved_moves(tab) == [honest, honest + [retract(:road, 2)]]
+}
+
+// Two years with every kind of change. Some points differ only in their year or in one number.
+const session: List<Change> = [
+  :play(state(:fish, 5)), :start_over, :play(state(:fish, 6)), :play(:explain(:curled)),
+  :play(state(:snow, 1)), :play(state(:road, 1)), :play(state(:board, 2)),
+  :play(retract(:road, 2)), :finish, :play(state(:fish, 6)), :play(state(:pan, 6)),
+]
+
+// Goes as far as the last press of a change, and gives the button that's left to press.
+fn line_up(tab: BrowserTab, change: Change) -> Str {
+  match change {
+    :start_over => {
+      tab.click("Start over")
+      return "Throw it away"
+    }
+    :finish => return "Swear it’s all true"
+    :play(:explain(explanation)) => {
+      tab.click("Explain: {explanation.label}")
+      wait(400ms)
+    }
+    :play(:retract(given)) => {
+      tab.click("Retract the {given.measure.label}")
+      pull_to(tab, given.size)
+    }
+    :play(:state(given)) => {
+      if not boasts.has(given.measure) { tab.click("Stretch the {given.measure.label}") }
+      pull_to(tab, given.size)
+    }
+  }
+
+  "Say it"
+}
+
+test "a change is made just when the saved club is the one that the tab was showing" {
+  set_time_limit(120s)
+  (shown_at, saved_at) = (each(0..session.size), each(0..=session.size))
+  (seen, newest) = (club_after(session[..shown_at]), club_after(session[..saved_at]))
+  tab = open_tab("/")
+  tab.store(:local, slot_key, json.encode(seen))
+  button = line_up(tab, session[shown_at])
+  save_unheard(tab, session[..saved_at])
+  tab.click(button)
+
+  expected = if seen == newest { club_after(session[..shown_at + 1]) } else { newest }
+  expect tab.stored(:local, slot_key) == json.encode(expected)
+
+  // A tab that was out of date catches up.
+  if seen != newest {
+    expect shown(tab, ".banner p").ends_with("{newest.year()}")
+    expect shown(tab, "#applause") == "{applause(newest.tale)}"
+  }
 }
