@@ -15,7 +15,7 @@ import ./rules/club { Club }
 claim never uses Storage.set except [evening.save]
 
 // Starting over is the one way to lose a stated measurement without retracting it.
-claim before evening.start_over() { dialog.confirm returned true }
+claim before evening.start_over(_) { dialog.confirm returned true }
 claim before Club.start_over(_) { dialog.confirm returned true }
 
 view Page() {
@@ -71,6 +71,8 @@ view Tools() {
   action ask_to_start_over() {
     skip if running
 
+    // Another tab may move the club on while the question is open.
+    asked_about = copy evening.club
     if await dialog.confirm(
       "Start this tale over?",
       detail: "The room will forget all that you’ve said tonight. The record book stays.",
@@ -78,7 +80,7 @@ view Tools() {
       decline: "Keep telling it",
       is_destructive: true,
     ) {
-      evening.start_over()
+      evening.start_over(asked_about)
     }
   }
 

@@ -1,5 +1,6 @@
 // The state of the contest: the club's saved tales, and the move that the teller is lining up.
 import storage
+import widgets/toasts
 import ./rules/club { Change, Club, allows }
 import ./rules/explanations { Explanation }
 import ./rules/measures { Measure, Measurement }
@@ -9,9 +10,16 @@ import ./rules/tale { Move, Tale }
 // If another tab moves the tale on, whatever was being lined up here no longer fits it.
 live saved = storage.slot("it-was-this-big", Club(), on.outside_change: put_down())
 
-// The one way to change the saved club, as app.stet claims. This says whether the rules allowed it.
-// `it` is the newest saved club, which may be ahead of the one that this tab is showing.
-fn save(change: Change) -> Bool { @saved.change(it => it.apply(change)) }
+// The one way to change the saved club, as app.stet claims. This says whether it was changed.
+// `it` is the newest saved club, which may be ahead of the one that the teller has `seen`.
+fn save(change: Change, seen: Club) -> Bool {
+  is_made = @saved.change(it => it.apply(change, seen))
+  if not is_made and @club != seen {
+    toasts.show("The tale has changed in another tab, so that wasn’t done.", kind: :warning)
+  }
+
+  is_made
+}
 
 pub live club: Club = @saved.value
 pub live tale: Tale = @club.tale
@@ -61,15 +69,15 @@ pub fn put_down() {
 
 pub fn speak() {
   move = @draft else return
-  if not @can_speak or not save(:play(move)) { return }
+  if not @can_speak or not save(:play(move), @club) { return }
   put_down()
 
   // On a small screen, the listeners may have been scrolled out of sight.
   Window.scroll_into_view("seats")
 }
 
-pub fn start_over() {
-  _ = save(:start_over)
+pub fn start_over(seen: Club) {
+  _ = save(:start_over, seen)
   put_down()
 }
 
@@ -77,8 +85,8 @@ pub fn start_over() {
 pub var open_year: Int? = none
 
 pub fn swear() {
-  // The year is read afterward, since another tab may have moved it on.
-  if save(:finish) { read_yarn(@club.year() - 1) }
+  year = @club.year()
+  if save(:finish, @club) { read_yarn(year) }
 }
 
 pub fn read_yarn(year: Int) {

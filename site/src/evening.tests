@@ -66,7 +66,7 @@ test "two tabs that take turns tell one tale" {
 
 fn club_after(changes: [Change]) -> Club {
   var other = Club()
-  for change in changes { expect other.apply(change) }
+  for change in changes { expect other.apply(change, copy other) }
 
   other
 }
@@ -83,16 +83,6 @@ test "a tab that hasn't heard of a new challenge can't swear past it" {
   save_unheard(tab, challenged_moves.map(it => Change.play(it)))
   tab.click("Swear it’s all true")
   expect saved_moves(tab) == [challenged_moves] and shown(tab, ".speech h2") == "Gus objects"
-}
-
-test "a tab that's a year behind prints the yarn that it swore to" {
-  tab = open_tab("/")
-  tell_honest_tale(tab)
-  plays = honest.map(it => Change.play(it))
-  save_unheard(tab, plays + [:finish] + plays + [:play(retract(:road, 2))])
-  tab.click("Swear it’s all true")
-  expect saved_moves(tab) == [honest, honest + [retract(:road, 2)], []]
-  expect shown(tab, ".gazette h2") == "3-Foot Pike Hauled 2 Miles to Supper"
 }
 
 test "a yes to starting over spares a tale that was begun while the question was open" {
@@ -115,6 +105,11 @@ test "a tab that's a year behind can't swear to a tale that it never showed" {
   save_unheard(tab, plays + [:finish] + plays + [:play(retract(:road, 2))])
   tab.click("Swear it’s all true")
   expect saved_moves(tab) == [honest, honest + [retract(:road, 2)]]
+
+  // Now that it has shown that tale, it can swear to it, and prints the right year's yarn.
+  tab.click("Swear it’s all true")
+  expect saved_moves(tab) == [honest, honest + [retract(:road, 2)], []]
+  expect shown(tab, ".gazette h2") == "3-Foot Pike Hauled 2 Miles to Supper"
 }
 
 // Two years with every kind of change. Some points differ only in their year or in one number.
@@ -154,6 +149,7 @@ test "a change is made just when the saved club is the one that the tab was show
   (shown_at, saved_at) = (each(0..session.size), each(0..=session.size))
   (seen, newest) = (club_after(session[..shown_at]), club_after(session[..saved_at]))
   tab = open_tab("/")
+  tab.set_frame_rate(4)
   tab.store(:local, slot_key, json.encode(seen))
   button = line_up(tab, session[shown_at])
   save_unheard(tab, session[..saved_at])
@@ -162,7 +158,9 @@ test "a change is made just when the saved club is the one that the tab was show
   expected = if seen == newest { club_after(session[..shown_at + 1]) } else { newest }
   expect tab.stored(:local, slot_key) == json.encode(expected)
 
-  // A tab that was out of date catches up.
+  // A tab that was out of date says so, and catches up.
+  is_told = tab.is_visible("The tale has changed in another tab, so that wasn’t done.")
+  expect is_told == (seen != newest)
   if seen != newest {
     expect shown(tab, ".banner p").ends_with("{newest.year()}")
     expect shown(tab, "#applause") == "{applause(newest.tale)}"

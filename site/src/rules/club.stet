@@ -209,11 +209,16 @@ pub spec fn is_outcome(was: Club, change: Change, now: Club) -> Bool {
   }
 }
 
-// Makes a change if the rules allow it, and says whether they did.
-pub fn Club.apply(edit self, change: Change) -> Bool {
-  claim is_outcome(old self, change, self)
-  claim result == (change == :start_over or self != old self)
+// Makes a change if the rules allow it, and says whether it was made. `seen` is the club that the
+// teller was looking at when they asked for it.
+pub fn Club.apply(edit self, change: Change, seen: Club) -> Bool {
+  claim if old self == seen { is_outcome(old self, change, self) }
+  claim result == (old self == seen and (change == :start_over or self != old self))
 
+  // No tale is added to, sworn to or thrown away unless the teller has seen it as it stands.
+  claim self == old self or old self == seen
+
+  if self != seen { return false }
   match change {
     :play(move) => @play(move)
     :finish => @finish()
