@@ -1,7 +1,9 @@
 // These measure the tags as a browser lays them out.
-import test_tabs { BoundingBox, BrowserTab, css }
-import ../helpers { open_club }
-import ../rules/helpers as made { state }
+import json
+import test_tabs { BoundingBox, BrowserTab, css, wait }
+import ../helpers { open_club, slot_key }
+import ../rules/club { Club }
+import ../rules/helpers as made { random_game, state }
 
 with test_tabs
 
@@ -45,6 +47,24 @@ test "the front page shows each size beside a tall pine and a tall stack" {
     ],
   )
   tab.resize(width, 768)
+  tab.click("Swear it’s all true")
+  expect spoiled_on_front_page(tab) == []
+}
+
+test "every size can be read in every picture of a game, on a laptop and on a phone" {
+  set_time_limit(120s)
+  (width, seed) = (each(1366, 360), each(0..8))
+  tab = open_club([], [])
+  tab.resize(width, 768)
+  tab.set_reduced_motion(true)
+  var told = Club()
+  for move in random_game(seed) {
+    expect told.play(move)
+    tab.store(:local, slot_key, json.encode(told))
+    wait(50ms)
+    expect spoiled_tags(tab, ".stage") == []
+  }
+
   tab.click("Swear it’s all true")
   expect spoiled_on_front_page(tab) == []
 }

@@ -1,4 +1,8 @@
+import random
+import ./club { allows, is_complete }
+import ./explanations { Explanation }
 import ./measures { Measure, Measurement }
+import ./sums { challenge, settling_sizes }
 import ./tale { Move, Tale }
 
 pub fn state(measure: Measure, size: Int) -> Move { :state(Measurement { measure, size }) }
@@ -24,3 +28,29 @@ pub const taller: List<Move> = [
   state(:fish, 23), state(:boat, 50), state(:pine, 80), state(:pan, 25), state(:snow, 13),
   state(:ox, 16), state(:barn, 29), state(:road, 5), state(:stack, 40), state(:board, 60),
 ]
+
+// A whole game, played at random by a teller who takes the hints and leans to the smaller sizes.
+pub fn random_game(seed: Int) -> List<Move> {
+  var dice = random.new(seed), tale = Tale {}
+  while not is_complete(tale) {
+    raised = challenge(tale)?.objection
+    var open = Explanation.all.map(it => Move.explain(it))
+    for measure in Measure.all {
+      if raised is some(objection) and not objection.mentions(measure) { continue }
+      (low, high) = if raised is some(objection) {
+        settling_sizes(objection, measure, tale) else (measure.least, measure.least)
+      } else {
+        (measure.least, measure.most)
+      }
+
+      size = low + dice.below(dice.below(high - low + 1) + 1)
+      open.extend(List.filled(4, state(measure, size)))
+      if raised is not none { open.push(retract(measure, size)) }
+    }
+
+    open.retain(move => allows(tale, move))
+    if not open.is_empty() { tale = tale.after(open[dice.below(open.size)]) }
+  }
+
+  tale.moves
+}
