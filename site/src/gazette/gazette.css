@@ -17,9 +17,11 @@ dd { margin: 0 }
 .actions { display: flex; flex-wrap: wrap; justify-content: center; gap: 0.6rem }
 
 .chapters { display: grid; grid-template-columns: repeat(auto-fit, minmax(min(26rem, 100%), 1fr)); gap: 1.5rem 2rem }
-.plate { overflow: hidden; border: 2px solid var(--ink); border-radius: 0 }
-.plate :global(.zoomable-buttons) { inset: 0.4rem 0.4rem auto auto; opacity: 0.75 }
-h3 { margin-top: 0.5rem; font-size: 1.3rem; font-weight: 700 }
+.plate { overflow: visible; border: 2px solid var(--ink); border-radius: 0 }
+
+/* The buttons go beside the chapter's title, since a tag may be in any corner of the picture. */
+.plate :global(.zoomable-buttons) { inset: calc(100% + 0.4rem) -2px auto auto }
+h3 { margin-top: 0.3rem; font-size: 1.3rem; font-weight: 700; line-height: 2.25rem }
 
 @media (width < 40rem) {
   .dateline :nth-child(2) { display: none }

@@ -6,7 +6,8 @@ svg { display: block; width: 100%; height: auto }
 .cheering { translate: 0 -12px; animation: bob 0.5s 6 alternate ease-in-out }
 .cheering .arms { translate: 0 0 }
 
-.noise { position: absolute; right: 0.6rem; bottom: calc(100% + 0.3rem); color: var(--paper); font-style: italic; text-shadow: 0 1px 3px #000 }
+/* This stays off the picture, where it could cover a tag. */
+.noise { position: absolute; right: 0; bottom: 0; padding-inline: 0.6rem; border-radius: 6px 0 0; color: var(--paper); background: #22160fd9; font-style: italic }
 
 @keyframes bob { to { transform: translateY(-5px) } }
 
@@ -15,5 +16,5 @@ svg { display: block; width: 100%; height: auto }
 }
 
 @media (width < 40rem) {
-  .noise { bottom: 100%; font-size: 0.75rem }
+  .noise { font-size: 0.75rem }
 }

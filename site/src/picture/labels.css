@@ -14,7 +14,7 @@ text { font-family: var(--font-sans); text-anchor: middle }
 .scale-bar path { fill: none; stroke: var(--paper); stroke-width: 2 }
 .scale-bar text { fill: var(--paper); font-size: 15px; text-anchor: start }
 
-/* The picture shrinks on a phone, and its words mustn't shrink with it. */
+/* The picture shrinks on a phone, and its words mustn't shrink with it. tags.stet leaves room for this. */
 @media (width < 40rem) {
   .lettering { scale: 1.5 }
 }

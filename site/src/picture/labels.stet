@@ -4,6 +4,7 @@ import ../rules/measures { Measure }
 import ./camera { Camera, feet_in_a_mile, picture_height, picture_width }
 import ./landscape { peaks }
 import ./scene { Scene }
+import ./tags { Tag, spread, tag_height }
 
 // A tape, from one end to the other, and the place for its tag.
 data Line { from: (F64, F64), to: (F64, F64), tag: (F64, F64) }
@@ -36,19 +37,35 @@ fn tick_spacing(camera: Camera) -> F64 {
   F64(feet else feet_in_a_mile) * camera.scale()
 }
 
-pub view Gauge(measure: Measure, words: Str, scene: Scene, camera: Camera) {
-  live line = line_for(measure, scene, camera)
-  live path = "M {@line.from.0} {@line.from.1} L {@line.to.0} {@line.to.1}"
-  live width = F64(words.size) * 9.0 + 18.0
+// A tape beside each thing, with these words on its tag.
+pub view Gauges(captions: [(Measure, Text)], scene: Scene, camera: Camera) {
+  live wanted = captions.map(((measure, words)) => {
+    (x, y) = line_for(measure, scene, camera).tag
+    Tag { measure, words, x, y }
+  })
+
+  for tag in spread(@wanted, bar_end(camera)) {
+    <Gauge tag={tag} line={line_for(tag.measure, scene, camera)} camera={camera}/>
+  }
+}
+
+view Gauge(tag: Tag, line: Line, camera: Camera) {
+  live path = "M {line.from.0} {line.from.1} L {line.to.0} {line.to.1}"
 
   <g class="gauge">
     <path class="edge" d={@path}/>
     <path class="ribbon" d={@path}/>
     <path class="ticks" d={@path} stroke-dasharray="1.5 {tick_spacing(camera) - 1.5}"/>
-    <g transform="translate({@line.tag.0.clamp(@width, picture_width - @width)} {@line.tag.1})">
+    <g transform="translate({tag.x} {tag.y})">
       <g class="lettering">
-        <rect x={-@width / 2.0} y="-13" width={@width} height="26" rx="5"/>
-        <text y="6">{words}</text>
+        <rect
+          x={-tag.width() / 2.0}
+          y={-tag_height / 2.0}
+          width={tag.width()}
+          height={tag_height}
+          rx="5"
+        />
+        <text y="6">{tag.words}</text>
       </g>
     </g>
   </g>
@@ -76,11 +93,20 @@ pub view PeakNames(camera: Camera) {
   }
 }
 
+const bar_left = 22.0
+
+// The longest figure on the scale bar is "2,000 ft", which takes up this much on a phone.
+const bar_figure_width = 100.0
+
+fn bar_end(camera: Camera) -> F64 {
+  bar_left + F64(camera.bar()) * camera.scale() + bar_figure_width
+}
+
 pub view ScaleBar(camera: Camera) {
   live feet = camera.bar()
   live length = F64(@feet) * camera.scale()
 
-  <g class="scale-bar" transform="translate(22 {picture_height - 16.0})">
+  <g class="scale-bar" transform="translate({bar_left} {picture_height - 16.0})">
     <path d="M 0 -7 v 7 h {@length} v -7"/>
     <g transform="translate({@length + 8.0} 0)">
       <text class="lettering">

@@ -18,7 +18,7 @@ fn overlaps(one: BoundingBox, other: BoundingBox) -> Bool {
 fn spoiled_tags(tab: BrowserTab, part: Str) -> List<Text> {
   frame = tab.bounding_box(css("{part} .picture"))
   tags = tab.bounding_boxes(css("{part} .gauge rect"))
-  covers = tab.bounding_boxes(css("{part} :is(.gauge rect, .scale-bar, .zoomable-buttons)"))
+  covers = tab.bounding_boxes(css("{part} :is(.gauge rect, .noise, .scale-bar, .zoomable-buttons)"))
   var spoiled = List<Text>()
   for i, words in tab.texts(css("{part} .gauge")) {
     tag = tags[i]

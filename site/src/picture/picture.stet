@@ -1,9 +1,10 @@
 // The illustration of a tale.
+import ../rules/measures { Measure }
 import ../rules/tale { Tale }
 import ./camera { Camera, picture_height, picture_width }
 import ./drawings { Barn, Boat, Ox, Pan, Pine, Sled, Teller }
 import ./fish { Fish, RecordFish }
-import ./labels { Gauge, Note, PeakNames, Pointer, ScaleBar }
+import ./labels { Gauges, Note, PeakNames, Pointer, ScaleBar }
 import ./landscape { Ground, Mountains, Snow, Snowfall, Sun, Veil, Woods }
 import ./scene { Scene, Spot, is_curled, lay_out }
 import ./shots { Shot }
@@ -131,13 +132,14 @@ view Labels(tale: Tale, shot: Shot, scene: Scene, camera: Camera) {
       is_light={true}
     />
   }
-  for measure in shot.subjects {
-    aside = if measure == :fish and is_curled(tale, shot.place) { ", uncurled" } else { "" }
-    <Gauge
-      measure={measure}
-      words="{measure.label} {measure.show(tale.size(measure))}{aside}"
-      scene={scene}
-      camera={camera}
-    />
-  }
+  <Gauges
+    captions={shot.subjects.map(it => (it, caption(it, tale, shot)))}
+    scene={scene}
+    camera={camera}
+  />
+}
+
+fn caption(measure: Measure, tale: Tale, shot: Shot) -> Text {
+  aside = if measure == :fish and is_curled(tale, shot.place) { ", uncurled" } else { "" }
+  "{measure.label} {measure.show(tale.size(measure))}{aside}"
 }
