@@ -1,5 +1,5 @@
 import test_tabs { css, open_tab }
-import ../helpers { open_club, say, shown, tell_small_tale }
+import ../helpers { open_club, say, shown, slot_key, tell_small_tale }
 import ../rules/helpers as made { tall, taller }
 
 with test_tabs
@@ -66,4 +66,12 @@ test "the yarn can be copied" {
   copied = tab.copied() else ""
   expect copied.starts_with("8-Foot Pike Hauled 3 Miles to Supper (1908)\n\nThe Catch\nI hooked")
   expect copied.ends_with("the supper table ran 45 ft, with a guest to every foot.")
+}
+
+test "the hall has its applause and Start over, when the yarn that was being read is cleared away" {
+  tab = open_tab("/")
+  tell_small_tale(tab)
+  tab.store(:local, slot_key, none)
+  say(tab, 20)
+  expect shown(tab, "#applause") == "255" and tab.is_visible("Start over")
 }
