@@ -166,3 +166,17 @@ test "a change is made just when the saved club is the one that the tab was show
     expect shown(tab, "#applause") == "{applause(newest.tale)}"
   }
 }
+
+test "whatever a tab was doing, it shows what a new tab would once its save is replaced" {
+  set_time_limit(120s)
+  at = each(1..session.size)
+  replacement: Text? = each(none, json.encode(club_after([:play(state(:fish, 30))])))
+  tab = open_tab("/")
+  tab.set_frame_rate(4)
+  tab.store(:local, slot_key, json.encode(club_after(session[..at])))
+  button = line_up(tab, session[at])
+  if session[at] == :finish { tab.click(button) }
+  tab.store(:local, slot_key, replacement)
+  wait(3s)
+  expect shown(tab, ".banner, main") == shown(open_tab("/"), ".banner, main")
+}
