@@ -21,7 +21,7 @@ claim before Club.start_over(_) { dialog.confirm returned true }
 view Page() {
   <div class="light hall">
     <Banner/>
-    if evening.open_year is some(year) and evening.club.yarn_of(year) is some(yarn) {
+    if evening.front_page is some((year, yarn)) {
       <Gazette year={year} yarn={yarn} key={year}/>
     } else {
       <Contest/>
@@ -51,7 +51,7 @@ view Banner() {
       <h1>"It Was " <em>"This"</em> " Big"</h1>
       <p>"The Lake Perhaps Liars’ Contest of {evening.club.year()}"</p>
     </hgroup>
-    if evening.open_year is none { <Scores/> }
+    if evening.front_page is none { <Scores/> }
     <Tools/>
   </header>
 }
@@ -88,7 +88,7 @@ view Tools() {
     <button class="plain" on.click={@is_book_open = true}>
       <Icon name={icons.book_open}/><span>"Record book"</span>
     </button>
-    if evening.open_year is none {
+    if evening.front_page is none {
       <button class="plain" disabled={evening.tale.moves.is_empty()} on.click={ask_to_start_over()}>
         <Icon name={icons.rotate_ccw}/><span>"Start over"</span>
       </button>

@@ -81,8 +81,15 @@ pub fn start_over(seen: Club) {
   put_down()
 }
 
-// The year whose yarn is being read, in place of the contest.
-pub var open_year: Int? = none
+var open_year: Int? = none
+
+// The year and the yarn that are being read in place of the contest, as long as the club has them.
+pub live front_page: (Int, Tale)? = if @open_year is some(year)
+    and @club.yarn_of(year) is some(yarn) {
+  (year, yarn)
+} else {
+  none
+}
 
 pub fn swear() {
   year = @club.year()
