@@ -31,8 +31,9 @@ pub proof fn bigger_is_better(tale: Tale, small: Measurement, big: Measurement) 
   bigger_is_cheered(tale.after(:retract(small)), tale.after(:retract(big)), big.measure)
 }
 
-// It never pays to start small and retract. That earns less than giving the same size at once.
-pub proof fn retracting_never_pays(tale: Tale, first: Measurement, second: Measurement) {
+// Retracting a size with the very next move earns less than giving the second size first. Whatever
+// is earned between a size and a later retraction is kept, so that can pay.
+pub proof fn retracting_at_once_never_pays(tale: Tale, first: Measurement, second: Measurement) {
   require first.measure == second.measure
   claim applause(tale.after(:state(first)).after(:retract(second)))
     < applause(tale.after(:state(second)))
