@@ -1,10 +1,13 @@
 // What the page does with a save that it can't read.
-import test_tabs { BrowserTab, open_tab, wait }
-import ./helpers { say, shown, slot_key, tell_small_tale }
+import test_tabs { BrowserTab, css, open_tab, wait }
+import ./helpers { open_club, pull_to, say, shown, slot_key, tell_small_tale }
+import ./rules/helpers as made { state, tall }
 
 with test_tabs
 
 const afresh = "Your saved tales couldn’t be read, so the contest starts afresh. The old save is kept in this browser."
+
+const still_open = "Your saved tales couldn’t be read. This page still has them, and your next move saves them again. If you leave before that, the contest starts afresh. The old save is kept in this browser."
 
 fn notice(tab: BrowserTab) -> Text { shown(tab, ".notice p") }
 
@@ -40,4 +43,107 @@ test "a save that's cut off gets the notice, and a first visit or a cleared save
   expect notice(tab) == ""
   tab.reload()
   expect notice(tab) == ""
+}
+
+fn is_kept(tab: BrowserTab, text: Str) -> Bool {
+  tab.stored_keys(:local).any(key => tab.stored(:local, key) == text)
+}
+
+test "wherever a save is spoiled or cut off, the player is told and nothing is written" {
+  set_time_limit(120s)
+  tab = open_club(
+    [[state(:fish, 3), state(:snow, 1), state(:road, 1), state(:board, 2)]],
+    tall[..1],
+  )
+  tab.set_frame_rate(4)
+  whole = saved_text(tab)
+  is_cut = each(false, true)
+  for at in 0..whole.size {
+    damaged = if is_cut { "{whole[..at]}" } else { "{whole[..at]}#{whole[at + 1..]}" }
+    tab.store(:local, slot_key, damaged, is_heard: false)
+    tab.reload()
+    expect (damaged, notice(tab)) == (damaged, afresh)
+    expect saved_text(tab) == damaged and tab.stored_keys(:local) == [slot_key]
+  }
+}
+
+test "a save that has every tale opens with no notice, even if it was edited by hand" {
+  tab = open_club([tall], [])
+  edited = saved_text(tab).replace("22", " 99 ").replace(`"yarns"`, `"note": "mine", "yarns"`)
+  tab.store(:local, slot_key, edited)
+  tab.reload()
+  expect notice(tab) == "" and shown(tab, ".record") == "record 99"
+}
+
+type Discovery = on_opening | heard | unheard
+
+test "however the page finds a bad save, it says so before replacing it, and keeps the text" {
+  set_time_limit(120s)
+  (discovery, has_yarn) = (each(Discovery.all), each(false, true))
+  tab = open_club(if has_yarn { [tall] } else { [] }, [])
+  if not has_yarn { tab.store(:local, slot_key, none) }
+  tab.store(:local, slot_key, "torn", is_heard: discovery == :heard)
+  if discovery == :on_opening { tab.reload() }
+
+  // A tab that missed the damage only finds it when it comes to save.
+  if discovery == :unheard { say(tab, 3) }
+
+  has_tales = has_yarn and discovery != :on_opening
+  expect notice(tab) == if has_tales { still_open } else { afresh }
+  expect saved_text(tab) == "torn" and tab.count(css(".toast")) == 0
+  say(tab, 3)
+  expect notice(tab) == "" and is_kept(tab, "torn")
+  tab.reload()
+  expect notice(tab) == "" and shown(tab, ".measurement b") == "3 ft"
+  expect shown(tab, ".banner p").ends_with(if has_tales { "1909" } else { "1908" })
+}
+
+test "only dismissing or moving ends the notice, and each bad save gets its own" {
+  tab = open_tab("/")
+  tab.store(:local, slot_key, "torn")
+  pull_to(tab, 5)
+  expect notice(tab) == afresh
+  tab.click("Dismiss")
+  expect notice(tab) == "" and saved_text(tab) == "torn"
+  say(tab, 3)
+  tab.store(:local, slot_key, "burnt")
+  expect notice(tab) == still_open
+  say(tab, 1)
+  expect notice(tab) == "" and is_kept(tab, "torn") and is_kept(tab, "burnt")
+}
+
+test "a bad save isn't replaced while there's no room to keep it" {
+  tab = open_tab("/")
+  tab.store(:local, slot_key, "torn")
+  tab.set_storage_full(true)
+  expect notice(tab) == afresh
+  say(tab, 3)
+  expect notice(tab) == "" and saved_text(tab) == "torn"
+  tab.set_storage_full(false)
+  say(tab, 1)
+  expect notice(tab) == "" and is_kept(tab, "torn")
+  expect shown(tab, ".measurement b") == "3 ft | 1 ft"
+}
+
+test "every open tab is told, even on a front page, until one of them saves the tales again" {
+  (first, second) = (open_tab("/"), open_tab("/"))
+  tell_small_tale(first)
+  first.store(:local, slot_key, "torn")
+  wait(1s)
+  expect first.is_visible(css(".gazette")) and notice(first) == still_open
+  expect notice(second) == still_open
+  say(second, 3)
+  wait(1s)
+  expect notice(first) == "" and first.is_visible(css(".gazette")) and is_kept(first, "torn")
+}
+
+test "the notice comes into view on a phone that's scrolled down" {
+  tab = open_club([], tall)
+  tab.resize(360, 740)
+  tab.click("Retract the flapjack stack")
+  tab.scroll_by(css(".lectern"), 0.0, 2000.0)
+  tab.store(:local, slot_key, "torn")
+  wait(1s)
+  box = tab.bounding_box(css(".notice"))
+  expect 0.0 <= box.y <= 740.0 - box.height and not tab.overflows_horizontally(css("html"))
 }
