@@ -21,6 +21,7 @@ claim before Club.start_over(_) { dialog.confirm returned true }
 view Page() {
   <div class="light hall">
     <Banner/>
+    if evening.needs_notice { <BadSaveNotice/> }
     if evening.front_page is some((year, yarn)) {
       <Gazette year={year} yarn={yarn} key={year}/>
     } else {
@@ -28,6 +29,22 @@ view Page() {
     }
     <dialog.ConfirmDialog/>
     <toasts.ToastList/>
+  </div>
+}
+
+view BadSaveNotice() {
+  task come_into_view { Window.scroll_into_view("notice") }
+
+  <div id="notice" class="notice paper" role="alert">
+    <p>
+      if evening.is_starting_afresh {
+        "Your saved tales couldn’t be read, so the contest starts afresh."
+      } else {
+        "Your saved tales couldn’t be read. This page still has what it last read, and your next move saves that. If you leave first, the contest starts afresh."
+      }
+      " The old save is kept in this browser."
+    </p>
+    <button on.click={evening.dismiss_notice()}>"Dismiss"</button>
   </div>
 }
 

@@ -7,7 +7,7 @@ with test_tabs
 
 const afresh = "Your saved tales couldn’t be read, so the contest starts afresh. The old save is kept in this browser."
 
-const still_open = "Your saved tales couldn’t be read. This page still has them, and your next move saves them again. If you leave before that, the contest starts afresh. The old save is kept in this browser."
+const still_open = "Your saved tales couldn’t be read. This page still has what it last read, and your next move saves that. If you leave first, the contest starts afresh. The old save is kept in this browser."
 
 fn notice(tab: BrowserTab) -> Text { shown(tab, ".notice p") }
 
@@ -58,10 +58,10 @@ test "wherever a save is spoiled or cut off, the player is told and nothing is w
   tab.set_frame_rate(4)
   whole = saved_text(tab)
   is_cut = each(false, true)
+  tab.store(:local, slot_key, none)
   for at in 0..whole.size {
     damaged = if is_cut { "{whole[..at]}" } else { "{whole[..at]}#{whole[at + 1..]}" }
-    tab.store(:local, slot_key, damaged, is_heard: false)
-    tab.reload()
+    tab.store(:local, slot_key, damaged)
     expect (damaged, notice(tab)) == (damaged, afresh)
     expect saved_text(tab) == damaged and tab.stored_keys(:local) == [slot_key]
   }

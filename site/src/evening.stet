@@ -1,19 +1,42 @@
 // The state of the contest: the club's saved tales, and the move that the teller is lining up.
 import storage
 import widgets/toasts
-import ./rules/club { Change, Club, allows }
+import ./rules/club { Change, Club, allows, read_club }
 import ./rules/explanations { Explanation }
 import ./rules/measures { Measure, Measurement }
 import ./rules/sums { challenge }
 import ./rules/tale { Move, Tale }
 
 // If another tab moves the tale on, whatever was being lined up here no longer fits it.
-live saved = storage.slot("it-was-this-big", Club(), on.outside_change: put_down())
+live saved =
+  storage.slot("it-was-this-big", Club(), from_text: read_club, on.outside_change: put_down())
+
+var is_notice_dismissed = false
+
+// A save that can't be read calls for a notice, until that's dismissed or the teller moves on.
+pub live needs_notice = @saved.is_unreadable and not @is_notice_dismissed
+
+// A page that was open when its save went bad goes on with the club that it last read.
+pub live is_starting_afresh = @saved.found is none
+
+pub fn dismiss_notice() { @is_notice_dismissed = true }
+
+task renew_notice {
+  restart on @saved.is_unreadable
+
+  @is_notice_dismissed = false
+}
 
 // The one way to change the saved club, as app.stet claims. This says whether it was changed.
 // `it` is the newest saved club, which may be ahead of the one that the teller has `seen`.
 fn save(change: Change, seen: Club) -> Bool {
+  // The teller has to have the notice before a bad save is replaced, even if this tab was asleep.
+  was_unreadable = @saved.is_unreadable
+  @saved.read_again()
+  if @saved.is_unreadable and not was_unreadable { return false }
+
   is_made = @saved.change(it => it.apply(change, seen))
+  if is_made { dismiss_notice() }
   if not is_made and @club != seen {
     toasts.show("The tale has changed in another tab, so that wasn’t done.", kind: :warning)
   }

@@ -105,6 +105,16 @@ pub type Club { pub readonly tale: Tale = Tale {}, pub readonly yarns: List<Tale
 
 pub Club is Json
 
+// A saved club, without the defaults that would read a damaged name as "no yarns" or "no moves".
+data WholeClub is Json { tale: WholeTale, yarns: List<WholeTale> }
+data WholeTale is Json { moves: List<Move> }
+
+// The club in some saved text, unless any part of it is damaged or missing.
+pub fn read_club(text: Str) -> Club? {
+  if json.try_decode<WholeClub>(text) is none { return none }
+  json.try_decode<Club>(text)
+}
+
 pub fn Club.new() -> Club { Club {} }
 
 pub fn Club.year(self) -> Int { founding_year + @yarns.size + 1 }
