@@ -1,5 +1,5 @@
 import test_tabs { css, open_tab }
-import ../helpers { chalked, open_club, pull_to, say, shown }
+import ../helpers { chalked, exaggerate, open_club, pull_to, say, shown }
 import ../rules/helpers as made { tall }
 
 with test_tabs
@@ -73,4 +73,22 @@ test "a question quotes what was said, and not what's on the tape" {
   pull_to(tab, 20)
   expect shown(tab, ".question")
     .starts_with("“That’s 1,687 lb of fish, and a boat of 12 ft goes under past 432.")
+}
+
+test "Miss Pruitt concedes an ox that's in to her horn tips, and objects to one a foot shorter" {
+  ox = each(8, 7)
+  tab = open_tab("/")
+  for size in [3, 8] { say(tab, size) }
+
+  expect shown(tab, ".speech h2, .total b") == "Miss Pruitt objects | 8 ft | 5 ft"
+  exaggerate(tab, "ox", ox)
+  if ox == 8 {
+    expect shown(tab, ".concession")
+      == "Miss Pruitt: “The snow comes no higher than her horn tips. Proceed.”"
+    expect shown(tab, "#applause") == "79" and tab.count(css(".speech")) == 0
+  } else {
+    expect shown(tab, ".speech h2, .total b") == "Miss Pruitt objects | 8 ft | 7 ft"
+    expect shown(tab, ".question")
+      == "“An ox of 7 ft, sunk 8 ft into the snow. That’s over her horn tips. Would you tell the class how you found her again?”"
+  }
 }
