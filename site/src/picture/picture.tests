@@ -1,7 +1,7 @@
 // These measure the drawings as a browser lays them out.
 import test_tabs { BrowserTab, css, open_tab, wait }
 import ../helpers { explain, open_club, pull_to, say, shown }
-import ../rules/helpers as made { tall, taller }
+import ../rules/helpers as made { state, tall, taller }
 import ../rules/measures { Measure }
 
 with test_tabs
@@ -116,4 +116,17 @@ test "a curled fish is drawn about half its length across, as the cook reckons i
   wait(2s)
   expect 4.0 <= tab.bounding_box(css(".fish.curled")).width / foot(tab) <= 4.7
   expect shown(tab, ".gauge") == "fish 8 ft, uncurled | frying pan 3 ft"
+}
+
+test "the ox's horn tips are drawn as far under the snow as the teacher's sum has them" {
+  (has_snowshoes, ox, feet_under) =
+    each((false, 8, 0.0), (false, 7, 1.0), (true, 8, 0.0), (true, 7, 1.0))
+  told = [state(:fish, 3), state(:snow, if has_snowshoes { 24 } else { 8 })]
+  tab = open_club([], if has_snowshoes { told + [:explain(:snowshoes)] } else { told })
+  tab.click("Stretch the ox")
+  pull_to(tab, ox)
+  wait(2s)
+  (tips, surface) =
+    (tab.bounding_box(css(".measured.ox")).y, tab.bounding_box(css(".measured.snow")).y)
+  expect ((tips - surface) / foot(tab)).is_near(feet_under, 0.05)
 }

@@ -1,6 +1,9 @@
+import ../picture/scene { lay_out }
 import ../rules/helpers { retract, sample, state, tale_of }
 import ../rules/objections { effect }
 import ../rules/sums { reckon }
+import ../rules/tale { Move }
+import ./yarn { plain_text }
 
 // The figures in a listener's question about the sample tale, in order.
 fn quoted(objection: Objection) -> List<Int> {
@@ -38,4 +41,33 @@ test "a listener concedes only when the last move settled their objection" {
   expect just_settled(Tale {}) is none and just_settled(tale_of([state(:fish, 20)])) is none
   expect just_settled(tale_of([state(:fish, 20), retract(:fish, 10)])) is none
   expect just_settled(tale_of([state(:fish, 20), retract(:fish, 9)])) == :cargo
+}
+
+test "what Miss Pruitt says of the ox is what the picture shows, at every size" {
+  set_time_limit(120s)
+  aids: List<Move> =
+    each([], [:explain(:snowshoes)], [:explain(:cold)], [:explain(:snowshoes), :explain(:cold)])
+  for snow in 1..=60 {
+    for ox in 5..=60 {
+      tale = tale_of([state(:fish, 3), state(:ox, ox)] + aids + [state(:snow, snow)])
+      scene = lay_out(tale, none, :trail)
+
+      // An ox is measured to her horn tips, so they're the one part whose height is known.
+      is_buried = scene.extent(:ox).top < scene.extent(:snow).top
+      words: Text = if conflict(:wading, tale) is some(sum) {
+        question(sum, tale)
+      } else {
+        concession(:wading)
+      }
+
+      expect words.contains("over her horn tips") == is_buried
+      expect words.contains("no higher than her horn tips") == not is_buried
+      expect not words.contains("nose") and not words.contains("breath")
+    }
+  }
+}
+
+test "the yarn reports her question as being about the horn tips too" {
+  expect plain_text(tale_of([state(:fish, 3), state(:snow, 8), state(:ox, 8)]))
+    .contains("Miss Pruitt asked how I found the ox, with the snow over her horn tips.")
 }
