@@ -18,8 +18,7 @@ pub fn question(sum: Sum, tale: Tale) -> Text {
     :frying => "That fish takes up {need} ft of pan, and the pan’s {pan} across. I won’t hear of cutting it. What did you fry it in?"
     :lard => "It takes {need} lb of lard to grease a pan of {pan}. There’s {have} lb in the county, and I know where all of it is."
     :hauling => "That’s {need} lb to drag through the snow, and an ox of {ox} can pull {have}. How did you get the thing home?"
-    :wading =>
-      "An ox of {ox}, sunk {need} ft into the snow. Would you tell the class how she was breathing?"
+    :wading => "An ox of {ox}, sunk {need} ft into the snow. That’s over her horn tips. Would you tell the class how you found her again?"
     :roof => "{snow} of snow puts {need} lb on every square foot of your barn roof. It would have come in past {have}, and I saw it standing Tuesday."
     :posts => "A barn of {barn} wants {need} ft of straight timber from one tree. The tallest pine going is {pine}."
     :daylight => "{road} through {snow} of snow is {need} minutes behind that ox. A winter day has {have}. And you were home for supper?"
@@ -75,7 +74,7 @@ pub table concession(objection: Objection) -> Str {
   :frying   => "Well, that would fit."
   :lard     => "I suppose it wouldn’t stick."
   :hauling  => "The ox could manage that."
-  :wading   => "Her nose is clear. Proceed."
+  :wading   => "The snow comes no higher than her horn tips. Proceed."
   :roof     => "That roof would hold."
   :posts    => "You could frame it with that."
   :daylight => "Home before dark. Full marks."

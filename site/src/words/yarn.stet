@@ -20,7 +20,7 @@ table heckle(objection: Objection) -> Str {
   :frying   => "asked what I fried it in."
   :lard     => "asked what I greased the pan with."
   :hauling  => "asked how I got the thing home."
-  :wading   => "asked how the ox could breathe."
+  :wading   => "asked how I found the ox, with the snow over her horn tips."
   :roof     => "asked why the barn was still standing."
   :posts    => "asked what I framed the barn with."
   :daylight => "asked how I beat the dark."
