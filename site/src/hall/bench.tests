@@ -92,3 +92,27 @@ test "Miss Pruitt concedes an ox that's in to her horn tips, and objects to one 
       == "“An ox of 7 ft, sunk 8 ft into the snow. That’s over her horn tips. Would you tell the class how you found her again?”"
   }
 }
+
+const unchallenged = "No objections so far. Pick a listener to look over their sums."
+const satisfied = "The listeners are satisfied for now. Pick one to look over their sums."
+
+test "there are no objections so far only until somebody objects, and again in the next tale" {
+  tab = open_tab("/")
+  say(tab, 3)
+  expect shown(tab, ".lull") == unchallenged
+  tab.click("Start over")
+  tab.click("Throw it away")
+  say(tab, 8)
+  exaggerate(tab, "frying pan", 10)
+  expect shown(tab, ".lull") == satisfied
+  say(tab, 5)
+  expect shown(tab, ".lull") == satisfied
+  tab.reload()
+  expect shown(tab, ".lull") == satisfied
+  for size in [3, 45] { say(tab, size) }
+
+  tab.click("Swear it’s all true")
+  tab.click("On to the contest of 1909")
+  say(tab, 3)
+  expect shown(tab, ".lull") == unchallenged
+}
