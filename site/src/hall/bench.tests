@@ -1,6 +1,9 @@
+import json
 import test_tabs { css, open_tab }
-import ../helpers { chalked, exaggerate, open_club, pull_to, say, shown }
-import ../rules/helpers as made { tall }
+import ../helpers { chalked, exaggerate, open_club, pull_to, say, shown, slot_key }
+import ../rules/club { Club }
+import ../rules/helpers as made { random_game, retract, state, tall }
+import ../rules/tale { Move }
 
 with test_tabs
 
@@ -115,4 +118,28 @@ test "there are no objections so far only until somebody objects, and again in t
   tab.click("On to the contest of 1909")
   say(tab, 3)
   expect shown(tab, ".lull") == unchallenged
+}
+
+// A retraction can raise the first objection, and another can leave no trace of it in the sizes.
+const second_thoughts: List<Move> = [
+  state(:fish, 3), state(:snow, 2), retract(:snow, 3), retract(:fish, 20), retract(:fish, 3),
+  state(:road, 1),
+]
+
+test "all through a game, the lull goes by whether the page has shown an objection" {
+  set_time_limit(120s)
+  game = each(0..=8)
+  tab = open_tab("/")
+  tab.set_frame_rate(4)
+  var told = Club(), was_heckled = false
+  for move in if game == 0 { second_thoughts } else { random_game(game) } {
+    expect told.play(move)
+    tab.store(:local, slot_key, json.encode(told))
+    if tab.count(css(".speech")) > 0 {
+      was_heckled = true
+      expect shown(tab, ".lull") == ""
+    } else {
+      expect shown(tab, ".lull") == if was_heckled { satisfied } else { unchallenged }
+    }
+  }
 }
