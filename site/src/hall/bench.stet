@@ -2,7 +2,7 @@
 import widgets/dialog
 import ../evening
 import ../rules/objections { Objection }
-import ../rules/sums { Sum, conflict, reckon }
+import ../rules/sums { Sum, conflict, has_been_challenged, reckon }
 import ../rules/trades { Listener }
 import ../words/listeners { concession, just_settled, question, reminders }
 import ./portraits { Mood, Portrait }
@@ -86,6 +86,8 @@ view Lull() {
         <b>"retract"</b> "."
       </p>
       <p>"Watch their faces as you pull. They remember every word."</p>
+    } else if has_been_challenged(evening.tale) {
+      <p>"The listeners are satisfied for now. Pick one to look over their sums."</p>
     } else {
       <p>"No objections so far. Pick a listener to look over their sums."</p>
     }

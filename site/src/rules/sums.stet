@@ -176,3 +176,12 @@ pub fn challenge(tale: Tale) -> Sum? {
 
   none
 }
+
+// Whether anybody has objected at any point in the tale.
+pub fn has_been_challenged(tale: Tale) -> Bool {
+  for count in 1..=tale.moves.size {
+    if challenge(tale.rewound(count)) is not none { return true }
+  }
+
+  false
+}
