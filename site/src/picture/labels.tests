@@ -3,7 +3,7 @@ import json
 import test_tabs { BoundingBox, BrowserTab, css, wait }
 import ../helpers { open_club, slot_key }
 import ../rules/club { Club }
-import ../rules/helpers as made { random_game, state }
+import ../rules/helpers as made { random_game, state, whopper }
 
 with test_tabs
 
@@ -14,6 +14,11 @@ fn overlaps(one: BoundingBox, other: BoundingBox) -> Bool {
     and other.y < one.y + one.height
 }
 
+fn is_inside(box: BoundingBox, frame: BoundingBox) -> Bool {
+  frame.x <= box.x <= frame.x + frame.width - box.width
+    and frame.y <= box.y <= frame.y + frame.height - box.height
+}
+
 // The words of each tag in `part` of the page that's cut off, or that something else overlaps.
 fn spoiled_tags(tab: BrowserTab, part: Str) -> List<Text> {
   frame = tab.bounding_box(css("{part} .picture"))
@@ -22,11 +27,11 @@ fn spoiled_tags(tab: BrowserTab, part: Str) -> List<Text> {
   var spoiled = List<Text>()
   for i, words in tab.texts(css("{part} .gauge")) {
     tag = tags[i]
-    is_framed = frame.x <= tag.x <= frame.x + frame.width - tag.width
-      and frame.y <= tag.y <= frame.y + frame.height - tag.height
 
     // One of the covers is the tag itself.
-    if not is_framed or covers.count(it => overlaps(it, tag)) != 1 { spoiled.push(words) }
+    if not is_inside(tag, frame) or covers.count(it => overlaps(it, tag)) != 1 {
+      spoiled.push(words)
+    }
   }
 
   spoiled
@@ -67,4 +72,42 @@ test "every size can be read in every picture of a game, on a laptop and on a ph
 
   tab.click("Swear it’s all true")
   expect spoiled_on_front_page(tab) == []
+}
+
+// What's wrong with the record's shadow and its caption, in a picture of the lake.
+fn shadow_faults(tab: BrowserTab, part: Str) -> List<Str> {
+  frame = tab.bounding_box(css("{part} .picture"))
+  shadow = tab.bounding_box(css("{part} .record-fish"))
+  if not tab.is_visible(css("{part} .note.light")) { return ["it has no caption"] }
+  caption = tab.bounding_box(css("{part} .note.light"))
+  covers = tab.bounding_boxes(css("{part} :is(.gauge rect, .scale-bar)"))
+
+  // The bank runs from the water's top right corner to the land's bottom left one.
+  (water, land) = (tab.bounding_box(css("{part} .water")), tab.bounding_box(css("{part} .land")))
+  shore = water.x + water.width
+  bank = shore + (land.x - shore) * (shadow.y + shadow.height - water.y) / water.height
+
+  var faults = List<Str>()
+  if shadow.y <= water.y or shadow.x + shadow.width >= bank { faults.push("it's out of the water") }
+  if covers.any(it => overlaps(it, shadow)) { faults.push("it's covered") }
+  if covers.any(it => overlaps(it, caption)) { faults.push("its caption is covered") }
+  if not is_inside(shadow, frame) or not is_inside(caption, frame) { faults.push("it's cut off") }
+  faults
+}
+
+test "the boat's tag is clear of the record's shadow and its caption" {
+  (width, height) = each((1366, 800), (390, 844))
+  tab = open_club([], [state(:fish, 33)])
+  tab.resize(width, height)
+  tab.click("Stretch the boat")
+  wait(2s)
+  expect tab.is_visible("boat 12 ft") and tab.is_visible("the record, 9 ft")
+  expect shadow_faults(tab, ".stage") == []
+}
+
+test "a 100 ft record is wholly in the water" {
+  (width, height) = each((1366, 800), (390, 844))
+  tab = open_club([whopper], [])
+  tab.resize(width, height)
+  expect tab.is_visible("the record, 100 ft") and shadow_faults(tab, ".stage") == []
 }

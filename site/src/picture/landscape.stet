@@ -120,8 +120,8 @@ pub view Ground(camera: Camera, shore: F64) {
     (min(camera.left - camera.width, shore), max(camera.left + 2.0 * camera.width, shore))
   live bank = "M {shore} 0 l {-@depth * 0.6} {@depth}"
 
-  <path d="{@bank} H {min(@left, shore - @depth)} V 0 Z" fill="#1f6474" opacity="0.86"/>
-  <path d="{@bank} H {@right} V 0 Z" fill="#54463f"/>
+  <path class="water" d="{@bank} H {min(@left, shore - @depth)} V 0 Z" fill="#1f6474" opacity="0.86"/>
+  <path class="land" d="{@bank} H {@right} V 0 Z" fill="#54463f"/>
   for band in 1..=3 {
     <rect
       x={@left}

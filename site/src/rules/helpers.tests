@@ -29,6 +29,13 @@ pub const taller: List<Move> = [
   state(:ox, 16), state(:barn, 29), state(:road, 5), state(:stack, 40), state(:board, 60),
 ]
 
+// A tale with the longest fish on the tape, which earns 3,212 applause.
+pub const whopper: List<Move> = [
+  state(:fish, 100), :explain(:hollow), :explain(:oily), state(:boat, 200), state(:pine, 200),
+  :explain(:soil), :explain(:curled), state(:pan, 50), state(:snow, 46), state(:ox, 46),
+  state(:barn, 100), state(:road, 14), retract(:road, 12), state(:stack, 192), state(:board, 150),
+]
+
 // A whole game, played at random by a teller who takes the hints and leans to the smaller sizes.
 pub fn random_game(seed: Int) -> List<Move> {
   var dice = random.new(seed), tale = Tale {}
