@@ -1,9 +1,10 @@
 // These measure the tags as a browser lays them out.
 import json
 import test_tabs { BoundingBox, BrowserTab, css, wait }
-import ../helpers { open_club, slot_key }
+import ../helpers { open_club, slot_key, tape }
 import ../rules/club { Club }
-import ../rules/helpers as made { random_game, state, whopper }
+import ../rules/helpers as made { random_game, retract, state, tall, whopper }
+import ../rules/tale { Move }
 
 with test_tabs
 
@@ -71,7 +72,7 @@ test "every size can be read in every picture of a game, on a laptop and on a ph
   }
 
   tab.click("Swear it’s all true")
-  expect spoiled_on_front_page(tab) == []
+  expect spoiled_on_front_page(tab) == [] and shadow_faults(tab, "article:first-child") == []
 }
 
 // What's wrong with the record's shadow and its caption, in a picture of the lake.
@@ -110,4 +111,46 @@ test "a 100 ft record is wholly in the water" {
   tab = open_club([whopper], [])
   tab.resize(width, height)
   expect tab.is_visible("the record, 100 ft") and shadow_faults(tab, ".stage") == []
+}
+
+const minnow: List<Move> = [state(:fish, 3), state(:snow, 1), state(:road, 1), state(:board, 2)]
+
+// Each thing that can be measured at the lake, with the others small and large.
+const lake_tapes: List<(List<Move>, Str)> = [
+  ([state(:fish, 3)], "Retract the fish"),
+  ([state(:fish, 10)], "Stretch the boat"),
+  ([state(:fish, 100)], "Stretch the boat"),
+  ([state(:fish, 10), state(:boat, 41)], "Stretch the pine"),
+  ([state(:fish, 10), state(:boat, 250)], "Stretch the pine"),
+  (
+    [state(:fish, 10), state(:boat, 41), state(:pine, 250), retract(:fish, 3), retract(:boat, 12)],
+    "Retract the pine",
+  ),
+]
+
+test "any record's shadow is in the water and in the clear, at both ends of each tape at the lake" {
+  set_time_limit(120s)
+  (width, record) = (each(1366, 360), each(minnow, tall, whopper))
+  for (told, button) in lake_tapes {
+    tab = open_club([record], told)
+    tab.resize(width, 768)
+    tab.set_reduced_motion(true)
+    tab.click(button)
+    for end in ["home", "end"] {
+      tab.press_in(tape, end)
+      wait(50ms)
+      expect shadow_faults(tab, ".stage") == [] and spoiled_tags(tab, ".stage") == []
+    }
+
+    tab.close()
+  }
+}
+
+test "the front page has last year's shadow in the water and in the clear" {
+  set_time_limit(120s)
+  (width, record, yarn) = (each(1366, 360), each(minnow, whopper), each(minnow, tall, whopper))
+  tab = open_club([record], yarn)
+  tab.resize(width, 768)
+  tab.click("Swear it’s all true")
+  expect shadow_faults(tab, "article:first-child") == [] and spoiled_on_front_page(tab) == []
 }
