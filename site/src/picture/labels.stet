@@ -4,27 +4,25 @@ import ../rules/measures { Measure }
 import ./camera { Camera, feet_in_a_mile, picture_height, picture_width }
 import ./landscape { peaks }
 import ./scene { Scene }
-import ./tags { Tag, spread, tag_height }
+import ./tags { Tag, spread, tag_height, tag_offset, tape_clearance }
 
 // A tape, from one end to the other, and the place for its tag.
 data Line { from: (F64, F64), to: (F64, F64), tag: (F64, F64) }
-
-const clearance = 16.0
 
 fn line_for(measure: Measure, scene: Scene, camera: Camera) -> Line {
   extent = scene.extent(measure)
   (left, right) = (camera.x(extent.left), camera.x(extent.right))
   (top, bottom) = (camera.y(extent.top), camera.y(extent.bottom))
   match measure {
-    :fish => level(left, right, top - clearance, -24.0)
-    :boat | :pan | :board | :road => level(left, right, camera.y(0.0) + clearance, 24.0)
+    :fish => level(left, right, top - tape_clearance, -tag_offset)
+    :boat | :pan | :board | :road => level(left, right, camera.y(0.0) + tape_clearance, tag_offset)
     :snow => upright(right, bottom, top)
     :pine | :barn | :ox | :stack => upright(left - 8.0, bottom, top)
   }
 }
 
-fn level(left: F64, right: F64, y: F64, tag_offset: F64) -> Line {
-  Line { from: (left, y), to: (right, y), tag: ((left + right) / 2.0, y + tag_offset) }
+fn level(left: F64, right: F64, y: F64, offset: F64) -> Line {
+  Line { from: (left, y), to: (right, y), tag: ((left + right) / 2.0, y + offset) }
 }
 
 fn upright(x: F64, bottom: F64, top: F64) -> Line {

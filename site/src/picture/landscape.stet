@@ -2,7 +2,7 @@
 // flakes are drawn in feet.
 import ./camera { Camera, feet_in_a_mile }
 import ./drawings { Mountain }
-import ./scene { Scene }
+import ./scene { Scene, bank_slope }
 
 pub view Sun(is_frozen: Bool) {
   <g transform="translate(880 84)">
@@ -118,7 +118,7 @@ pub view Ground(camera: Camera, shore: F64) {
   live depth = max(-camera.bottom, 0.0) + camera.width
   live (left, right) =
     (min(camera.left - camera.width, shore), max(camera.left + 2.0 * camera.width, shore))
-  live bank = "M {shore} 0 l {-@depth * 0.6} {@depth}"
+  live bank = "M {shore} 0 l {-@depth * bank_slope} {@depth}"
 
   <path class="water" d="{@bank} H {min(@left, shore - @depth)} V 0 Z" fill="#1f6474" opacity="0.86"/>
   <path class="land" d="{@bank} H {@right} V 0 Z" fill="#54463f"/>

@@ -63,7 +63,7 @@ view World(tale: Tale, shot: Shot, scene: Scene, camera: Camera) {
     <Cast tale={tale} scene={scene} shot={shot}/>
     <Veil scene={scene}/>
     <Ground camera={camera} shore={scene.shore}/>
-    if scene.record_fish is some(spot) { <Sized spot={spot}><RecordFish/></Sized> }
+    if scene.shadow(camera) is some(spot) { <Sized spot={spot}><RecordFish/></Sized> }
   </g>
 }
 
@@ -122,9 +122,7 @@ view Labels(tale: Tale, shot: Shot, scene: Scene, camera: Camera) {
   } else if shot.place != :lake and @teller.size * camera.scale() < 32.0 {
     <Pointer x={camera.x(@teller.x)} y={camera.y(@teller.y + @teller.size)} words="me"/>
   }
-  if shot.place == :lake
-      and scene.record_fish is some(fish)
-      and camera.y(fish.y) > camera.y(0.0) + 50.0 {
+  if shot.place == :lake and scene.shadow(camera) is some(fish) {
     <Note
       x={camera.x(fish.x)}
       y={camera.y(fish.y) + 24.0}

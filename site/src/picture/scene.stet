@@ -4,6 +4,7 @@ import ../rules/sums { reckon }
 import ../rules/tale { Tale }
 import ./camera { Camera, Extent, feet_in_a_mile }
 import ./shots { Place, Shot }
+import ./tags { tag_reach }
 
 pub const teller_height = 6.0
 
@@ -18,6 +19,9 @@ const boat_side = 0.13
 const pan_rim = 0.2
 const pan_handle = 0.45
 pub const sled_height = 0.05
+
+// The bank comes this many feet into the lake for each foot of depth.
+pub const bank_slope = 0.6
 
 // The space between one thing and the next.
 const gap = 4.0
@@ -147,6 +151,17 @@ fn swimming(length: F64, boat: F64) -> Spot {
   Spot { x: 0.0, y: -(length * fish_depth + boat * boat_side + 0.8), size: length }
 }
 
+// Where the record fish is drawn. Tags don't shrink as the camera backs away, so it dives as far as
+// it must to be under them, and then keeps a foot off the bank.
+pub fn Scene.shadow(self, camera: Camera) -> Spot? {
+  claim result?.size == @record_fish?.size
+
+  fish = try @record_fish
+  y = min(fish.y, -tag_reach / camera.scale() - fish.size * fish_depth)
+  bank = @shore + y * bank_slope
+  Spot { ..fish, x: min(fish.x, bank - 1.0 - fish.size / 2.0), y }
+}
+
 // The boat settles as it's loaded, by the carpenter's own sum, until it's nearly awash.
 fn draft(tale: Tale) -> F64 {
   load = reckon(:cargo, tale).map(sum => F64(sum.needed()) / F64(sum.available())) else 0.0
@@ -198,8 +213,11 @@ pub fn Scene.camera(self, shot: Shot) -> Camera {
   var subject = @teller().extent(0.7, 1.0)
   for measure in setting(shot.place) + shot.subjects { subject = subject.joined(@extent(measure)) }
 
-  if shot.place == :lake and @record_fish is some(fish) {
-    subject = subject.joined(fish.extent(1.0, fish_depth))
+  // Backing away to show the shadow makes it dive. After a second go, the margin covers the rest.
+  for _ in 0..2 {
+    if shot.place == :lake and @shadow(Camera.framing(subject)) is some(fish) {
+      subject = subject.joined(fish.extent(1.0, fish_depth))
+    }
   }
 
   Camera.framing(subject)

@@ -23,6 +23,29 @@ test "whatever is being measured is all in the picture" (
   }
 }
 
+test "any record's shadow is under the keel and the tags, off the bank, and framed at the lake" (
+  sizes: List<Measurement>,
+  explanations: List<Explanation>,
+  measure: Measure,
+  objection: Objection?,
+  record: u8,
+) {
+  tale = tale_of(sizes.map(it => Move.state(it)) + explanations.map(it => Move.explain(it)))
+  shot = Shot.of_pull(measure, objection)
+  scene = lay_out(tale, tale_of([state(:fish, 3 + record % 98)]), shot.place)
+  lens = scene.camera(shot)
+  shadow = (scene.shadow(lens) else panic("there's a record")).extent(1.0, fish_depth)
+  expect shadow.top < scene.boat.y and shadow.right < scene.shore + shadow.bottom * 0.6
+
+  // On a phone, the lowest tag ends 60 units under the waterline, and the caption 32 under the
+  // fish.
+  expect lens.y(shadow.top) > lens.y(0.0) + 60.0
+  if shot.place == :lake {
+    expect 0.0 < lens.x(shadow.left) and lens.x(shadow.right) < picture_width
+    expect lens.y(shadow.bottom) + 32.0 < picture_height
+  }
+}
+
 test "a mile of road is 5,280 feet" {
   expect lay_out(tale_of([state(:road, 3)]), none, :county).road.size == 15_840.0
 }

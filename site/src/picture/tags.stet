@@ -11,6 +11,13 @@ const phone_scale = 1.5
 const gap = 8.0
 const margin = 16.0
 
+// A level tape is this far from what it measures, and the middle of its tag is this much farther.
+pub const tape_clearance = 16.0
+pub const tag_offset = 24.0
+
+// No tag comes this far below the waterline.
+pub const tag_reach = tape_clearance + tag_offset + tag_height * phone_scale / 2.0 + gap
+
 // The scale bar and its figure take up this much of the bottom of the picture.
 const bar_height = 40.0
 
