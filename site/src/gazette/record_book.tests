@@ -1,5 +1,6 @@
 import test_tabs { css, open_tab }
-import ../helpers { say, shown, tell_small_tale }
+import ../helpers { open_club, say, shown, tell_small_tale }
+import ../rules/helpers as made { whopper }
 
 with test_tabs
 
@@ -23,4 +24,14 @@ test "reading an old yarn leaves the one that's being told as it was" {
   tab.click("Read the yarn of 1907")
   tab.click("On to the contest of 1908")
   expect shown(tab, "#applause") == "255" and shown(tab, ".speech h2") == "Gus objects"
+}
+
+test "applause has its comma, and a margin from the table's edge" {
+  tab = open_club([whopper], [])
+  tab.click("Record book")
+  expect shown(tab, "dialog tbody td:last-child") == "3,212 | 192"
+  table = tab.bounding_box(css("dialog table"))
+  for figure in tab.bounding_boxes(css("dialog .applause")) {
+    expect figure.x + figure.width <= table.x + table.width - 8.0
+  }
 }
