@@ -1,6 +1,6 @@
 import test_tabs { css, open_tab }
 import ../helpers { open_club, say, shown, tell_small_tale }
-import ../rules/helpers as made { whopper }
+import ../rules/helpers as made { random_game, tall, whopper }
 
 with test_tabs
 
@@ -34,4 +34,24 @@ test "applause has its comma, and a margin from the table's edge" {
   for figure in tab.bounding_boxes(css("dialog .applause")) {
     expect figure.x + figure.width <= table.x + table.width - 8.0
   }
+}
+
+test "the book gives each year's applause just as that year's front page does" {
+  set_time_limit(120s)
+  tab = open_club([random_game(1), whopper, random_game(2), tall], [])
+  for year in 1907..=1911 {
+    tab.click("Record book")
+    listed = tab.texts(css("dialog tbody td:last-child"))[1911 - year]
+    tab.click("Read the yarn of {year}")
+    expect listed == shown(tab, ".figures > :last-child .figure")
+  }
+}
+
+test "applause sorts by number, and not by its text" {
+  tab = open_club([whopper, tall], [])
+  tab.click("Record book")
+  tab.click(css("dialog th:last-child button"))
+  expect shown(tab, "dialog tbody td:last-child") == "192 | 631 | 3,212"
+  tab.click(css("dialog th:last-child button"))
+  expect shown(tab, "dialog tbody td:last-child") == "3,212 | 631 | 192"
 }
