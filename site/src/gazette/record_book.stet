@@ -61,6 +61,8 @@ pub view RecordBook(on.close) {
           >
             "{entry.year}"
           </button>
+        } else if field == "applause" {
+          <span class="applause">{entry.applause.with_commas()}</span>
         } else {
           "{@table.cell_text(entry, field)}"
         }
