@@ -1,6 +1,6 @@
 import test_tabs { css, open_tab }
 import ../helpers { open_club, say, shown, slot_key, tell_small_tale }
-import ../rules/helpers as made { tall, taller }
+import ../rules/helpers as made { tall, taller, whopper }
 
 with test_tabs
 
@@ -74,4 +74,15 @@ test "the hall has its applause and Start over, when the yarn that was being rea
   tab.store(:local, slot_key, none)
   say(tab, 20)
   expect shown(tab, "#applause") == "255" and tab.is_visible("Start over")
+}
+
+test "the banner names the year of the paper that's being read" {
+  tab = open_club([], whopper)
+  tab.click("Swear it’s all true")
+  expect shown(tab, ".banner p") == "The Lake Perhaps Liars’ Contest of 1908"
+  tab.click("On to the contest of 1909")
+  expect shown(tab, ".banner p") == "The Lake Perhaps Liars’ Contest of 1909"
+  tab.click("Record book")
+  tab.click("Read the yarn of 1907")
+  expect shown(tab, ".banner p") == "The Lake Perhaps Liars’ Contest of 1907"
 }
