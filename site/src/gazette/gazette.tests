@@ -1,4 +1,4 @@
-import test_tabs { css, open_tab }
+import test_tabs { css, open_tab, wait }
 import ../helpers { open_club, say, shown, slot_key, tell_small_tale }
 import ../rules/helpers as made { tall, taller, whopper }
 
@@ -85,4 +85,21 @@ test "the banner names the year of the paper that's being read" {
   tab.click("Record book")
   tab.click("Read the yarn of 1907")
   expect shown(tab, ".banner p") == "The Lake Perhaps Liars’ Contest of 1907"
+}
+
+test "the banner agrees with each paper's dateline, and with the hall on the way back" {
+  set_time_limit(120s)
+  (year, is_passed) = (each(1907..=1909), each(false, true))
+  tab = open_club([tall, taller], tall)
+  tab.click("Record book")
+  tab.click("Read the yarn of {year}")
+
+  // Another tab may move the contest on while this one is reading.
+  if is_passed { open_tab("/").click("Swear it’s all true") }
+  wait(1s)
+  expect shown(tab, ".banner p, .dateline :first-child")
+    == "The Lake Perhaps Liars’ Contest of {year} | Winter {year}"
+  coming = if is_passed { 1911 } else { 1910 }
+  tab.click("On to the contest of {coming}")
+  expect shown(tab, ".banner p") == "The Lake Perhaps Liars’ Contest of {coming}"
 }
