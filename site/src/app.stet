@@ -63,10 +63,12 @@ view Contest() {
 }
 
 view Banner() {
+  live year = evening.front_page?.0 else evening.club.year()
+
   <header class="banner">
     <hgroup>
       <h1>"It Was " <em>"This"</em> " Big"</h1>
-      <p>"The Lake Perhaps Liars’ Contest of {evening.club.year()}"</p>
+      <p>"The Lake Perhaps Liars’ Contest of {@year}"</p>
     </hgroup>
     if evening.front_page is none { <Scores/> }
     <Tools/>
