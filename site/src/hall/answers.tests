@@ -108,3 +108,12 @@ test "an explanation is only previewed by a double click, even where Say it take
 
   expect shown(tab, ".lectern h2") == "A sly explanation" and shown(tab, "#applause") == "255"
 }
+
+test "a retracted boast keeps the applause of the explanations that it led to" {
+  tab = after_fish(20)
+  explain(tab, "mostly air")
+  explain(tab, "oily fish")
+  tab.click("Retract the fish")
+  say(tab, 3)
+  expect shown(tab, "#applause") == "20"
+}
