@@ -154,7 +154,7 @@ fn swimming(length: F64, boat: F64) -> Spot {
 // Where the record fish is drawn. Tags don't shrink as the camera backs away, so it dives as far as
 // it must to be under them, and then keeps a foot off the bank.
 pub fn Scene.shadow(self, camera: Camera) -> Spot? {
-  claim result?.size == @record_fish?.size
+  claim identical(result?.size, @record_fish?.size)
 
   fish = try @record_fish
   y = min(fish.y, -tag_reach / camera.scale() - fish.size * fish_depth)
