@@ -1,4 +1,5 @@
 import json
+import json
 import ./applause { applause, rank }
 import ./helpers { retract, state }
 
@@ -84,4 +85,8 @@ test "from any tale, retracting the challenged numbers leads to the end" (choice
       expect club.play(state(boast, boast.least))
     }
   }
+}
+
+test "no save that the page wrote is taken for a damaged one" (club: Club) {
+  expect read_club(json.encode(club)) == club
 }
