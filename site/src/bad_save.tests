@@ -1,7 +1,7 @@
 // What the page does with a save that it can't read.
 import test_tabs { BrowserTab, css, open_tab, wait }
 import ./helpers { open_club, pull_to, say, shown, slot_key, tell_small_tale }
-import ./rules/helpers as made { state, tall }
+import ./rules/helpers as made { honest, tall }
 
 with test_tabs
 
@@ -51,10 +51,7 @@ fn is_kept(tab: BrowserTab, text: Str) -> Bool {
 
 test "wherever a save is spoiled or cut off, the player is told and nothing is written" {
   set_time_limit(120s)
-  tab = open_club(
-    [[state(:fish, 3), state(:snow, 1), state(:road, 1), state(:board, 2)]],
-    tall[..1],
-  )
+  tab = open_club([honest], tall[..1])
   tab.set_frame_rate(4)
   whole = saved_text(tab)
   is_cut = each(false, true)

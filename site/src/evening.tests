@@ -3,7 +3,7 @@ import json
 import test_tabs { BrowserTab, open_tab, wait }
 import ./helpers { exaggerate, explain, pull_to, say, shown, slot_key }
 import ./rules/applause { applause }
-import ./rules/helpers as made { retract, state }
+import ./rules/helpers as made { honest, retract, state }
 import ./rules/measures { boasts }
 
 with test_tabs
@@ -14,8 +14,6 @@ fn saved_moves(tab: BrowserTab) -> List<List<Move>> {
   found = json.try_decode<Club>(text) else panic("what was saved can't be read")
   (found.yarns + [found.tale]).map(it => it.moves)
 }
-
-const honest: List<Move> = [state(:fish, 3), state(:snow, 1), state(:road, 1), state(:board, 2)]
 
 fn tell_honest_tale(tab: BrowserTab) {
   for size in [3, 1, 1, 2] { say(tab, size) }

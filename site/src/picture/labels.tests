@@ -3,7 +3,7 @@ import json
 import test_tabs { BoundingBox, BrowserTab, css, wait }
 import ../helpers { open_club, slot_key, tape }
 import ../rules/club { Club }
-import ../rules/helpers as made { random_game, retract, state, tall, whopper }
+import ../rules/helpers as made { honest, random_game, retract, state, tall, whopper }
 import ../rules/tale { Move }
 
 with test_tabs
@@ -113,8 +113,6 @@ test "a 100 ft record is wholly in the water" {
   expect tab.is_visible("the record, 100 ft") and shadow_faults(tab, ".stage") == []
 }
 
-const minnow: List<Move> = [state(:fish, 3), state(:snow, 1), state(:road, 1), state(:board, 2)]
-
 // Each thing that can be measured at the lake, with the others small and large.
 const lake_tapes: List<(List<Move>, Str)> = [
   ([state(:fish, 3)], "Retract the fish"),
@@ -130,7 +128,7 @@ const lake_tapes: List<(List<Move>, Str)> = [
 
 test "any record's shadow is in the water and in the clear, at both ends of each tape at the lake" {
   set_time_limit(120s)
-  (width, record) = (each(1366, 360), each(minnow, tall, whopper))
+  (width, record) = (each(1366, 360), each(honest, tall, whopper))
   for (told, button) in lake_tapes {
     tab = open_club([record], told)
     tab.resize(width, 768)
@@ -148,7 +146,7 @@ test "any record's shadow is in the water and in the clear, at both ends of each
 
 test "the front page has last year's shadow in the water and in the clear" {
   set_time_limit(120s)
-  (width, record, yarn) = (each(1366, 360), each(minnow, whopper), each(minnow, tall, whopper))
+  (width, record, yarn) = (each(1366, 360), each(honest, whopper), each(honest, tall, whopper))
   tab = open_club([record], yarn)
   tab.resize(width, 768)
   tab.click("Swear it’s all true")

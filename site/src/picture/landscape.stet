@@ -120,7 +120,12 @@ pub view Ground(camera: Camera, shore: F64) {
     (min(camera.left - camera.width, shore), max(camera.left + 2.0 * camera.width, shore))
   live bank = "M {shore} 0 l {-@depth * bank_slope} {@depth}"
 
-  <path class="water" d="{@bank} H {min(@left, shore - @depth)} V 0 Z" fill="#1f6474" opacity="0.86"/>
+  <path
+    class="water"
+    d="{@bank} H {min(@left, shore - @depth)} V 0 Z"
+    fill="#1f6474"
+    opacity="0.86"
+  />
   <path class="land" d="{@bank} H {@right} V 0 Z" fill="#54463f"/>
   for band in 1..=3 {
     <rect

@@ -17,6 +17,9 @@ pub const sample: List<Move> = [
   state(:pine, 60), state(:pan, 23), state(:ox, 13), state(:barn, 19), state(:stack, 31),
 ]
 
+// The smallest tale that can be sworn to.
+pub const honest: List<Move> = [state(:fish, 3), state(:snow, 1), state(:road, 1), state(:board, 2)]
+
 // Two tales that can really be told, with every size stated. The second has no size in common with
 // the first.
 pub const tall: List<Move> = [
