@@ -5,6 +5,7 @@ h2 small { color: var(--faded); font-size: inherit; font-style: italic; font-wei
 .answer { display: flex; justify-content: start; align-items: center; gap: 0.5rem; padding: 0.45rem 0.7rem; border: 1.5px solid var(--rule); border-radius: 8px; background: #fffaee; line-height: 1.25; text-align: start; white-space: normal }
 .answer:hover { border-color: var(--ink) }
 .answer small { color: #2f5f8a; font-style: italic; white-space: nowrap }
+.backfire { display: block; color: var(--red); font-size: 0.875rem }
 .stretch { padding-block: 0.9rem; border-color: #a47b0b; background: var(--tape); font-weight: 700 }
 .sly { border-color: #a9c8e0; background: #e8f3fa }
 

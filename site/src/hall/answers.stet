@@ -6,6 +6,7 @@ import ../rules/explanations { Explanation }
 import ../rules/measures { Measure }
 import ../rules/objections { Objection }
 import ../rules/sums { conflict }
+import ../words/listeners { warning }
 import ../words/teller { excuse }
 
 pub view Answers(objection: Objection) {
@@ -56,10 +57,12 @@ view Explanations(objection: Objection) {
 
 view Excuse(explanation: Explanation, objection: Objection) {
   live is_enough = conflict(objection, evening.tale.after(:explain(explanation))) is none
+  live backfire = warning(explanation)
 
   <button
     class="plain answer sly"
     aria-label="Explain: {explanation.label}"
+    aria-description={@backfire}
     on.click={evening.choose(:explain(explanation))}
   >
     <span>
@@ -67,6 +70,7 @@ view Excuse(explanation: Explanation, objection: Objection) {
       <small>
         if @is_enough { "Settles it." } else { "Helps, but isn’t enough." }
       </small>
+      if not @backfire.is_empty() { <em class="backfire">{@backfire}</em> }
     </span>
   </button>
 }

@@ -64,6 +64,14 @@ test "each explanation says whether it would be enough" {
   expect shown(tab, ".answer small") == "Settles it. | Helps, but isn’t enough."
 }
 
+test "an explanation on offer says whose sum it would make worse, if anyone's" {
+  tab = after_fish(20)
+  tripled = "It would triple Mabel’s sum for the helpings."
+  expect shown(tab, ".backfire") == tripled and tab.has_text("Explain: mostly air", tripled)
+  expect tab.attribute("Explain: mostly air", "aria-description") == tripled
+  expect tab.is_visible("Explain: oily fish")
+}
+
 test "what the carpenter accepted helps with the teacher, and comes back to bite with the cook" {
   tab = after_fish(13)
   explain(tab, "mostly air")

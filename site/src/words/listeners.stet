@@ -1,7 +1,7 @@
 // What the listeners say. Every figure in it comes from the tale or from the listener's sum.
 import ../rules/explanations { Explanation }
 import ../rules/measures { Measure }
-import ../rules/objections { Objection }
+import ../rules/objections { Objection, effect }
 import ../rules/sums { Factor, Sum, challenge, conflict }
 import ../rules/tale { Tale }
 
@@ -101,6 +101,25 @@ pub fn reminders(sum: Sum) -> List<Str> {
   } else {
     none
   })
+}
+
+// Says whose sums an explanation would make worse, and by how much. It's empty if there are none.
+pub fn warning(explanation: Explanation) -> Text {
+  Objection.all
+    .filter_map(it => if effect(explanation, it) is some(:backfires(number)) {
+      "It would {multiplying(number)} {it.listener.called}’s sum for the {topic(it)}."
+    } else {
+      none
+    })
+    .join(" ")
+}
+
+fn multiplying(number: Int) -> Text {
+  match number {
+    2 => "double"
+    3 => "triple"
+    else => "multiply by {number}"
+  }
 }
 
 // Where a number in a sum came from.

@@ -37,6 +37,17 @@ test "every explanation that can backfire has a reminder of its own" {
   }
 }
 
+test "each backfire is warned of, with its listener and its factor" {
+  expect Explanation.all.map(it => (it, warning(it))).filter(it => not it.1.is_empty()) == [
+    (:hollow, "It would triple Mabel’s sum for the helpings."),
+    (:popcorn, "It would double Miss Pruitt’s sum for the ox’s load."),
+    (:snowshoes, "It would double Miss Pruitt’s sum for the travel time."),
+    (:cold, "It would double Mabel’s sum for the ox’s feed."),
+    (:downhill, "It would double Mabel’s sum for the stack’s sway."),
+    (:bears, "It would double Mabel’s sum for the helpings."),
+  ]
+}
+
 test "a listener concedes only when the last move settled their objection" {
   expect just_settled(Tale {}) is none and just_settled(tale_of([state(:fish, 20)])) is none
   expect just_settled(tale_of([state(:fish, 20), retract(:fish, 10)])) is none
