@@ -124,6 +124,7 @@ fn line_up(tab: BrowserTab, change: Change) -> Str {
       tab.click("Start over")
       return "Throw it away"
     }
+    :choose(_) => panic("the page doesn't offer the choice yet")
     :finish => return "Swear it’s all true"
     :play(:explain(explanation)) => {
       tab.click("Explain: {explanation.label}")

@@ -4,7 +4,7 @@ import ./explanations { Explanation }
 import ./measures { Measure, Measurement, boasts }
 import ./objections { Objection, effect }
 import ./sums { challenge, conflict }
-import ./tale { Move, Tale }
+import ./tale { Move, Prequel, Tale }
 
 // The room will swallow only so many explanations in one tale.
 pub const most_explanations = 4
@@ -86,32 +86,52 @@ pub fn is_complete(tale: Tale) -> Bool {
   tale.next_boast() is none and challenge(tale) is none
 }
 
+pub type Kind = fresh | sequel
+
 // `tale` is the one that's being told, and `yarns` has those that were finished, oldest first.
 pub type Club { pub readonly tale: Tale = Tale {}, pub readonly yarns: List<Tale> = [] }
-  // These two cover any method that's added later. No yarn is ever changed or lost, and the only
+  // These cover any method that's added later. No yarn is ever changed or lost, and the only
   // new one is the tale that was being told, once it's complete.
   claim every method {
     @yarns == old @yarns or (is_complete(old @tale) and @yarns == old @yarns + [old @tale])
   }
 
   // Short of starting over, the tale gains one move that the rules allow, or becomes the record.
+  // Until its first move, it can also be swapped for another that has none.
   claim every method except [start_over, apply] {
     @tale == old @tale
+      or (old @tale.moves.is_empty() and @tale.moves.is_empty())
       or (@tale.moves.last() is some(move)
         and allows(old @tale, move)
         and @tale.moves == old @tale.moves + [move])
       or (@tale.moves.is_empty() and @yarns == old @yarns + [old @tale])
   }
 
+  // A tale keeps what it inherited, and a new one is fresh or else the sequel to the latest yarn.
+  claim every method {
+    (@tale.prequel == old @tale.prequel and @yarns == old @yarns)
+      or @tale == Tale {}
+      or (@yarns.last() is some(latest) and @tale == latest.sequel())
+  }
+
 pub Club is Json
 
 // A saved club, without the defaults that would read a damaged name as "no yarns" or "no moves".
-data WholeClub is Json { tale: WholeTale, yarns: List<WholeTale> }
-data WholeTale is Json { moves: List<Move> }
+data SavedClub is Json { tale: SavedTale, yarns: List<SavedTale> }
+type SavedTale = Map<Text, json.RawJson>
+
+// A prequel whose name is damaged would be skipped, which would pass a sequel off as a fresh tale.
+fn is_whole(tale: SavedTale) -> Bool {
+  tale.has("moves")
+    and tale.all(
+      (name, value) => name == "prequel" or json.try_decode<Prequel>(value.text()) is none
+    )
+}
 
 // The club in some saved text, unless any part of it is damaged or missing.
 pub fn read_club(text: Str) -> Club? {
-  if json.try_decode<WholeClub>(text) is none { return none }
+  saved = try json.try_decode<SavedClub>(text)
+  if not is_whole(saved.tale) or not saved.yarns.all(is_whole) { return none }
   json.try_decode<Club>(text)
 }
 
@@ -127,11 +147,31 @@ pub fn Club.yarn_of(self, year: Int) -> Tale? {
   if year == founding_year { founding_tale } else { @yarns.get(year - founding_year - 1) }
 }
 
+// The sequel to last year's yarn, for as long as there's a choice. The founding record has none.
+pub fn Club.offered_sequel(self) -> Tale? {
+  claim (result is not none) == (@year() >= 1909 and @tale.moves.is_empty())
+  claim result is none or result == @record().sequel()
+
+  if @tale.moves.is_empty() { @yarns.last()?.sequel() } else { none }
+}
+
+// Settles which kind of tale is told, if there's still a choice, and says whether that's a change.
+pub fn Club.choose(edit self, kind: Kind) -> Bool {
+  claim is_outcome(old self, :choose(kind), self)
+  claim result == (self != old self)
+
+  sequel = @offered_sequel() else return false
+  chosen = if kind == :sequel { sequel } else { Tale {} }
+  if chosen == @tale { return false }
+  @tale = chosen
+  true
+}
+
 // Makes a move if the rules allow it, and says whether they did.
 pub fn Club.play(edit self, move: Move) -> Bool {
   claim result == allows(old @tale, move)
   claim @tale.moves == if result { old @tale.moves + [move] } else { old @tale.moves }
-  claim @yarns == old @yarns
+  claim @yarns == old @yarns and @tale.prequel == old @tale.prequel
 
   // A stated measurement stays exactly as given, unless this move retracts that very one.
   claim every measure: Measure {
@@ -171,7 +211,7 @@ pub fn Club.finish(edit self) -> Bool {
   claim if result {
     @record() == old @tale
       and @year() == old @year() + 1
-      and @tale.moves.is_empty()
+      and @tale == Tale {}
       and @yarns == old @yarns + [old @tale]
   } else {
     identical(self, old self)
@@ -197,24 +237,27 @@ pub fn Club.finish(edit self) -> Bool {
   true
 }
 
-// Throws away the tale that's being told.
+// Throws away the tale that's being told, and the choice of a sequel with it.
 pub fn Club.start_over(edit self) {
-  claim @tale.moves.is_empty() and @yarns == old @yarns
+  claim @tale == Tale {} and @yarns == old @yarns
 
   @tale = Tale {}
 }
 
 // All that the page can do to a club.
-pub type Change = play(Move) | finish | start_over
+pub type Change = choose(Kind) | play(Move) | finish | start_over
 
 // Says that a change has done just what the rules call for, which is nothing if they refuse it.
 pub spec fn is_outcome(was: Club, change: Change, now: Club) -> Bool {
   match change {
-    :play(move) if allows(was.tale, move) =>
-      now.tale.moves == was.tale.moves + [move] and now.yarns == was.yarns
-    :finish if is_complete(was.tale) =>
-      now.tale.moves.is_empty() and now.yarns == was.yarns + [was.tale]
-    :start_over => now.tale.moves.is_empty() and now.yarns == was.yarns
+    :choose(kind) if was.tale.moves.is_empty() and was.yarns.last() is some(latest) => now.tale
+        == (if kind == :sequel { latest.sequel() } else { Tale {} })
+      and now.yarns == was.yarns
+    :play(move) if allows(was.tale, move) => now.tale.moves == was.tale.moves + [move]
+      and now.tale.prequel == was.tale.prequel
+      and now.yarns == was.yarns
+    :finish if is_complete(was.tale) => now.tale == Tale {} and now.yarns == was.yarns + [was.tale]
+    :start_over => now.tale == Tale {} and now.yarns == was.yarns
     else => now == was
   }
 }
@@ -230,6 +273,7 @@ pub fn Club.apply(edit self, change: Change, seen: Club) -> Bool {
 
   if self != seen { return false }
   match change {
+    :choose(kind) => @choose(kind)
     :play(move) => @play(move)
     :finish => @finish()
     :start_over => {

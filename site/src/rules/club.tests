@@ -1,7 +1,6 @@
 import json
-import json
 import ./applause { applause, rank }
-import ./helpers { retract, state }
+import ./helpers { retract, state, whopper }
 
 fn club_after(moves: [Move]) -> Club {
   var club = Club()
@@ -61,6 +60,18 @@ test "a finished yarn is next year's record, even if it's smaller" {
   expect club.yarn_of(1906) is none and club.yarn_of(1909) is none
 }
 
+test "a sequel can be chosen from 1909 on, until the first move, and again after starting over" {
+  var club = Club()
+  expect not club.choose(:sequel)
+  club = club_after(whopper)
+  expect club.finish() and not club.tale.is_sequel()
+  expect club.choose(:sequel) and club.tale.size(:ox) == 46 and not club.choose(:sequel)
+  expect club.choose(:fresh) and club.tale == Tale {} and club.choose(:sequel)
+  expect club.play(state(:fish, 3)) and not club.choose(:fresh) and club.tale.is_sequel()
+  club.start_over()
+  expect club.tale == Tale {} and club.choose(:sequel)
+}
+
 // Every move that's worth trying with a number, most of which the rules will refuse.
 fn candidates(size: Int) -> List<Move> {
   Measure.all.map(measure => Move.state(Measurement.nearest(measure, size)))
@@ -89,4 +100,11 @@ test "from any tale, retracting the challenged numbers leads to the end" (choice
 
 test "no save that the page wrote is taken for a damaged one" (club: Club) {
   expect read_club(json.encode(club)) == club
+}
+
+test "a saved sequel is refused with any one character spoiled, and never read as a fresh tale" {
+  first = Tale { moves: [state(:pan, 10), :explain(:curled)] }
+  whole = json.encode(Club { tale: first.sequel().sequel(), yarns: [first, first.sequel()] })
+  expect read_club(whole)?.tale.part() == 3
+  for at in 0..whole.size { expect read_club("{whole[..at]}#{whole[at + 1..]}") is none }
 }

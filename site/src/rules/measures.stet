@@ -22,6 +22,9 @@ pub Measure is Json
 // Each boast opens a chapter of the tale, in this order.
 pub const boasts: List<Measure> = [:fish, :snow, :road, :board]
 
+// The props that a sequel inherits. The flapjacks have been eaten by then.
+pub const heirlooms: List<Measure> = [:boat, :pine, :pan, :ox, :barn]
+
 // Gives a size with its unit, as in "14 ft".
 pub fn Measure.show(self, size: Int) -> Text { "{size} {@unit}" }
 
