@@ -69,7 +69,7 @@ view Question(sum: Sum) {
 
   <div class="paper speech from-{@listener.name}">
     <h2 class="eyebrow">"{@listener.called} objects"</h2>
-    <p class="question">"“{([question(sum, evening.tale)[..]] + reminders(sum)).join(" ")}”"</p>
+    <p class="question">"“{([question(sum, evening.tale)] + reminders(sum)).join(" ")}”"</p>
   </div>
 }
 

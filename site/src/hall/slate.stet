@@ -36,7 +36,7 @@ view Working(heading: Str, times: [Factor], over: [Factor], total: Str) {
 view Chalked(sign: Str, factor: Factor) {
   <span
     class="factor"
-    class.yours={factor.source is :stated(_)}
+    class.yours={factor.source is :stated(_) | :inherited(_)}
     class.sly={factor.source is :explained(_)}
   >
     <span class="sign">{sign}</span>

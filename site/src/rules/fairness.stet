@@ -7,12 +7,14 @@ import ./sums { Factor, Sum, conflict, exact_product, reckon }
 import ./tale { Tale }
 import ./trades { Listener, expert_on }
 
-// Says that a listener is entitled to a factor. It has to be the teller's own number, a fact of the
-// listener's trade, or an explanation that the room has accepted.
+// Says that a listener is entitled to a factor. It has to be the teller's own number, this year's
+// or last, a fact of the listener's trade, or an explanation that the room has accepted.
 pub spec fn is_fair(factor: Factor, objection: Objection, tale: Tale) -> Bool {
   match factor.source {
     :stated(measure) => tale.stated(measure) == factor.number
+    :inherited(measure) => tale.stated(measure) is none and tale.inherited(measure) == factor.number
     :ordinary(measure) => tale.stated(measure) is none
+      and tale.inherited(measure) is none
       and expert_on(measure) == objection.listener
       and factor.number == measure.least
     :lore(lore) => lore.listener == objection.listener and factor.number == lore.number
@@ -42,7 +44,7 @@ pub spec fn applies(explanation: Explanation, sum: Sum) -> Bool {
 // Says that a listener has a number for a term, because they've heard it or it's of their trade.
 pub spec fn knows(listener: Listener, term: Term, tale: Tale) -> Bool {
   match term {
-    :size(measure) => tale.stated(measure) is not none or expert_on(measure) == listener
+    :size(measure) => tale.stated(measure) is not none or tale.inherited(measure) is not none or expert_on(measure) == listener
     :lore(lore) => lore.listener == listener
   }
 }
@@ -61,6 +63,10 @@ spec fn factor_for(term: Term, tale: Tale) -> Factor {
   match term {
     :size(measure) if tale.stated(measure) is some(number) => Factor {
       source: :stated(measure),
+      number,
+    }
+    :size(measure) if tale.inherited(measure) is some(number) => Factor {
+      source: :inherited(measure),
       number,
     }
     :size(measure) => Factor { source: :ordinary(measure), number: measure.least }
@@ -91,15 +97,16 @@ pub spec fn backfiring(explanation: Explanation, objection: Objection, tale: Tal
 }
 
 // No formula asks for something that its listener could never know. Once the tale has reached a
-// sum, it's done, however few props have been stated. Just two wait, for a prop of another's trade.
+// sum, it's done, however few props have been stated. Just two wait, for a prop of another's trade,
+// and they don't if it was inherited.
 pub proof fn only_two_sums_wait(objection: Objection, tale: Tale) {
   require every told in boasts {
     Int(told) > Int(objection.chapter) or tale.stated(told) is not none
   }
 
   claim (reckon(objection, tale) is none) == match objection {
-    :rings => tale.stated(:pine) is none
-    :fodder => tale.stated(:ox) is none
+    :rings => tale.held(:pine) is none
+    :fodder => tale.held(:ox) is none
     else => false
   }
 }

@@ -2,7 +2,7 @@
 // spells out each number again, and must not read the tables or call the real arithmetic.
 import ./helpers { sample, state, tale_of }
 import ./sums { challenge, reckon }
-import ./tale { Move }
+import ./tale { Move, Tale }
 
 type Sizes = Map<Measure, Int>
 
@@ -82,9 +82,10 @@ fn plain_totals(objection: Objection, chapter: Measure, moves: [Move]) -> (Int, 
   (numerator / denominator, limit)
 }
 
-// Every sum has the model's totals, and the first that fails is the challenge.
-fn expect_agreement(moves: [Move]) {
-  tale = tale_of(moves)
+fn expect_agreement(moves: [Move]) { expect_sums_of(moves, tale_of(moves)) }
+
+// Every sum has the model's totals for these moves, and the first that fails is the challenge.
+fn expect_sums_of(moves: [Move], tale: Tale) {
   var failing = List<Objection>()
   for (objection, _, chapter, _) in cast {
     expected = plain_totals(objection, chapter, moves)
@@ -122,6 +123,34 @@ test "each explanation does to each sum what the model says, alone or with anoth
 test "the sums agree with the model after any moves" (moves: List<Move>) {
   expect_agreement(moves)
   expect_agreement(sample + moves)
+}
+
+// To the model, a sequel is a tale in which the earlier years' props and explanations came first.
+fn is_remembered(move: Move) -> Bool {
+  :state(given) | :retract(given) = move else return true
+  given.measure is :boat | :pine | :pan | :ox | :barn
+}
+
+test "the sums agree with the model, whichever props are inherited and whichever are stated anew" {
+  for chosen in 0..1024 {
+    var earlier: List<Move> = [state(:stack, 77)], moves: List<Move> = sample[..4]
+    for bit, prop in [Measure.boat, :pine, :pan, :ox, :barn] {
+      if ((chosen >> bit) & 1) == 1 { earlier.push(state(prop, 41 + bit)) }
+      if ((chosen >> (bit + 5)) & 1) == 1 { moves.push(state(prop, 53 + bit)) }
+    }
+
+    expect_sums_of(earlier[1..] + moves, Tale { ..tale_of(earlier).sequel(), moves })
+  }
+}
+
+test "the sums agree with the model all through a run of sequels" (years: List<List<Move>>) {
+  var tale = Tale {}, remembered = List<Move>()
+  for moves in years {
+    tale.moves = sample[..moves.size % 5] + moves
+    expect_sums_of(remembered + tale.moves, tale)
+    remembered.extend(moves.filter(is_remembered))
+    tale = tale.sequel()
+  }
 }
 
 // The page offers a retraction for each of these, so a missing one could leave the teller stuck.

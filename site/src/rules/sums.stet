@@ -7,7 +7,12 @@ import ./objections { Objection, Term, effect }
 import ./tale { Tale }
 import ./trades { Lore, expert_on }
 
-pub type Source = stated(Measure) | ordinary(Measure) | lore(Lore) | explained(Explanation)
+pub type Source =
+  | stated(Measure)
+  | inherited(Measure)
+  | ordinary(Measure)
+  | lore(Lore)
+  | explained(Explanation)
 
 pub data Factor { source: Source, number: Int } where number >= 1
 
@@ -84,8 +89,8 @@ pub fn reckon(objection: Objection, tale: Tale) -> Sum? {
   // A listener never skips a sum that they have the numbers for, or starts on one early.
   claim (result is not none) == is_due(objection, tale)
 
-  // Once every size has been stated, no sum goes undone.
-  claim if (every measure: Measure { tale.stated(measure) is not none }) { result is not none }
+  // Once every size has been stated or inherited, no sum goes undone.
+  claim if (every measure: Measure { tale.held(measure) is not none }) { result is not none }
 
   if tale.stated(objection.chapter) is none { return none }
   formula = objection.formula()
@@ -128,6 +133,10 @@ fn look_up(term: Term, objection: Objection, tale: Tale) -> Factor? {
   match term {
     :size(measure) if tale.stated(measure) is some(number) => Factor {
       source: :stated(measure),
+      number,
+    }
+    :size(measure) if tale.inherited(measure) is some(number) => Factor {
+      source: :inherited(measure),
       number,
     }
     :size(measure) if expert_on(measure) == objection.listener => Factor {

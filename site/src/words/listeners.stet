@@ -95,12 +95,20 @@ table reminder(explanation: Explanation) -> Str {
   else       => "That’s going by your own account."
 }
 
-pub fn reminders(sum: Sum) -> List<Str> {
-  sum.times.filter_map(it => if it.source is :explained(explanation) {
-    reminder(explanation)
-  } else {
-    none
-  })
+// The teller's own words that a listener holds against them: last year's sizes, and any backfires.
+pub fn reminders(sum: Sum) -> List<Text> {
+  var said = List<Text>()
+  for factor in sum.times + sum.over + sum.limit {
+    :inherited(prop) = factor.source else continue
+    oath = "You swore to that {prop.show(factor.number)} {prop.label} last year."
+    if not said.has(oath) { said.push(oath) }
+  }
+
+  for factor in sum.times {
+    if factor.source is :explained(explanation) { said.push(reminder(explanation)) }
+  }
+
+  said
 }
 
 // Says whose sums an explanation would make worse, and by how much. It's empty if there are none.
@@ -126,6 +134,7 @@ fn multiplying(number: Int) -> Text {
 pub fn origin(factor: Factor) -> Text {
   match factor.source {
     :stated(measure) => "your {measure.label}"
+    :inherited(measure) => "last year’s {measure.label}"
     :ordinary(measure) => "usual {measure.label}"
     :lore(lore) => lore.label
     :explained(explanation) => explanation.label

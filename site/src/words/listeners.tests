@@ -13,6 +13,10 @@ fn quoted(objection: Objection) -> List<Int> {
   words.words().list().filter_map(word => word.to_int())
 }
 
+fn reminded(objection: Objection, tale: Tale) -> List<Text> {
+  reminders(reckon(objection, tale) else panic("the listener has every size"))
+}
+
 test "each question quotes the right figures" {
   expect quoted(:cargo) == [4630, 50, 7500]
   expect quoted(:keel) == [50, 60]
@@ -35,6 +39,20 @@ test "every explanation that can backfire has a reminder of its own" {
     can_backfire = Objection.all.any(it => effect(explanation, it) is some(:backfires(_)))
     expect can_backfire == (reminder(explanation) != reminder(:oily))
   }
+}
+
+test "a listener says that I swore to each inherited size in the sum, once, until it changes" {
+  sequel = Tale { ..tale_of(sample + [:explain(:cold)]).sequel(), moves: sample[..4] }
+  (boat, pine, ox) = (
+    "You swore to that 50 ft boat last year.",
+    "You swore to that 60 ft pine last year.",
+    "You swore to that 13 ft ox last year.",
+  )
+  expect reminded(:cargo, sequel) == [boat] and reminded(:keel, sequel) == [boat, pine]
+  expect reminded(:daylight, sequel) == [ox] and reminded(:census, sequel) == []
+  expect reminded(:fodder, sequel)
+    == [ox, "That’s counting your cold snap, when an ox eats double."]
+  expect reminded(:keel, sequel.after(state(:boat, 51))) == [pine]
 }
 
 test "each backfire is warned of, with its listener and its factor" {
