@@ -41,7 +41,7 @@ view Explanations(objection: Objection) {
 
   <div class="explanations" role="group" aria-labelledby="explain">
     <h2 id="explain" class="eyebrow">
-      "Explain "<small>"{@left} of {most_explanations} left"</small>
+      "Explain "<small>"{@left} of {most_explanations(evening.tale)} left"</small>
     </h2>
     if @left <= 0 {
       <p class="closed">"The room has swallowed all it can."</p>

@@ -6,9 +6,6 @@ import ./objections { Objection, effect }
 import ./sums { challenge, conflict }
 import ./tale { Move, Prequel, Tale }
 
-// The room will swallow only so many explanations in one tale.
-pub const most_explanations = 4
-
 // The year of the record that stands before anyone has played.
 pub const founding_year = 1907
 
@@ -22,7 +19,14 @@ pub const founding_tale = Tale {
   ],
 }
 
-pub fn explanations_left(tale: Tale) -> Int { most_explanations - tale.explanations().size }
+// The room will swallow only so many new explanations in one tale.
+pub fn most_explanations(tale: Tale) -> Int {
+  if tale.is_sequel() { 3 } else { 4 }
+}
+
+pub fn explanations_left(tale: Tale) -> Int {
+  most_explanations(tale) - tale.new_explanations().size
+}
 
 // The explanations that would help with an objection, and haven't been used.
 pub fn explanations_for(objection: Objection, tale: Tale) -> List<Explanation> {
@@ -39,43 +43,47 @@ pub fn allows(tale: Tale, move: Move) -> Bool {
     result == (raised is none and tale.next_boast() == given.measure)
   }
 
-  // A prop may be stretched just when it's the remedy for the challenge, and has no size yet.
+  // A prop may be stretched just when it's the remedy for the challenge, and hasn't been stated in
+  // this tale. It has to outgrow its inherited size, or else its ordinary one.
   claim if move is :state(given) and not boasts.has(given.measure) {
     result
       == (raised is some(it)
         and it.remedy == given.measure
         and tale.stated(given.measure) is none
-        and given.size > given.measure.least)
+        and given.size > (tale.inherited(given.measure) else given.measure.least))
   }
 
-  // An explanation has to help with the challenge, and be new, and be one of the first four.
+  // An explanation has to help with the challenge, be new to the run, and be one of this tale's
+  // first four, or first three in a sequel.
   claim if move is :explain(explanation) {
     result
       == (raised is some(it)
         and effect(explanation, it) is some(:eases(_))
         and not tale.moves.has(move)
-        and tale.moves.count(earlier => earlier is :explain(_)) < 4)
+        and not (tale.prequel is some(prequel) and prequel.explanations.has(explanation))
+        and tale.moves.count(earlier => earlier is :explain(_))
+          < (if tale.prequel is none { 4 } else { 3 }))
   }
 
-  // Only a number that was stated can be taken back, and only for a different one.
+  // Only a number that was stated or inherited can be taken back, and only for a different one.
   claim if move is :retract(given) {
-    result == (tale.stated(given.measure) is not none and tale.stated(given.measure) != given.size)
+    result == (tale.held(given.measure) is not none and tale.held(given.measure) != given.size)
   }
 
   objection = challenge(tale)?.objection
   match move {
     :state(given) => tale.stated(given.measure) is none and is_called_for(given, objection, tale)
-    :retract(given) => tale.stated(given.measure) is some(size) and size != given.size
+    :retract(given) => tale.held(given.measure) is some(size) and size != given.size
     :explain(explanation) => objection is some(raised)
       and explanations_left(tale) > 0
       and explanations_for(raised, tale).has(explanation)
   }
 }
 
-// A challenge calls for its remedy, made bigger than usual. A quiet room calls for the next boast.
+// A challenge calls for its remedy, made bigger than it is. A quiet room calls for the next boast.
 fn is_called_for(given: Measurement, objection: Objection?, tale: Tale) -> Bool {
   raised = objection else return tale.next_boast() == given.measure
-  raised.remedy == given.measure and given.size > given.measure.least
+  raised.remedy == given.measure and given.size > tale.size(given.measure)
 }
 
 pub fn is_complete(tale: Tale) -> Bool {
@@ -180,6 +188,15 @@ pub fn Club.play(edit self, move: Move) -> Bool {
     }
   }
 
+  // An inherited size stays too, unless this move retracts it or says that it has grown.
+  claim every measure: Measure {
+    if (old @tale).held(measure) is some(size) {
+      @tale.held(measure) == size
+        or (move is :retract(given) and given.measure == measure)
+        or (move is :state(given) and given.measure == measure and given.size > size)
+    }
+  }
+
   // The size that's heard is the one that was said, and nobody puts another in the teller's mouth.
   claim every measure: Measure {
     if result and move is :state(given) | :retract(given) and given.measure == measure {
@@ -196,7 +213,7 @@ pub fn Club.play(edit self, move: Move) -> Bool {
   }
 
   // Nobody is ever held to a number that they want to take back.
-  claim if move is :retract(given) and (old @tale).stated(given.measure) is some(size) {
+  claim if move is :retract(given) and (old @tale).held(given.measure) is some(size) {
     size == given.size or (result and @tale.stated(given.measure) == given.size)
   }
 

@@ -1,6 +1,6 @@
 import json
 import ./applause { applause, rank }
-import ./helpers { retract, state, whopper }
+import ./helpers { club_after_run, retract, small, state, trilogy, whopper }
 
 fn club_after(moves: [Move]) -> Club {
   var club = Club()
@@ -72,20 +72,47 @@ test "a sequel can be chosen from 1909 on, until the first move, and again after
   expect club.tale == Tale {} and club.choose(:sequel)
 }
 
+test "an inherited prop grows once, and only when it's the remedy" {
+  sequel = club_after_run([small]).tale
+  expect not allows(sequel, state(:pan, 11))
+  challenged = sequel.after(state(:fish, 12)).after(state(:boat, 17))
+  expect allows(challenged, state(:pan, 11)) and allows(challenged, state(:pan, 100))
+  expect not allows(challenged, state(:pan, 10)) and not allows(challenged, state(:pan, 9))
+  for first in [state(:pan, 11), retract(:pan, 9)] {
+    expect not allows(challenged.after(first), state(:pan, 12))
+    expect allows(challenged.after(first), retract(:pan, 10))
+  }
+}
+
+test "an inherited size can be retracted before the fish, and last year's boasts can't" {
+  sequel = club_after_run([whopper]).tale
+  expect allows(sequel, retract(:ox, 5)) and allows(sequel, retract(:ox, 60))
+  expect not allows(sequel, retract(:ox, 46))
+  expect not allows(sequel, retract(:fish, 9)) and not allows(sequel, retract(:stack, 9))
+}
+
+test "a sequel takes three new explanations, and none from earlier in the run" {
+  second = Tale { ..club_after_run([whopper]).tale, moves: trilogy[1][..8] }
+  expect challenge(second)?.objection == :census and not allows(second, :explain(:bears))
+  third = Tale { ..club_after_run(trilogy[..2]).tale, moves: trilogy[2][..3] }
+  expect challenge(third)?.objection == :fodder and explanations_left(third) == 3
+  expect not allows(third, :explain(:soil)) and not allows(third, :explain(:popcorn))
+}
+
 // Every move that's worth trying with a number, most of which the rules will refuse.
 fn candidates(size: Int) -> List<Move> {
   Measure.all.map(measure => Move.state(Measurement.nearest(measure, size)))
     + Explanation.all.map(explanation => Move.explain(explanation))
 }
 
-test "from any tale, retracting the challenged numbers leads to the end" (choices: List<(u8, u8)>) {
-  var club = Club()
+fn wander(edit club: Club, choices: [(u8, u8)]) {
   for (pick, size) in choices {
     open = candidates(size).filter(move => allows(club.tale, move))
     if not open.is_empty() { expect club.play(open[Int(pick) % open.size]) }
   }
+}
 
-  expect json.try_decode<Club>(json.encode(club)) == club
+fn retract_to_the_end(edit club: Club) {
   while not club.finish() {
     if challenge(club.tale) is some(sum) {
       stretched = sum.objection.measures().first_where(it => club.tale.size(it) > it.least)
@@ -96,6 +123,29 @@ test "from any tale, retracting the challenged numbers leads to the end" (choice
       expect club.play(state(boast, boast.least))
     }
   }
+}
+
+test "from any tale, retracting the challenged numbers leads to the end" (choices: List<(u8, u8)>) {
+  var club = Club()
+  wander(edit club, choices)
+  expect json.try_decode<Club>(json.encode(club)) == club
+  retract_to_the_end(edit club)
+}
+
+test "retracting leads to the end of every sequel in a run" (years: List<List<(u8, u8)>>) {
+  var club = club_after_run(each([small], [whopper], trilogy))
+  for choices in years {
+    wander(edit club, choices)
+    retract_to_the_end(edit club)
+    expect club.choose(:sequel)
+  }
+}
+
+test "the largest props and every explanation can be inherited, and the end still reached" {
+  largest = Measure.all.map(it => state(it, it.most)) + Explanation.all.map(it => Move.explain(it))
+  var club = Club { tale: Tale { moves: largest }.sequel() }
+  retract_to_the_end(edit club)
+  expect club.record().part() == 2
 }
 
 test "no save that the page wrote is taken for a damaged one" (club: Club) {

@@ -1,5 +1,5 @@
 import random
-import ./club { allows, is_complete }
+import ./club { Club, allows, is_complete }
 import ./explanations { Explanation }
 import ./measures { Measure, Measurement }
 import ./sums { challenge, settling_sizes }
@@ -39,9 +39,45 @@ pub const whopper: List<Move> = [
   state(:barn, 100), state(:road, 14), retract(:road, 12), state(:stack, 192), state(:board, 150),
 ]
 
+// A tale with one prop, which earns 212 applause.
+pub const small: List<Move> = [
+  state(:fish, 8), state(:pan, 10), state(:snow, 5), state(:road, 3), state(:board, 45),
+]
+
+// Its sequel, in which the pan grows.
+pub const small_sequel: List<Move> = [
+  state(:fish, 11), state(:boat, 15), state(:pan, 11), retract(:fish, 12), retract(:boat, 17),
+  :explain(:curled), state(:snow, 5), state(:road, 4), state(:board, 46),
+]
+
+// The whopper and two sequels, the last of which has every boast at its tape's end.
+pub const trilogy: List<List<Move>> = [
+  whopper,
+  [
+    state(:fish, 100), state(:snow, 60), :explain(:cold), :explain(:popcorn), :explain(:downhill),
+    state(:road, 20), state(:stack, 92), state(:board, 151), retract(:board, 150),
+  ],
+  [
+    state(:fish, 100), state(:snow, 60), state(:road, 40), state(:stack, 184), :explain(:syrup),
+    state(:board, 400), :explain(:bears),
+  ],
+]
+
+// A club that has sworn to a fresh tale and its sequels, and has chosen to tell one more.
+pub fn club_after_run(yarns: [List<Move>]) -> Club {
+  var club = Club()
+  for yarn in yarns {
+    for move in yarn { expect club.play(move) }
+
+    expect club.finish() and club.choose(:sequel)
+  }
+
+  club
+}
+
 // A whole game, played at random by a teller who takes the hints and leans to the smaller sizes.
-pub fn random_game(seed: Int) -> List<Move> {
-  var dice = random.new(seed), tale = Tale {}
+pub fn random_game(seed: Int, start: Tale = Tale {}) -> List<Move> {
+  var dice = random.new(seed), tale = start
   while not is_complete(tale) {
     raised = challenge(tale)?.objection
     var open = Explanation.all.map(it => Move.explain(it))
