@@ -1,17 +1,45 @@
 // How much the room likes a tale.
-import ./measures { Measure, Measurement }
+import ./measures { Measure, Measurement, boasts }
 import ./tale { Move, Tale }
 
 pub const explanation_laugh = 40
 pub const retraction_groan = 60
+pub const ribbon_cheer = 150
 
-pub fn applause(tale: Tale) -> Int { cheers(tale) + tale.moves.sum(reaction) }
+pub fn applause(tale: Tale) -> Int {
+  // Nothing that's inherited earns anything.
+  claim if tale.moves.is_empty() { result == 0 }
 
-fn cheers(tale: Tale) -> Int {
-  Measure.all.sum(measure => cheer(measure, tale.size(measure)))
+  cheers(tale) + tale.moves.sum(reaction)
 }
 
-fn cheer(measure: Measure, size: Int) -> Int { (size - measure.least) * measure.delight }
+fn cheers(tale: Tale) -> Int { Measure.all.sum(measure => cheer(measure, tale)) }
+
+// A size is cheered for how far it has come in this tale, which may be backward.
+fn cheer(measure: Measure, tale: Tale) -> Int {
+  start = tale.inherited(measure) else measure.least
+  prize = if has_ribbon(measure, tale) { ribbon_cheer } else { 0 }
+  (tale.size(measure) - start) * measure.delight + prize
+}
+
+pub fn has_ribbon(measure: Measure, tale: Tale) -> Bool {
+  boasts.has(measure) and tale.last_year(measure) is some(to_beat) and tale.size(measure) > to_beat
+}
+
+// The boasts that hold a ribbon, as their sizes stand.
+pub fn ribbons(tale: Tale) -> List<Measure> {
+  claim every measure: Measure {
+    result.has(measure)
+      == (measure is :fish | :snow | :road | :board
+        and tale.stated(measure) is some(size)
+        and tale.last_year(measure) is some(to_beat)
+        and size > to_beat)
+  }
+
+  claim tale.is_sequel() or result.is_empty()
+
+  boasts.filter(boast => has_ribbon(boast, tale))
+}
 
 fn reaction(move: Move) -> Int {
   match move {
@@ -45,25 +73,29 @@ pub proof fn retracting_at_once_never_pays(tale: Tale, first: Measurement, secon
 }
 
 proof fn only_sizes_are_cheered(one: Tale, other: Tale) {
+  require one.prequel == other.prequel
   require every measure: Measure { one.size(measure) == other.size(measure) }
   claim cheers(one) == cheers(other)
 }
 
 proof fn bigger_is_cheered(modest: Tale, bold: Tale, stretched: Measure) {
-  require modest.size(stretched) < bold.size(stretched)
+  require modest.prequel == bold.prequel and modest.size(stretched) < bold.size(stretched)
   require every measure: Measure {
     measure == stretched or modest.size(measure) == bold.size(measure)
   }
 
   claim cheers(modest) < cheers(bold)
 
-  prove cheer(stretched, modest.size(stretched)) < cheer(stretched, bold.size(stretched))
-  prove every measure: Measure {
-    cheer(measure, modest.size(measure)) <= cheer(measure, bold.size(measure))
-  }
+  prove cheer(stretched, modest) < cheer(stretched, bold)
+  prove every measure: Measure { cheer(measure, modest) <= cheer(measure, bold) }
 }
 
 // What the club calls the teller of a finished yarn.
+pub fn title(yarn: Tale) -> Str {
+  is_tallest = boasts.all(boast => yarn.size(boast) == boast.most)
+  if is_tallest { "Teller of the Tallest Tale" } else { rank(applause(yarn)) }
+}
+
 pub table rank(applause: Int) -> Str {
   ..=299      => "Honest to a Fault"
   300..=699   => "Promising Fibber"

@@ -1,4 +1,6 @@
-import ./helpers { retract, state, tale_of }
+import ./helpers {
+  club_after_run, random_game, retract, sample, small, small_sequel, state, tale_of, trilogy,
+}
 
 test "applause counts each foot above the ordinary, each explanation and each retraction" {
   expect applause(Tale {}) == 0
@@ -15,4 +17,58 @@ test "each measure is cheered at its own rate" {
 test "the ranks meet at their edges" {
   expect rank(-60) == "Honest to a Fault" and rank(299) == "Honest to a Fault"
   expect rank(300) == "Promising Fibber" and rank(2700) == "Liar Laureate"
+}
+
+test "an inherited prop earns or loses its own rate, from its inherited size" {
+  sequel = tale_of(sample + [:explain(:oily)]).sequel()
+  props = [Measure.boat, :pine, :pan, :ox, :barn]
+  expect applause(sequel) == 0
+  expect props.map(it => applause(sequel.after(state(it, sequel.size(it) + 2)))) == [2, 2, 4, 6, 2]
+  expect props.map(it => applause(sequel.after(retract(it, sequel.size(it) - 2))))
+    == [-62, -62, -64, -66, -62]
+}
+
+test "a boast wins a ribbon by beating last year's, and not by a tie, even at the tape's end" {
+  yarns = club_after_run([small, small_sequel]).yarns + club_after_run(trilogy).yarns
+  expect yarns.map(it => applause(it)) == [212, 656, 3212, 3023, 3785]
+  expect yarns.map(it => ribbons(it).map(boast => boast.name).join(" "))
+    == ["", "fish road board", "", "snow road", "road board"]
+}
+
+test "the tallest tale needs all four boasts at their tapes' ends" {
+  tallest = club_after_run(trilogy).record()
+  expect title(tallest) == "Teller of the Tallest Tale"
+  for boast in boasts {
+    expect title(tallest.after(retract(boast, boast.most - 1))) == "Liar Laureate"
+  }
+}
+
+// This model keeps a running score, with its own sizes, and must not ask the tale for any.
+test "the applause agrees with a running score, after every move of a run of four" {
+  seed = each(0..20)
+  var tale = Tale {}, sizes = Map<Measure, Int>()
+  for year in 0..4 {
+    var to_beat = copy sizes, score = 0
+    to_beat.retain((measure, _) => measure is :fish | :snow | :road | :board)
+    sizes.retain((measure, _) => measure is :boat | :pine | :pan | :ox | :barn)
+    for move in random_game(seed * 4 + year, start: tale) {
+      if move is :state(given) | :retract(given) {
+        was = sizes.get(given.measure) else given.measure.least
+        score += (given.size - was) * given.measure.delight
+        if to_beat.get(given.measure) is some(mark) {
+          if was <= mark < given.size { score += 150 }
+          if given.size <= mark < was { score -= 150 }
+        }
+
+        sizes[given.measure] = given.size
+      }
+
+      if move is :retract(_) { score -= 60 }
+      if move is :explain(_) { score += 40 }
+      tale = tale.after(move)
+      expect applause(tale) == score
+    }
+
+    tale = tale.sequel()
+  }
 }
