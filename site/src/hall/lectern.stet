@@ -32,8 +32,8 @@ pub view Lectern() {
 
 view Pulling(reading: Measurement) {
   live measure = reading.measure
-  live (before, after) = lead_in(@measure, evening.tale)
   live is_retraction = evening.answer is some(:retract(_))
+  live (before, after) = lead_in(@measure, evening.tale, @is_retraction)
   live objection = evening.challenged?.objection
   live is_disputed = @objection is some(raised) and raised.mentions(@measure)
   live settling = if @is_disputed and @objection is some(raised) {

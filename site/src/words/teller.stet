@@ -20,6 +20,12 @@ pub fn retraction(measure: Measure, taken_back: Int) -> (Text, Text) {
   ("Did I say {measure.show(taken_back)} for the {measure.label}? I take that back. It was ", ".")
 }
 
+pub fn growth(prop: Measure, inherited: Int) -> (Text, Text) {
+  ("The {prop.label} has grown since last year, from {prop.show(inherited)} to ", wording(prop).1)
+}
+
+pub fn recollection(prop: Measure) -> (Text, Text) { ("The {prop.label} was ", wording(prop).1) }
+
 pub table excuse(explanation: Explanation) -> Str {
   :hollow    => "That fish was mostly air. I had to keep it on a string."
   :oily      => "It was so oily that it bobbed like a cork and basted itself."
@@ -34,6 +40,8 @@ pub table excuse(explanation: Explanation) -> Str {
   :aroma     => "The smell alone was a square meal, and it fetched folks from the next county."
   :bears     => "Two guests in three were bears. They wore hats, so nobody said anything."
 }
+
+pub const prologue_title = "From Last Year"
 
 pub table chapter_title(boast: Measure) -> Str {
   :fish => "The Catch"
