@@ -5,6 +5,7 @@ import ./evening
 import ./gazette/gazette { Gazette }
 import ./gazette/record_book { RecordBook }
 import ./hall/bench { Bench }
+import ./hall/choice { Choice }
 import ./hall/lectern { Lectern }
 import ./hall/minutes { Ledger, YarnSoFar }
 import ./hall/stage { Stage }
@@ -49,16 +50,17 @@ view BadSaveNotice() {
 }
 
 view Contest() {
-  live has_begun = not evening.tale.moves.is_empty()
+  live has_minutes = evening.tale.is_sequel() or not evening.tale.moves.is_empty()
 
   <main class="contest">
     <Stage/>
     <Lectern/>
     <div class="sidelines">
+      if evening.club.offered_sequel() is some(sequel) { <Choice sequel={sequel}/> }
       <Bench/>
-      if @has_begun { <Ledger/> }
+      if @has_minutes { <Ledger/> }
     </div>
-    if @has_begun { <YarnSoFar/> }
+    if @has_minutes { <YarnSoFar/> }
   </main>
 }
 

@@ -1,7 +1,7 @@
 // The state of the contest: the club's saved tales, and the move that the teller is lining up.
 import storage
 import widgets/toasts
-import ./rules/club { Change, Club, allows, read_club }
+import ./rules/club { Change, Club, Kind, allows, read_club }
 import ./rules/explanations { Explanation }
 import ./rules/measures { Measure, Measurement }
 import ./rules/sums { challenge }
@@ -77,6 +77,10 @@ pub live imagined: Tale = if @draft is some(move) { @tale.after(move) } else { @
 
 pub live can_speak =
   @draft is some(move) and allows(@tale, move) and (@pulled is not none or move is :explain(_))
+
+pub fn choose_kind(kind: Kind) {
+  if save(:choose(kind), @club) { put_down() }
+}
 
 pub fn choose(chosen: Answer) {
   @answer = chosen

@@ -124,7 +124,8 @@ fn line_up(tab: BrowserTab, change: Change) -> Str {
       tab.click("Start over")
       return "Throw it away"
     }
-    :choose(_) => panic("the page doesn't offer the choice yet")
+    :choose(:fresh) => return "A fresh tale"
+    :choose(:sequel) => return "The sequel"
     :finish => return "Swear it’s all true"
     :play(:explain(explanation)) => {
       tab.click("Explain: {explanation.label}")
@@ -145,16 +146,30 @@ fn line_up(tab: BrowserTab, change: Change) -> Str {
 
 test "a change is made just when the saved club is the one that the tab was showing" {
   set_time_limit(120s)
-  (shown_at, saved_at) = (each(0..session.size), each(0..=session.size))
-  (seen, newest) = (club_after(session[..shown_at]), club_after(session[..saved_at]))
+  expect_made_if_seen(session, each(0..session.size), each(0..=session.size))
+}
+
+test "so is a choice, and no fish is said in a kind of tale that the tab wasn't showing" {
+  set_time_limit(120s)
+  choosing: List<Change> = [
+    :choose(:sequel), :choose(:fresh), :play(state(:fish, 4)), :start_over, :choose(:sequel),
+    :play(state(:fish, 4)),
+  ]
+  expect_made_if_seen(session[..9] + choosing, each(9, 10, 11, 14), each(9, 10, 12, 15))
+}
+
+// A tab that shows the club after `shown_at` changes makes the next, when `saved_at` have been
+// saved.
+fn expect_made_if_seen(changes: [Change], shown_at: Int, saved_at: Int) {
+  (seen, newest) = (club_after(changes[..shown_at]), club_after(changes[..saved_at]))
   tab = open_tab("/")
   tab.set_frame_rate(4)
   tab.store(:local, slot_key, json.encode(seen))
-  button = line_up(tab, session[shown_at])
-  save_unheard(tab, session[..saved_at])
+  button = line_up(tab, changes[shown_at])
+  save_unheard(tab, changes[..saved_at])
   tab.click(button)
 
-  expected = if seen == newest { club_after(session[..shown_at + 1]) } else { newest }
+  expected = if seen == newest { club_after(changes[..shown_at + 1]) } else { newest }
   expect tab.stored(:local, slot_key) == json.encode(expected)
 
   // A tab that was out of date says so, and catches up.

@@ -2,6 +2,7 @@
 import json
 import test_tabs { BrowserTab, css, open_tab, wait }
 import ./rules/club { Club }
+import ./rules/helpers as made { club_after_run }
 import ./rules/tale { Move }
 
 pub const tape = "Tape measure"
@@ -16,6 +17,15 @@ pub fn open_club(yarns: [List<Move>], told: [Move]) -> BrowserTab {
     expect club.finish()
   }
 
+  open_after(club, told)
+}
+
+// The same, where each tale after the first is the sequel to the one before.
+pub fn open_sequel(yarns: [List<Move>], told: [Move]) -> BrowserTab {
+  open_after(club_after_run(yarns), told)
+}
+
+fn open_after(take club: Club, told: [Move]) -> BrowserTab {
   for move in told { expect club.play(move) }
 
   tab = open_tab("/")
@@ -54,6 +64,19 @@ pub fn exaggerate(tab: BrowserTab, prop: Str, size: Int) {
   tab.click("Stretch the {prop}")
   say(tab, size)
 }
+
+pub fn take_back(tab: BrowserTab, label: Str, size: Int) {
+  tab.click("Retract the {label}")
+  say(tab, size)
+}
+
+pub fn start_over(tab: BrowserTab) {
+  tab.click("Start over")
+  tab.click("Throw it away")
+}
+
+// Who objects, with the two sides of their sum. It's empty if nobody does.
+pub fn objection(tab: BrowserTab) -> Text { shown(tab, ".speech h2, .total b") }
 
 pub fn explain(tab: BrowserTab, label: Str) {
   tab.click("Explain: {label}")

@@ -110,6 +110,6 @@ view Story(chapter: Chapter, yarn: Tale, previous: Tale?) {
       <Picture tale={yarn} shot={plate(chapter.boast, yarn)} record={previous}/>
     </Zoomable>
     <h3>{chapter_title(chapter.boast)}</h3>
-    <Prose chapter={chapter}/>
+    <Prose passages={chapter.passages}/>
   </article>
 }

@@ -4,16 +4,20 @@ import ../rules/explanations { Explanation }
 import ../rules/measures { Measure }
 import ../rules/objections { Objection, effect }
 import ../words/listeners { topic }
-import ../words/teller { chapter_title }
-import ../words/yarn { chapters }
+import ../words/teller { chapter_title, prologue_title }
+import ../words/yarn { chapters, prologue }
 import ./prose { Prose }
 
 pub view YarnSoFar() {
   <section class="yarn paper">
     <h2 class="eyebrow">"The yarn so far"</h2>
+    if evening.tale.is_sequel() {
+      <h3>{prologue_title}</h3>
+      <Prose passages={prologue(evening.tale)}/>
+    }
     for chapter in chapters(evening.tale) {
       <h3>{chapter_title(chapter.boast)}</h3>
-      <Prose chapter={chapter}/>
+      <Prose passages={chapter.passages}/>
     }
   </section>
 }
@@ -23,7 +27,7 @@ pub view Ledger() {
     <h2 class="eyebrow">"You’re being held to"</h2>
     <ul>
       for measure in Measure.all {
-        if evening.tale.stated(measure) is some(size) { <Measured measure={measure} size={size}/> }
+        if evening.tale.held(measure) is some(size) { <Measured measure={measure} size={size}/> }
       }
       for i, explanation in evening.tale.explanations() key i {
         <Accepted explanation={explanation}/>
@@ -35,6 +39,7 @@ pub view Ledger() {
 view Measured(measure: Measure, size: Int) {
   <li class="measurement">
     <span>{measure.label}</span>
+    if evening.tale.stated(measure) is none { <small>"last year’s"</small> }
     <b>{measure.show(size)}</b>
     <button
       class="link"

@@ -1,9 +1,9 @@
-// A chapter of a yarn, as a paragraph.
-import ../words/yarn { Chapter }
+// A chapter or the prologue of a yarn, as a paragraph.
+import ../words/yarn { Passage }
 
-pub view Prose(chapter: Chapter) {
+pub view Prose(passages: [Passage]) {
   <p class="prose">
-    for i, passage in chapter.passages key i {
+    for i, passage in passages key i {
       match passage {
         :heckle(words) => <i>"{words} "</i>
         :said(said) => {

@@ -44,7 +44,9 @@ pub spec fn applies(explanation: Explanation, sum: Sum) -> Bool {
 // Says that a listener has a number for a term, because they've heard it or it's of their trade.
 pub spec fn knows(listener: Listener, term: Term, tale: Tale) -> Bool {
   match term {
-    :size(measure) => tale.stated(measure) is not none or tale.inherited(measure) is not none or expert_on(measure) == listener
+    :size(measure) => tale.stated(measure) is not none
+      or tale.inherited(measure) is not none
+      or expert_on(measure) == listener
     :lore(lore) => lore.listener == listener
   }
 }
