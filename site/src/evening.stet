@@ -63,8 +63,13 @@ pub live on_tape: Measure? = match @answer {
   none => if @challenged is none { @tale.next_boast() } else { none }
 }
 
+// How far in the tape will go. A prop that's being stretched can't shrink.
+pub fn least_for(measure: Measure) -> Int {
+  if @answer is some(:exaggerate(_)) { @tale.size(measure) } else { measure.least }
+}
+
 pub live reading: Measurement? =
-  @on_tape.map(measure => Measurement.nearest(measure, @pulled else @tale.size(measure)))
+  @on_tape.map(measure => Measurement.nearest(measure, max(@pulled else @tale.size(measure), least_for(measure))))
 
 live draft: Move? = match @answer {
   some(:explain(explanation)) => Move.explain(explanation)

@@ -24,6 +24,9 @@ view Exaggerations(objection: Objection) {
       some(prop) if evening.tale.stated(prop) is some(size) => <p class="closed">
         "You said {prop.show(size)} for the {prop.label}, and that stands."
       </p>
+      some(prop) if evening.tale.size(prop) == prop.most => <p class="closed">
+        "The {prop.label} is at the end of its tape, at {prop.show(prop.most)}. It can’t grow."
+      </p>
       some(prop) => <button
         class="plain answer stretch"
         on.click={evening.choose(:exaggerate(prop))}
@@ -79,7 +82,7 @@ view Retractions(objection: Objection) {
   <div class="retractions" role="group" aria-labelledby="retract">
     <h2 id="retract" class="eyebrow">"Retract"</h2>
     for measure in objection.measures() {
-      if evening.tale.stated(measure) is some(size) { <Retraction measure={measure} size={size}/> }
+      if evening.tale.held(measure) is some(size) { <Retraction measure={measure} size={size}/> }
     }
   </div>
 }

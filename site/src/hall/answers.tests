@@ -1,5 +1,9 @@
 import test_tabs { BrowserTab, css, open_tab }
-import ../helpers { chalked, exaggerate, explain, pull_to, reading, say, shown, tape }
+import ../helpers {
+  chalked, exaggerate, explain, objection, open_sequel, pull_to, reading, say, shown, take_back,
+  tape,
+}
+import ../rules/helpers as made { honest, small, state, whopper }
 
 with test_tabs
 
@@ -124,4 +128,74 @@ test "a retracted boast keeps the applause of the explanations that it led to" {
   tab.click("Retract the fish")
   say(tab, 3)
   expect shown(tab, "#applause") == "20"
+}
+
+test "last year's pan can be stretched once, and only to a bigger size" {
+  tab = open_sequel([small], [])
+  say(tab, 11)
+  expect shown(tab, "#applause") == "270" and objection(tab) == "Gus objects | 665 lb | 432 lb"
+  exaggerate(tab, "boat", 15)
+  expect objection(tab) == "Mabel objects | 11 ft | 10 ft"
+  expect shown(tab, ".factor small") == "your fish | last year’s frying pan"
+  expect shown(tab, ".question").ends_with("You swore to that 10 ft frying pan last year.”")
+  expect tab.is_visible("Take back the 10 ft frying pan")
+  tab.click("Stretch the frying pan")
+  tab.press("PageDown")
+  expect reading(tab) == 10 and tab.is_disabled("Say it")
+  expect shown(tab, ".hint") == "11 to 100 ft would settle it."
+  tab.press("right")
+  expect shown(tab, ".line")
+    == "“The frying pan has grown since last year, from 10 ft to 11 ft across.”"
+  tab.click("Say it")
+  expect shown(tab, "#applause") == "275"
+  take_back(tab, "fish", 12)
+  take_back(tab, "boat", 17)
+  expect objection(tab) == "Mabel objects | 12 ft | 11 ft"
+  expect shown(tab, ".factor small") == "your fish | your frying pan"
+  expect shown(tab, ".exaggerations :is(p, button)")
+    == "You said 11 ft for the frying pan, and that stands."
+}
+
+test "an inherited prop at its tape's end can't grow, but can be taken back" {
+  first = [
+    state(:fish, 10), state(:boat, 250), :explain(:green), state(:pine, 125), :explain(:soil),
+    state(:pan, 10),
+  ]
+  tab = open_sequel([first + honest[1..]], [state(:fish, 100)])
+  expect shown(tab, ".exaggerations :is(p, button)")
+    == "The boat is at the end of its tape, at 250 ft. It can’t grow."
+  tab.click("Take back the 250 ft boat")
+  pull_to(tab, 12)
+  expect shown(tab, ".line") == "“Did I say 250 ft for the boat? I take that back. It was 12 ft.”"
+}
+
+test "Mabel doesn't wait to hear of last year's ox" {
+  tab = open_sequel([whopper], [])
+  for size in [3, 1, 1] { say(tab, size) }
+
+  expect objection(tab) == "Mabel objects | 230 flapjacks | 100 flapjacks"
+  expect shown(tab, ".factor:is(.yours, .sly) small") == "your road | last year’s ox | rich soil"
+  take_back(tab, "ox", 5)
+  expect objection(tab) == ""
+}
+
+test "a sequel's explanations run out after three" {
+  tab = open_sequel([whopper], [])
+  say(tab, 100)
+  expect shown(tab, "#applause") == "1,455" and objection(tab) == ""
+  say(tab, 60)
+  expect shown(tab, "#applause, #explain small") == "2,195 | 3 of 3 left"
+  expect objection(tab) == "Miss Pruitt objects | 60 ft | 46 ft"
+  expect tab.has_text(
+    "Explain: snowshoes",
+    "It would double Miss Pruitt’s sum for the travel time.",
+  )
+  expect tab.has_text("Explain: cold snap", "It would double Mabel’s sum for the ox’s feed.")
+  for label in ["cold snap", "popcorn snow", "all downhill"] { explain(tab, label) }
+
+  say(tab, 20)
+  exaggerate(tab, "flapjack stack", 92)
+  say(tab, 151)
+  expect objection(tab) == "Miss Pruitt objects | 151 people | 150 people"
+  expect shown(tab, "#applause, #explain small, .answer.sly") == "3,234 | 0 of 3 left"
 }

@@ -46,7 +46,8 @@ view Pulling(reading: Measurement) {
   <p class="line">"“{@before}"<strong>{@measure.show(reading.size)}</strong>"{@after}”"</p>
   <Tape
     reading={reading}
-    record={evening.club.record().stated(@measure)}
+    least={evening.least_for(@measure)}
+    record={evening.club.record().held(@measure)}
     settling={@settling}
     takes_focus={evening.answer is not none}
     on.pull={evening.pull(value)}
@@ -88,7 +89,7 @@ view Explaining(explanation: Explanation) {
   <p class="line">"“{excuse(explanation)}”"</p>
   <footer>
     <p class="hint">
-      "Once they accept this, it’s true for the rest of the tale, whether that suits you or not."
+      "Once they accept this, it’s true for the rest of the tale and its sequels, whether that suits you or not."
     </p>
     <Buttons on.say={if not wait_out_double_click.running { evening.speak() }}/>
   </footer>

@@ -1,6 +1,6 @@
 import test_tabs { css, open_tab }
-import ../helpers { open_club, pull_to, say, shown }
-import ../rules/helpers as made { tall, taller }
+import ../helpers { open_club, open_sequel, pull_to, say, shown }
+import ../rules/helpers as made { tall, taller, trilogy }
 
 with test_tabs
 
@@ -36,4 +36,10 @@ test "a prop that last year's yarn didn't measure has no mark" {
   say(tab, 20)
   tab.click("Stretch the boat")
   expect tab.count(css(".track")) == 1 and tab.count(css(".track .record")) == 0
+}
+
+test "a prop that last year's yarn only inherited has its mark too" {
+  tab = open_sequel(trilogy[..2], [])
+  tab.click("Retract the ox")
+  expect shown(tab, ".track .record") == "record 46"
 }

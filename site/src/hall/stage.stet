@@ -9,6 +9,7 @@ import ./stretch { reach_of }
 pub view Stage() {
   live objection = evening.challenged?.objection
   live shot = match (evening.on_tape, @objection) {
+    (some(:fish), none) if evening.tale.inherited(:boat) is not none => Shot.of_objection(:cargo)
     (some(measure), _) => Shot.of_pull(measure, @objection)
     (none, some(raised)) => Shot.of_objection(raised)
     (none, none) => Shot.of_objection(:helpings)

@@ -9,6 +9,7 @@ data Grip { pointer: Int, size_before: Int }
 // `settling` has the least and the most that would answer the challenge.
 pub view Tape(
   reading: Measurement,
+  least: Int,
   record: Int?,
   settling: (Int, Int)?,
   takes_focus: Bool,
@@ -42,7 +43,7 @@ pub view Tape(
       "ArrowLeft" | "ArrowDown" => on.pull(@size - 1)
       "PageUp" => on.pull(@size + 10)
       "PageDown" => on.pull(@size - 10)
-      "Home" => on.pull(@measure.least)
+      "Home" => on.pull(least)
       "End" => on.pull(@measure.most)
       "Enter" => on.enter()
       else => return
@@ -61,7 +62,7 @@ pub view Tape(
       tabindex="0"
       autofocus={takes_focus}
       aria-label="Tape measure"
-      aria-valuemin={@measure.least}
+      aria-valuemin={least}
       aria-valuemax={@measure.most}
       aria-valuenow={@size}
       aria-valuetext="{@measure.label} {@measure.show(@size)}"

@@ -1,7 +1,7 @@
 // These measure the drawings as a browser lays them out.
 import test_tabs { BrowserTab, css, open_tab, wait }
-import ../helpers { explain, open_club, pull_to, say, shown }
-import ../rules/helpers as made { state, tall, taller }
+import ../helpers { explain, open_club, open_sequel, pull_to, say, shown }
+import ../rules/helpers as made { state, tall, taller, whopper }
 import ../rules/measures { Measure }
 
 with test_tabs
@@ -30,6 +30,22 @@ test "every drawing is the size that was stated, at the teller's scale" {
   ] {
     expect is_about(tab.bounding_box(css(".measured.{name}")).height / foot(tab), height)
   }
+}
+
+test "inherited props are drawn to scale before the first move, with a tape on the boat" {
+  tab = open_sequel([whopper], [])
+  tab.resize(1400, 900)
+  expect shown(tab, ".gauge") == "fish 3 ft | boat 200 ft"
+  for (name, length) in [("boat", 200.0), ("pan", 50.0)] {
+    expect is_about(tab.bounding_box(css(".measured.{name}")).width / foot(tab), length)
+  }
+
+  for (name, height) in [("pine", 200.0), ("ox", 46.0), ("barn", 100.0)] {
+    expect is_about(tab.bounding_box(css(".measured.{name}")).height / foot(tab), height)
+  }
+
+  (boat, frame) = (ends(tab, ".measured.boat", false), ends(tab, ".picture", false))
+  expect frame.0 < boat.0 and boat.1 < frame.1
 }
 
 // Where something begins and ends on the screen, from top to bottom or from left to right.
