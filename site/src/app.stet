@@ -9,8 +9,9 @@ import ./hall/choice { Choice }
 import ./hall/lectern { Lectern }
 import ./hall/minutes { Ledger, YarnSoFar }
 import ./hall/stage { Stage }
-import ./rules/applause { applause }
+import ./rules/applause { applause, ribbons }
 import ./rules/club { Club }
+import ./words/score { score }
 
 // Whatever is saved goes through `evening.save`, which makes one of the club's own changes.
 claim never uses Storage.set except [evening.save]
@@ -79,9 +80,12 @@ view Banner() {
 
 view Scores() {
   <dl class="scores">
-    <div><dt>"Applause"</dt><dd id="applause">{applause(evening.tale).with_commas()}</dd></div>
+    <div><dt>"Applause"</dt><dd id="applause">{score(applause(evening.tale))}</dd></div>
+    if evening.tale.is_sequel() {
+      <div><dt>"Ribbons"</dt><dd id="ribbons">"{ribbons(evening.tale).size}"</dd></div>
+    }
     <div>
-      <dt>"Last year"</dt><dd id="to-beat">{applause(evening.club.record()).with_commas()}</dd>
+      <dt>"Last year"</dt><dd id="to-beat">{score(applause(evening.club.record()))}</dd>
     </div>
   </dl>
 }

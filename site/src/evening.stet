@@ -68,8 +68,9 @@ pub fn least_for(measure: Measure) -> Int {
   if @answer is some(:exaggerate(_)) { @tale.size(measure) } else { measure.least }
 }
 
-pub live reading: Measurement? =
-  @on_tape.map(measure => Measurement.nearest(measure, max(@pulled else @tale.size(measure), least_for(measure))))
+pub live reading: Measurement? = @on_tape.map(
+  measure => Measurement.nearest(measure, max(@pulled else @tale.size(measure), least_for(measure)))
+)
 
 live draft: Move? = match @answer {
   some(:explain(explanation)) => Move.explain(explanation)

@@ -5,9 +5,11 @@ import ../rules/applause { applause }
 import ../rules/explanations { Explanation }
 import ../rules/measures { Measure, Measurement, boasts }
 import ../rules/sums { settling_sizes }
+import ../words/score { score }
 import ../words/teller { chapter_title, excuse }
 import ../words/yarn { lead_in }
 import ./answers { Answers }
+import ./ribbons { Prospect }
 import ./tape { Tape }
 
 pub view Lectern() {
@@ -53,6 +55,9 @@ view Pulling(reading: Measurement) {
     on.pull={evening.pull(value)}
     on.enter={evening.speak()}
   />
+  if boasts.has(@measure) and evening.tale.last_year(@measure) is some(to_beat) {
+    <Prospect boast={@measure} to_beat={to_beat}/>
+  }
   <footer>
     <button class="icon" aria-label="A little less" on.click={evening.pull(reading.size - 1)}>
       <Icon name={icons.minus}/>
@@ -124,5 +129,5 @@ view Buttons(on.say) {
 }
 
 fn signed(number: Int) -> Text {
-  if number < 0 { "−{(-number).with_commas()}" } else { "+{number.with_commas()}" }
+  if number < 0 { score(number) } else { "+{score(number)}" }
 }

@@ -1,5 +1,6 @@
 // The club's minutes: the yarn so far, and everything that the teller is being held to.
 import ../evening
+import ../rules/applause { has_ribbon }
 import ../rules/explanations { Explanation }
 import ../rules/measures { Measure }
 import ../rules/objections { Objection, effect }
@@ -7,6 +8,7 @@ import ../words/listeners { topic }
 import ../words/teller { chapter_title, prologue_title }
 import ../words/yarn { chapters, prologue }
 import ./prose { Prose }
+import ./ribbons { Rosette }
 
 pub view YarnSoFar() {
   <section class="yarn paper">
@@ -40,6 +42,7 @@ view Measured(measure: Measure, size: Int) {
   <li class="measurement">
     <span>{measure.label}</span>
     if evening.tale.stated(measure) is none { <small>"last year’s"</small> }
+    if has_ribbon(measure, evening.tale) { <Rosette words="ribbon"/> }
     <b>{measure.show(size)}</b>
     <button
       class="link"
