@@ -6,6 +6,8 @@ header { text-align: center }
 h2 { margin: 0.8rem 0 0.3rem; outline: none; scroll-margin-top: 100vh; font-size: clamp(1.6rem, 4vw, 3rem); font-weight: 700; line-height: 1.1; text-transform: uppercase }
 .standfirst { font-size: 1.2rem }
 .standfirst b { color: var(--red) }
+.part { margin-block: 0.8rem -0.5rem; font-size: 0.9rem }
+.prizes { display: flex; flex-wrap: wrap; justify-content: center; gap: 0.4rem; margin-top: 0.6rem }
 
 .figures { display: flex; flex-wrap: wrap; justify-content: space-evenly; gap: 0.6rem 1.5rem; padding: 0.6rem 0; border-block: 1px solid; text-align: center }
 dt { color: var(--faded); font-size: 0.75rem; letter-spacing: 0.09em; text-transform: uppercase }

@@ -4,13 +4,15 @@ import extra/zoomable { Zoomable }
 import widgets/toasts
 import ../evening
 import ../hall/prose { Prose }
+import ../hall/rosettes { Rosette }
 import ../picture/picture { Picture }
 import ../picture/shots { Shot }
-import ../rules/applause { applause, rank }
+import ../rules/applause { applause, ribbons, title }
 import ../rules/measures { Measure, boasts }
 import ../rules/tale { Tale }
-import ../words/teller { chapter_title }
-import ../words/yarn { Chapter, chapters, plain_text }
+import ../words/score { score }
+import ../words/teller { chapter_title, prologue_title }
+import ../words/yarn { Chapter, chapters, plain_text, prologue }
 
 pub view Gazette(year: Int, yarn: Tale) {
   live previous = evening.club.yarn_of(year - 1)
@@ -21,11 +23,21 @@ pub view Gazette(year: Int, yarn: Tale) {
       <p class="dateline">
         <span>"Winter {year}"</span><span>"Every figure checked"</span><span>"Two cents"</span>
       </p>
+      if yarn.is_sequel() {
+        <p class="part eyebrow">"Part {yarn.part()} of a tale begun in {year - yarn.part() + 1}"</p>
+      }
       <h2 tabindex="-1" autofocus>{headline(yarn)}</h2>
-      <p class="standfirst">"Teller named " <b>{rank(applause(yarn))}</b> ". {standing(year)}"</p>
+      <p class="standfirst">"Teller named " <b>{title(yarn)}</b> ". {standing(year)}"</p>
+      if yarn.is_sequel() { <Prizes yarn={yarn}/> }
     </header>
     <Figures yarn={yarn} previous={@previous}/>
     <Actions year={year} yarn={yarn}/>
+    if yarn.is_sequel() {
+      <section class="prologue">
+        <h3>{prologue_title}</h3>
+        <Prose passages={prologue(yarn)}/>
+      </section>
+    }
     <div class="chapters">
       for chapter in chapters(yarn) {
         <Story chapter={chapter} yarn={yarn} previous={@previous}/>
@@ -43,6 +55,15 @@ fn standing(year: Int) -> Text {
   "This {verb} the local record for {year + 1}."
 }
 
+view Prizes(yarn: Tale) {
+  live won = ribbons(yarn)
+
+  <p class="prizes">
+    for boast in @won { <Rosette words="Ribbon for the {boast.label}"/> }
+    if @won.is_empty() { <i>"No ribbons this year."</i> }
+  </p>
+}
+
 view Figures(yarn: Tale, previous: Tale?) {
   <dl class="figures">
     for boast in boasts {
@@ -54,7 +75,7 @@ view Figures(yarn: Tale, previous: Tale?) {
     }
     <Figure
       label="applause"
-      shown={applause(yarn).with_commas()}
+      shown={score(applause(yarn))}
       change={previous.map(it => applause(yarn) - applause(it))}
     />
   </dl>
@@ -92,7 +113,8 @@ view Actions(year: Int, yarn: Tale) {
   </div>
 }
 
-// A chapter's plate shows its boast, and whichever of the things nearby were given a size.
+// A chapter's plate shows its boast, and whichever of the things nearby were given or inherited a
+// size.
 fn plate(boast: Measure, yarn: Tale) -> Shot {
   nearby: List<Measure> = match boast {
     :fish => [:boat, :pine]
@@ -101,7 +123,7 @@ fn plate(boast: Measure, yarn: Tale) -> Shot {
     else => []
   }
 
-  Shot { ..Shot.of(boast), subjects: nearby.filter(it => yarn.stated(it) is not none) + [boast] }
+  Shot { ..Shot.of(boast), subjects: nearby.filter(it => yarn.held(it) is not none) + [boast] }
 }
 
 view Story(chapter: Chapter, yarn: Tale, previous: Tale?) {

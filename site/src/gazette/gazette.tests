@@ -1,6 +1,10 @@
-import test_tabs { css, open_tab, wait }
-import ../helpers { open_club, say, shown, slot_key, tell_small_tale }
-import ../rules/helpers as made { tall, taller, whopper }
+import test_tabs { BrowserTab, css, open_tab, wait }
+import ../helpers {
+  exaggerate, explain, objection, open_club, open_sequel, say, shown, slot_key, tell_small_tale,
+}
+import ../rules/helpers as made {
+  honest, retract, small, small_sequel, tall, taller, trilogy, whopper,
+}
 
 with test_tabs
 
@@ -102,4 +106,60 @@ test "the banner agrees with each paper's dateline, and with the hall on the way
   coming = if is_passed { 1911 } else { 1910 }
   tab.click("On to the contest of {coming}")
   expect shown(tab, ".banner p") == "The Lake Perhaps Liars’ Contest of {coming}"
+}
+
+test "a sequel's front page has its part and its ribbons, and opens with what it inherited" {
+  tab = open_sequel([small], small_sequel)
+  tab.click("Swear it’s all true")
+  expect shown(tab, ".part") == "Part 2 of a tale begun in 1908"
+  expect shown(tab, ".figure") == "12 ft | 5 ft | 4 mi | 46 ft | 656"
+  expect shown(tab, ".rosette")
+    == "Ribbon for the fish | Ribbon for the road | Ribbon for the supper table"
+  expect shown(tab, ".prose b") == "10 ft | 11 ft | 12 ft | 17 ft | 5 ft | 4 mi | 46 ft"
+  expect shown(tab, ".prose del") == "11 ft | 15 ft"
+  tab.click("Copy the yarn")
+  expect (tab.copied() else "").lines()[2..4] == [
+    "From Last Year",
+    "You’ll remember what I swore to last year. The frying pan was 10 ft across.",
+  ]
+  tab.click("On to the contest of 1910")
+  expect shown(tab, ".choice li") == "boat 17 ft | frying pan 11 ft | curled up"
+}
+
+test "a sequel may win nothing, and a fresh tale's front page has no word of sequels" {
+  tab = open_sequel([small], [retract(:pan, 9)] + honest)
+  tab.click("Swear it’s all true")
+  expect shown(tab, ".prizes, .figures > :last-child .figure") == "No ribbons this year. | −62"
+  tab.click("On to the contest of 1910")
+  tell_small_tale(tab)
+  expect shown(tab, ".part, .prizes, .prologue") == ""
+}
+
+fn read_paper(tab: BrowserTab, year: Int) -> Text {
+  tab.click("Record book")
+  tab.click("Read the yarn of {year}")
+  shown(tab, ".gazette :is(h2, .part, .standfirst b, .prizes, .figures, .gauge, .prose)")
+}
+
+test "part 3 makes the Teller of the Tallest Tale, and the earlier yarns read as they did" {
+  set_time_limit(120s)
+  tab = open_sequel(trilogy[..2], [])
+  tab.set_reduced_motion(true)
+  earlier = [read_paper(tab, 1908), read_paper(tab, 1909)]
+  tab.click("On to the contest of 1910")
+  expect tab.count(css(".measurement")) == 5 and tab.count(css(".accepted")) == 7
+  for size in [100, 60, 40] { say(tab, size) }
+
+  exaggerate(tab, "flapjack stack", 184)
+  expect objection(tab) == "Mabel objects | 368 ft | 200 ft"
+  expect shown(tab, ".question").ends_with("You did say it was all on a slope.”")
+  explain(tab, "stiff syrup")
+  say(tab, 400)
+  explain(tab, "bears in hats")
+  tab.click("Swear it’s all true")
+  expect shown(tab, ".part, .standfirst b")
+    == "Part 3 of a tale begun in 1908 | Teller of the Tallest Tale"
+  expect shown(tab, ".figures > :last-child .figure") == "3,785" and tab.count(css(".rosette")) == 2
+  expect shown(tab, "article:first-child .gauge") == "boat 200 ft | pine 200 ft | fish 100 ft"
+  expect [read_paper(tab, 1908), read_paper(tab, 1909)] == earlier
 }

@@ -9,7 +9,7 @@ import ../words/score { score }
 import ../words/teller { chapter_title, excuse }
 import ../words/yarn { lead_in }
 import ./answers { Answers }
-import ./ribbons { Prospect }
+import ./rosettes { Prospect }
 import ./tape { Tape }
 
 pub view Lectern() {

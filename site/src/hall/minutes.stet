@@ -8,7 +8,7 @@ import ../words/listeners { topic }
 import ../words/teller { chapter_title, prologue_title }
 import ../words/yarn { chapters, prologue }
 import ./prose { Prose }
-import ./ribbons { Rosette }
+import ./rosettes { Rosette }
 
 pub view YarnSoFar() {
   <section class="yarn paper">
