@@ -41,8 +41,9 @@ test "an old front page has its own figures, and is compared with the year befor
   set_time_limit(120s)
   tab = open_club([tall, taller, tall], tall[..1])
   tab.click("Record book")
-  expect shown(tab, "dialog tbody td")
-    .starts_with("1910 | 22 | 11 | 3 | 37 | 631 | 1909 | 23 | 13 | 5 | 60 | 764 | 1908")
+  expect shown(tab, "dialog tbody td").starts_with(
+    "1910 | 1 | 22 | 11 | 3 | 37 | 0 | 631 | 1909 | 1 | 23 | 13 | 5 | 60 | 0 | 764 | 1908"
+  )
   tab.click("Read the yarn of 1909")
   expect shown(tab, ".figure") == "23 ft | 13 ft | 5 mi | 60 ft | 764"
   expect shown(tab, ".change").replace(" on last year", "") == "up 1 | up 2 | up 2 | up 23 | up 133"

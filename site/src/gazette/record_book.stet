@@ -3,10 +3,20 @@ import fields
 import extra/data_table
 import widgets/dialog
 import ../evening
-import ../rules/applause { applause }
+import ../rules/applause { applause, ribbons }
 import ../rules/club { Club, founding_year }
+import ../words/score { score }
 
-pub data Entry { year: Int, fish: Int, snow: Int, road: Int, board: Int, applause: Int }
+pub data Entry {
+  year: Int,
+  part: Int,
+  fish: Int,
+  snow: Int,
+  road: Int,
+  board: Int,
+  ribbons: Int,
+  applause: Int,
+}
 
 pub Entry is fields.Fields
 
@@ -17,10 +27,12 @@ fn entries(club: Club) -> List<Entry> {
     yarn = club.yarn_of(year) else panic("every past year has a yarn")
     found.push(Entry {
       year,
+      part: yarn.part(),
       fish: yarn.size(:fish),
       snow: yarn.size(:snow),
       road: yarn.size(:road),
       board: yarn.size(:board),
+      ribbons: ribbons(yarn).size,
       applause: applause(yarn),
     })
   }
@@ -30,12 +42,14 @@ fn entries(club: Club) -> List<Entry> {
 
 pub view RecordBook(on.close) {
   live columns = [
-    data_table.column("year", "Year", width: 80),
-    data_table.column("fish", "Fish, ft", width: 110, numeric: true),
-    data_table.column("snow", "Snow, ft", width: 110, numeric: true),
-    data_table.column("road", "Road, mi", width: 110, numeric: true),
-    data_table.column("board", "Table, ft", width: 110, numeric: true),
-    data_table.column("applause", "Applause", width: 110, numeric: true),
+    data_table.column("year", "Year", width: 64),
+    data_table.column("part", "Part", width: 64, numeric: true),
+    data_table.column("fish", "Fish, ft", width: 90, numeric: true),
+    data_table.column("snow", "Snow, ft", width: 90, numeric: true),
+    data_table.column("road", "Road, mi", width: 90, numeric: true),
+    data_table.column("board", "Table, ft", width: 90, numeric: true),
+    data_table.column("ribbons", "Ribbons", width: 90, numeric: true),
+    data_table.column("applause", "Applause", width: 104, numeric: true),
   ]
   live table =
     data_table.table(entries(evening.club), entry => "{entry.year}", @columns, is_paged: false)
@@ -62,7 +76,7 @@ pub view RecordBook(on.close) {
             "{entry.year}"
           </button>
         } else if field == "applause" {
-          <span class="applause">{entry.applause.with_commas()}</span>
+          <span class="applause">{score(entry.applause)}</span>
         } else {
           "{@table.cell_text(entry, field)}"
         }

@@ -1,6 +1,6 @@
 import test_tabs { css, open_tab }
-import ../helpers { open_club, say, shown, tell_small_tale }
-import ../rules/helpers as made { random_game, tall, whopper }
+import ../helpers { objection, open_club, open_sequel, say, shown, tell_small_tale }
+import ../rules/helpers as made { random_game, tall, trilogy, whopper }
 
 with test_tabs
 
@@ -10,7 +10,7 @@ test "the book lists every year, newest first" {
   tell_small_tale(tab)
   tab.click("Record book")
   expect tab.texts(css("dialog tbody td"))
-    == ["1908", "8", "5", "3", "45", "212", "1907", "9", "4", "3", "20", "192"]
+    == ["1908", "1", "8", "5", "3", "45", "0", "212", "1907", "1", "9", "4", "3", "20", "0", "192"]
   tab.click("Read the yarn of 1907")
   expect shown(tab, ".gazette h2") == "9-Foot Pike Hauled 3 Miles to Supper"
   expect tab.has_text(css(".standfirst"), "This was the local record for 1908.")
@@ -54,4 +54,29 @@ test "applause sorts by number, and not by its text" {
   expect shown(tab, "dialog tbody td:last-child") == "192 | 631 | 3,212"
   tab.click(css("dialog th:last-child button"))
   expect shown(tab, "dialog tbody td:last-child") == "3,212 | 631 | 192"
+}
+
+test "the book has each yarn's part and ribbons, and a fresh tale ends the run" {
+  set_time_limit(120s)
+  tab = open_sequel(trilogy, [])
+  tab.click("A fresh tale")
+  for size in [3, 1, 1, 2] { say(tab, size) }
+
+  tab.click("Swear it’s all true")
+  tab.click("Record book")
+  expect tab.texts(css("dialog tbody td")).chunks(8).map(row => row.join(" ")) == [
+    "1911 1 3 1 1 2 0 0",
+    "1910 3 100 60 40 400 2 3,785",
+    "1909 2 100 60 20 150 2 3,023",
+    "1908 1 100 46 12 150 0 3,212",
+    "1907 1 9 4 3 20 0 192",
+  ]
+  tab.click("Close")
+  tab.click("On to the contest of 1912")
+  tab.click("The sequel")
+  expect shown(tab, ".inherits, .ledger li") == "The sequel is part 2, and inherits nothing."
+  say(tab, 20)
+  expect objection(tab) == "Gus objects | 4,000 lb | 432 lb"
+  expect shown(tab, "#applause, #explain small, .backfire")
+    == "405 | 3 of 3 left | It would triple Mabel’s sum for the helpings."
 }
