@@ -145,7 +145,7 @@ test "last year's pan can be stretched once, and only to a bigger size" {
   expect shown(tab, ".hint") == "11 to 100 ft would settle it."
   tab.press("right")
   expect shown(tab, ".line")
-    == "“The frying pan has grown since last year, from 10 ft to 11 ft across.”"
+    == "“The frying pan has grown. Last year it was 10 ft, and now it’s 11 ft across.”"
   tab.click("Say it")
   expect shown(tab, "#applause") == "275"
   take_back(tab, "fish", 12)

@@ -84,7 +84,7 @@ fn figures(tale: Tale) -> List<(Text, Bool)> {
 test "a size that has grown isn't struck out, even if its new size is" {
   grown = Tale { ..tale_of(small).sequel(), moves: small_sequel[..3] }
   expect plain_text(grown)
-    .ends_with("The frying pan has grown since last year, from 10 ft to 11 ft across.")
+    .ends_with("The frying pan has grown. Last year it was 10 ft, and now it’s 11 ft across.")
   expect figures(grown.after(retract(:pan, 12)))
     == [("10 ft", false), ("11 ft", false), ("15 ft", false), ("11 ft", true), ("12 ft", false)]
 }
