@@ -81,7 +81,7 @@ dialog > header { display: flex; align-items: center; justify-content: space-bet
   .banner h1 { font-size: 1.35rem }
   .banner hgroup { flex-basis: 12rem }
   .banner hgroup p { font-size: 0.75rem }
-  .scores { order: 1; justify-content: center; width: 100% }
+  .scores { order: 1; flex-wrap: wrap; gap: 0 0.75rem; justify-content: center; width: 100% }
   .scores div { display: flex; align-items: baseline; gap: 0.4rem }
   .scores dd { font-size: 1.15rem }
   .tools span { position: absolute; width: 1px; overflow: hidden; clip-path: inset(50%) }

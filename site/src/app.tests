@@ -1,5 +1,6 @@
-import test_tabs { css, open_tab, wait }
-import ./helpers { pull_to, reading, say, shown, tape, tell_small_tale }
+import test_tabs { BrowserTab, css, open_tab, wait }
+import ./helpers { open_sequel, pull_to, reading, say, shown, tape, tell_small_tale }
+import ./rules/helpers as made { small, trilogy, whopper }
 
 with test_tabs
 
@@ -111,6 +112,35 @@ test "the hall and the front page fit a phone" {
   expect not tab.overflows_horizontally(css("html"))
 }
 
+// There are `count` of these, each within the width of `frame`, which is within the window's.
+fn expect_readable(tab: BrowserTab, frame: Str, selector: Str, count: Int) {
+  outer = tab.bounding_box(css(frame))
+  boxes = tab.bounding_boxes(css("{frame} {selector}"))
+  expect boxes.size == count
+  for box in boxes { expect outer.x <= box.x <= outer.x + outer.width - box.width }
+
+  expect 0.0 <= outer.x <= tab.bounding_box(css("html")).width - outer.width
+  expect not tab.overflows_horizontally(css(frame)) and not tab.overflows_horizontally(css("html"))
+}
+
+test "the choice, the ribbons and the record book fit a laptop and a phone" {
+  set_time_limit(120s)
+  (width, height) = each((1366, 800), (800, 600), (390, 844), (320, 640))
+  choosing = open_sequel([whopper], [])
+  choosing.resize(width, height)
+  expect_readable(choosing, ".choice", ":is(button, li)", 11)
+  choosing.close()
+
+  tab = open_sequel(trilogy[..2], trilogy[2])
+  tab.resize(width, height)
+  expect_readable(tab, ".scores", "div", 3)
+  expect_readable(tab, ".ledger", ".rosette", 2)
+  tab.click("Swear it’s all true")
+  expect_readable(tab, ".gazette", ".rosette", 2)
+  tab.click("Record book")
+  expect_readable(tab, "dialog", "tbody td", 32)
+}
+
 test "the tape and its button show without scrolling on a small laptop" {
   tab = open_tab("/")
   tab.resize(1366, 660)
@@ -165,4 +195,11 @@ test "nothing that's pressed at random breaks the page" {
   tab.set_reduced_motion(true)
   say(tab, 60)
   tab.run_random_steps(150)
+}
+
+test "nor does it break a sequel" {
+  set_time_limit(120s)
+  tab = open_sequel(each([small], trilogy[..2]), trilogy[2][..1])
+  tab.set_reduced_motion(true)
+  tab.run_random_steps(75)
 }

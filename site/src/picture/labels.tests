@@ -1,9 +1,11 @@
 // These measure the tags as a browser lays them out.
 import json
 import test_tabs { BoundingBox, BrowserTab, css, wait }
-import ../helpers { open_club, slot_key, tape }
+import ../helpers { open_club, open_sequel, slot_key, tape }
 import ../rules/club { Club }
-import ../rules/helpers as made { honest, random_game, retract, state, tall, whopper }
+import ../rules/helpers as made {
+  club_after_run, honest, random_game, retract, state, tall, whopper,
+}
 import ../rules/tale { Move }
 
 with test_tabs
@@ -59,12 +61,19 @@ test "the front page shows each size beside a tall pine and a tall stack" {
 
 test "every size can be read in every picture of a game, on a laptop and on a phone" {
   set_time_limit(120s)
-  (width, seed) = (each(1366, 360), each(0..8))
+  expect_readable_game(Club(), each(1366, 360), each(0..8))
+}
+
+test "so can those of a sequel" {
+  set_time_limit(120s)
+  expect_readable_game(club_after_run([each(whopper, random_game(1))]), each(1366, 360), 2)
+}
+
+fn expect_readable_game(take told: Club, width: Int, seed: Int) {
   tab = open_club([], [])
   tab.resize(width, 768)
   tab.set_reduced_motion(true)
-  var told = Club()
-  for move in random_game(seed) {
+  for move in random_game(seed, start: told.tale) {
     expect told.play(move)
     tab.store(:local, slot_key, json.encode(told))
     wait(50ms)
@@ -111,6 +120,13 @@ test "a 100 ft record is wholly in the water" {
   tab = open_club([whopper], [])
   tab.resize(width, height)
   expect tab.is_visible("the record, 100 ft") and shadow_faults(tab, ".stage") == []
+}
+
+test "last year's boat leaves the record's shadow and both tags in the clear" {
+  set_time_limit(120s)
+  tab = open_sequel([each(tall, whopper)], [])
+  tab.resize(each(1366, 360), 768)
+  expect shadow_faults(tab, ".stage") == [] and spoiled_tags(tab, ".stage") == []
 }
 
 // Each thing that can be measured at the lake, with the others small and large.
