@@ -42,14 +42,14 @@ fn entries(club: Club) -> List<Entry> {
 
 pub view RecordBook(on.close) {
   live columns = [
-    data_table.column("year", "Year", width: 64),
-    data_table.column("part", "Part", width: 64, numeric: true),
-    data_table.column("fish", "Fish, ft", width: 90, numeric: true),
-    data_table.column("snow", "Snow, ft", width: 90, numeric: true),
-    data_table.column("road", "Road, mi", width: 90, numeric: true),
-    data_table.column("board", "Table, ft", width: 90, numeric: true),
-    data_table.column("ribbons", "Ribbons", width: 90, numeric: true),
-    data_table.column("applause", "Applause", width: 104, numeric: true),
+    data_table.column("year", "Year", width: 80),
+    data_table.column("part", "Part", width: 80, numeric: true),
+    data_table.column("fish", "Fish, ft", width: 110, numeric: true),
+    data_table.column("snow", "Snow, ft", width: 110, numeric: true),
+    data_table.column("road", "Road, mi", width: 110, numeric: true),
+    data_table.column("board", "Table, ft", width: 110, numeric: true),
+    data_table.column("ribbons", "Ribbons", width: 110, numeric: true),
+    data_table.column("applause", "Applause", width: 110, numeric: true),
   ]
   live table =
     data_table.table(entries(evening.club), entry => "{entry.year}", @columns, is_paged: false)
@@ -65,7 +65,7 @@ pub view RecordBook(on.close) {
       <button on.click={on.close()}>"Close"</button>
     </header>
     <p>"Each year’s yarn is the record until the next is sworn to. Pick a year to read it."</p>
-    <data_table.Table table={@table} label="Yarns" style.max-height="60vh">
+    <data_table.Table table={@table} label="Yarns" class="in-pane" style.max-height="60vh">
       view cell(entry, field) {
         if field == "year" {
           <button

@@ -80,3 +80,16 @@ test "the book has each yarn's part and ribbons, and a fresh tale ends the run" 
   expect shown(tab, "#applause, #explain small, .backfire")
     == "405 | 3 of 3 left | It would triple Mabel’s sum for the helpings."
 }
+
+test "no heading of the book is cut short" {
+  set_time_limit(120s)
+  tab = open_tab("/")
+  tab.resize(each(1366, 900), 800)
+  tab.click("Record book")
+  for heading in [
+    "Year", "Part", "Fish, ft", "Snow, ft", "Road, mi", "Table, ft", "Ribbons", "Applause",
+  ] {
+    expect (heading, tab.overflows_horizontally(css("dialog th span", text: heading)))
+      == (heading, false)
+  }
+}
