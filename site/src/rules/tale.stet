@@ -81,6 +81,8 @@ pub fn Tale.explanations(self) -> List<Explanation> {
 pub fn Tale.inherited_explanations(self) -> List<Explanation> { @prequel?.explanations else [] }
 
 pub fn Tale.new_explanations(self) -> List<Explanation> {
+  claim result.size == @moves.count(move => move is :explain(_))
+
   @moves.filter_map(move => if move is :explain(explanation) { explanation } else { none })
 }
 
