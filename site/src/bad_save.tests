@@ -1,7 +1,7 @@
 // What the page does with a save that it can't read.
 import test_tabs { BrowserTab, css, open_tab, wait }
-import ./helpers { open_club, pull_to, say, shown, slot_key, tell_small_tale }
-import ./rules/helpers as made { honest, tall }
+import ./helpers { open_club, open_sequel, pull_to, say, shown, slot_key, tell_small_tale }
+import ./rules/helpers as made { honest, tall, trilogy }
 
 with test_tabs
 
@@ -107,6 +107,16 @@ test "only dismissing or moving ends the notice, and each bad save gets its own"
   expect notice(tab) == still_open
   say(tab, 1)
   expect notice(tab) == "" and is_kept(tab, "torn") and is_kept(tab, "burnt")
+}
+
+test "an open page keeps its run of sequels, and choosing saves it as a move would" {
+  tab = open_sequel(trilogy, [])
+  whole = saved_text(tab)
+  tab.click("A fresh tale")
+  tab.store(:local, slot_key, "torn")
+  expect notice(tab) == still_open
+  tab.click("The sequel")
+  expect notice(tab) == "" and is_kept(tab, "torn") and saved_text(tab) == whole
 }
 
 test "a bad save isn't replaced while there's no room to keep it" {
