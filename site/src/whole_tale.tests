@@ -1,13 +1,8 @@
 // One game that meets all 14 objections, read back from the page against sums done by hand.
 import test_tabs { BrowserTab, css, open_tab }
-import ./helpers { chalked, exaggerate, explain, say, shown }
+import ./helpers { chalked, exaggerate, explain, say, shown, take_back }
 
 with test_tabs
-
-fn retract(tab: BrowserTab, label: Str, size: Int) {
-  tab.click("Retract the {label}")
-  say(tab, size)
-}
 
 // `sum` is the slate's factors, then its totals. `sizes` are those that the picture has a tape on.
 fn expect_challenge(tab: BrowserTab, listener: Str, sum: (Str, Str), sizes: Str) {
@@ -50,7 +45,7 @@ fn tell_the_storm(tab: BrowserTab) {
   expect_challenge(tab, "Gus", ("24 × 10 16 × 5", "240 lb | 80 lb"), "snow 24 ft | barn 16 ft")
   exaggerate(tab, "barn", 56)
   expect_challenge(tab, "Gus", ("56 × 2 110", "112 ft | 110 ft"), "pine 110 ft | barn 56 ft")
-  retract(tab, "pine", 120)
+  take_back(tab, "pine", 120)
 }
 
 fn tell_the_way_home(tab: BrowserTab) {
@@ -84,7 +79,7 @@ fn tell_the_way_home(tab: BrowserTab) {
     ("60 × 2 26 × 4", "120 ft | 104 ft"),
     "frying pan 26 ft | flapjack stack 60 ft",
   )
-  retract(tab, "flapjack stack", 50)
+  take_back(tab, "flapjack stack", 50)
 }
 
 fn tell_the_supper(tab: BrowserTab) {
@@ -95,14 +90,14 @@ fn tell_the_supper(tab: BrowserTab) {
     ("400 × 2 16 × 16 × 3", "800 helpings | 768 helpings"),
     "fish 16 ft | supper table 400 ft",
   )
-  retract(tab, "supper table", 151)
+  take_back(tab, "supper table", 151)
   expect_challenge(
     tab,
     "Miss Pruitt",
     ("151 150", "151 people | 150 people"),
     "supper table 151 ft",
   )
-  retract(tab, "supper table", 150)
+  take_back(tab, "supper table", 150)
 }
 
 test "every objection is raised in its turn, and the yarn has all that was said" {
