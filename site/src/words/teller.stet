@@ -21,7 +21,10 @@ pub fn retraction(measure: Measure, taken_back: Int) -> (Text, Text) {
 }
 
 pub fn growth(prop: Measure, inherited: Int) -> (Text, Text) {
-  ("The {prop.label} has grown. Last year it was {prop.show(inherited)}, and now it’s ", wording(prop).1)
+  (
+    "The {prop.label} has grown. Last year it was {prop.show(inherited)}, and now it’s ",
+    wording(prop).1,
+  )
 }
 
 pub fn recollection(prop: Measure) -> (Text, Text) { ("The {prop.label} was ", wording(prop).1) }
