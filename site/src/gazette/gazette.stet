@@ -7,7 +7,7 @@ import ../hall/prose { Prose }
 import ../hall/rosettes { Rosette }
 import ../picture/picture { Picture }
 import ../picture/shots { Shot }
-import ../rules/applause { applause, ribbons, title }
+import ../rules/applause { applause, is_tallest, ribbons, title }
 import ../rules/measures { Measure, boasts }
 import ../rules/tale { Tale }
 import ../words/score { score }
@@ -27,7 +27,11 @@ pub view Gazette(year: Int, yarn: Tale) {
         <p class="part eyebrow">"Part {yarn.part()} of a tale begun in {year - yarn.part() + 1}"</p>
       }
       <h2 tabindex="-1" autofocus>{headline(yarn)}</h2>
-      <p class="standfirst">"Teller named " <b>{title(yarn)}</b> ". {standing(year)}"</p>
+      <p class="standfirst">
+        if is_tallest(yarn) { "Named " } else { "Teller named " }
+        <b>{title(yarn)}</b>
+        ". {standing(year)}"
+      </p>
       if yarn.is_sequel() { <Prizes yarn={yarn}/> }
     </header>
     <Figures yarn={yarn} previous={@previous}/>

@@ -160,6 +160,8 @@ test "part 3 makes the Teller of the Tallest Tale, and the earlier yarns read as
   tab.click("Swear it’s all true")
   expect shown(tab, ".part, .standfirst b")
     == "Part 3 of a tale begun in 1908 | Teller of the Tallest Tale"
+  expect shown(tab, ".standfirst")
+    == "Named Teller of the Tallest Tale. This is the local record for 1911."
   expect shown(tab, ".figures > :last-child .figure") == "3,785" and tab.count(css(".rosette")) == 2
   expect shown(tab, "article:first-child .gauge") == "boat 200 ft | pine 200 ft | fish 100 ft"
   expect [read_paper(tab, 1908), read_paper(tab, 1909)] == earlier

@@ -1,7 +1,7 @@
 import test_tabs { BrowserTab, css, open_tab }
 import ../helpers {
-  chalked, exaggerate, explain, objection, open_sequel, pull_to, reading, say, shown, take_back,
-  tape,
+  chalked, exaggerate, explain, objection, open_club, open_sequel, pull_to, reading, say, shown,
+  take_back, tape,
 }
 import ../rules/helpers as made { honest, small, state, whopper }
 
@@ -24,6 +24,20 @@ test "a bigger boat settles the carpenter, and the slate shows when it's big eno
   tab.press("enter")
   expect shown(tab, ".concession") == "Gus: “Huh. She’d float.”"
   expect shown(tab, ".speech h2") == "Mabel objects" and shown(tab, "#applause") == "280"
+}
+
+test "the hint gives a single size as the only one, at either end of a tape" {
+  tab = open_sequel([whopper], [state(:fish, 100), state(:snow, 60)])
+  tab.click("Stretch the ox")
+  expect shown(tab, ".hint") == "Only 60 ft would settle it."
+  take_back(tab, "snow", 59)
+  tab.click("Stretch the ox")
+  expect shown(tab, ".hint") == "59 to 60 ft would settle it."
+  tab.close()
+
+  fresh = open_club([], [state(:fish, 4)])
+  fresh.click("Take back the 4 ft fish")
+  expect shown(fresh, ".hint") == "Only 3 ft would settle it."
 }
 
 test "an exaggeration has to be bigger than usual" {

@@ -67,7 +67,11 @@ view Pulling(reading: Measurement) {
     </button>
     <p class="hint">
       if @settling is some((low, high)) {
-        "{low} to {@measure.show(high)} would settle it."
+        if low == high {
+          "Only {@measure.show(low)} would settle it."
+        } else {
+          "{low} to {@measure.show(high)} would settle it."
+        }
       } else if @is_disputed {
         "Nothing on this tape would settle it alone."
       } else if @is_retraction {

@@ -90,10 +90,11 @@ proof fn bigger_is_cheered(modest: Tale, bold: Tale, stretched: Measure) {
   prove every measure: Measure { cheer(measure, modest) <= cheer(measure, bold) }
 }
 
+pub fn is_tallest(yarn: Tale) -> Bool { boasts.all(boast => yarn.size(boast) == boast.most) }
+
 // What the club calls the teller of a finished yarn.
 pub fn title(yarn: Tale) -> Str {
-  is_tallest = boasts.all(boast => yarn.size(boast) == boast.most)
-  if is_tallest { "Teller of the Tallest Tale" } else { rank(applause(yarn)) }
+  if is_tallest(yarn) { "Teller of the Tallest Tale" } else { rank(applause(yarn)) }
 }
 
 pub table rank(applause: Int) -> Str {
