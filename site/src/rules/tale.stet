@@ -108,6 +108,11 @@ pub fn Tale.after(self, move: Move) -> Tale {
   Tale { ..copy self, moves: copy @moves + [move] }
 }
 
+// The tale as it would be after stating each of these in turn.
+pub fn Tale.after_stating(self, sizes: [Measurement]) -> Tale {
+  Tale { ..copy self, moves: copy @moves + sizes.map(it => Move.state(it)) }
+}
+
 // The tale as it stood after its first `count` moves.
 pub fn Tale.rewound(self, count: Int) -> Tale { Tale { ..self, moves: @moves[..count] } }
 
