@@ -102,7 +102,13 @@ pub fn put_down() {
 
 pub fn speak() {
   move = @draft else return
-  if not @can_speak or not save(:play(move), @club) { return }
+  if @can_speak { tell(:play(move)) }
+}
+
+pub fn settle(listed: [Measurement]) { tell(:settle(listed)) }
+
+fn tell(change: Change) {
+  if not save(change, @club) { return }
   put_down()
 
   // On a small screen, the listeners may have been scrolled out of sight.

@@ -1,8 +1,9 @@
 // The claims stop at `save`, so these read back what it really leaves in the browser.
 import json
 import test_tabs { BrowserTab, open_tab, wait }
-import ./helpers { exaggerate, explain, pull_to, say, shown, slot_key }
+import ./helpers { enough_button, exaggerate, explain, pull_to, say, shown, slot_key }
 import ./rules/applause { applause }
+import ./rules/enough { just_enough }
 import ./rules/helpers as made { honest, retract, state }
 import ./rules/measures { boasts }
 
@@ -118,7 +119,7 @@ const session: List<Change> = [
 ]
 
 // Goes as far as the last press of a change, and gives the button that's left to press.
-fn line_up(tab: BrowserTab, change: Change) -> Str {
+fn line_up(tab: BrowserTab, change: Change) -> Text {
   match change {
     :start_over => {
       tab.click("Start over")
@@ -126,6 +127,7 @@ fn line_up(tab: BrowserTab, change: Change) -> Str {
     }
     :choose(:fresh) => return "A fresh tale"
     :choose(:sequel) => return "The sequel"
+    :settle(_) => return enough_button
     :finish => return "Swear it’s all true"
     :play(:explain(explanation)) => {
       tab.click("Explain: {explanation.label}")
@@ -156,6 +158,36 @@ test "so is a choice, and no fish is said in a kind of tale that the tab wasn't 
     :play(state(:fish, 4)),
   ]
   expect_made_if_seen(session[..9] + choosing, each(9, 10, 11, 14), each(9, 10, 12, 15))
+}
+
+// A 22 ft fish calls for the same three sizes each time that it's told.
+test "so is a press of Just enough, even where the same sizes would do for the newer tale" {
+  set_time_limit(120s)
+  fish = Tale { moves: [state(:fish, 22)] }
+  press = Change.settle(just_enough(fish))
+  pressing: List<Change> = [
+    :play(state(:fish, 22)),
+    press,
+    :start_over,
+    :play(state(:fish, 23)),
+    :play(retract(:fish, 22)),
+    press,
+  ]
+  expect_made_if_seen(pressing, each(1, 5), each(0..=pressing.size))
+}
+
+test "a press of Just enough is saved whole or not at all" {
+  tab = open_tab("/")
+  say(tab, 22)
+  is_full = each(false, true)
+  tab.set_storage_full(is_full)
+  pressed = [state(:fish, 22), state(:boat, 43), state(:pine, 43), state(:pan, 22)]
+  always(() => saved_moves(tab)[0].size is 1 | 4, () => tab.click(enough_button))
+  expect shown(tab, "#applause") == "357"
+  expect saved_moves(tab) == [if is_full { pressed[..1] } else { pressed[..] }]
+  tab.set_storage_full(false)
+  say(tab, 1)
+  expect saved_moves(tab) == [pressed + [state(:snow, 1)]]
 }
 
 // A tab that shows the club after `shown_at` changes makes the next, when `saved_at` have been

@@ -6,6 +6,7 @@ import ./rules/helpers as made { club_after_run }
 import ./rules/tale { Move }
 
 pub const tape = "Tape measure"
+pub const enough_button = css(".enough")
 pub const slot_key = "it-was-this-big"
 
 // Opens the page at a club that has sworn to `yarns`, oldest first, and is partway through `told`.

@@ -7,6 +7,9 @@ h2 small { color: var(--faded); font-size: inherit; font-style: italic; font-wei
 .answer small { color: #2f5f8a; font-style: italic; white-space: nowrap }
 .backfire { display: block; color: var(--red); font-size: 0.875rem }
 .stretch { padding-block: 0.9rem; border-color: #a47b0b; background: var(--tape); font-weight: 700 }
+.enough { display: block; border-color: #a47b0b; background: #fdeeb3 }
+.enough span { white-space: nowrap }
+.earns { color: var(--green); font-weight: 700 }
 .sly { border-color: #a9c8e0; background: #e8f3fa }
 
 .closed { color: var(--faded); font-style: italic; line-height: 1.3 }

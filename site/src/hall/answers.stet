@@ -1,12 +1,15 @@
 // The ways to answer a challenge.
 import icons { Icon }
 import ../evening
+import ../rules/applause { applause }
 import ../rules/club { explanations_for, explanations_left, most_explanations }
+import ../rules/enough { just_enough }
 import ../rules/explanations { Explanation }
-import ../rules/measures { Measure }
+import ../rules/measures { Measure, Measurement }
 import ../rules/objections { Objection }
 import ../rules/sums { conflict }
 import ../words/listeners { warning }
+import ../words/score { signed }
 import ../words/teller { excuse }
 
 pub view Answers(objection: Objection) {
@@ -18,6 +21,8 @@ pub view Answers(objection: Objection) {
 }
 
 view Exaggerations(objection: Objection) {
+  live enough = just_enough(evening.tale)
+
   <div class="exaggerations" role="group" aria-labelledby="exaggerate">
     <h2 id="exaggerate" class="eyebrow">"Exaggerate"</h2>
     match objection.remedy {
@@ -35,7 +40,21 @@ view Exaggerations(objection: Objection) {
       </button>
       none => <p class="closed">"That’s a local fact. No tape will stretch it."</p>
     }
+    if not @enough.is_empty() { <JustEnough sizes={@enough}/> }
   </div>
+}
+
+view JustEnough(sizes: [Measurement]) {
+  live gain = applause(evening.tale.after_stating(sizes)) - applause(evening.tale)
+
+  <button class="plain answer enough" on.click={evening.settle(sizes)}>
+    <b>"Just enough: "</b>
+    for given in sizes key given.measure {
+      <span>"{given.measure.label} {given.measure.show(given.size)},"</span>
+      " "
+    }
+    <span class="earns">"{signed(@gain)} applause"</span>
+  </button>
 }
 
 view Explanations(objection: Objection) {

@@ -5,7 +5,7 @@ import ../rules/applause { applause }
 import ../rules/explanations { Explanation }
 import ../rules/measures { Measure, Measurement, boasts }
 import ../rules/sums { settling_sizes }
-import ../words/score { score }
+import ../words/score { signed }
 import ../words/teller { chapter_title, excuse }
 import ../words/yarn { lead_in }
 import ./answers { Answers }
@@ -130,8 +130,4 @@ view Buttons(on.say) {
   >
     "Say it"
   </button>
-}
-
-fn signed(number: Int) -> Text {
-  if number < 0 { score(number) } else { "+{score(number)}" }
 }

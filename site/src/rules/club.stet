@@ -1,5 +1,6 @@
 // The rules of the contest: which moves may be made, and how a tale becomes the record.
 import json { Json }
+import ./enough { just_enough }
 import ./explanations { Explanation }
 import ./measures { Measure, Measurement, boasts }
 import ./objections { Objection, effect }
@@ -104,14 +105,16 @@ pub type Club { pub readonly tale: Tale = Tale {}, pub readonly yarns: List<Tale
     @yarns == old @yarns or (is_complete(old @tale) and @yarns == old @yarns + [old @tale])
   }
 
-  // Short of starting over, the tale gains one move that the rules allow, or becomes the record.
-  // Until its first move, it can also be swapped for another that has none.
+  // Short of starting over, the tale gains one move that the rules allow, or all the sizes that are
+  // just enough, or becomes the record. Until its first move, it can also be swapped for another
+  // that has none.
   claim every method except [start_over, apply] {
     @tale == old @tale
       or (old @tale.moves.is_empty() and @tale.moves.is_empty())
       or (@tale.moves.last() is some(move)
         and allows(old @tale, move)
         and @tale.moves == old @tale.moves + [move])
+      or @tale == (old @tale).after_stating(just_enough(old @tale))
       or (@tale.moves.is_empty() and @yarns == old @yarns + [old @tale])
   }
 
@@ -222,6 +225,16 @@ pub fn Club.play(edit self, move: Move) -> Bool {
   true
 }
 
+// States every size that was `listed` if they're just enough, or else none, and says which it did.
+pub fn Club.settle(edit self, listed: [Measurement]) -> Bool {
+  claim is_outcome(old self, :settle(listed), self)
+  claim result == (self != old self)
+
+  if listed.is_empty() or listed != just_enough(@tale) { return false }
+  @tale = @tale.after_stating(listed)
+  true
+}
+
 // Ends the tale if it's complete, and says whether it was.
 pub fn Club.finish(edit self) -> Bool {
   claim result == is_complete(old @tale)
@@ -262,7 +275,7 @@ pub fn Club.start_over(edit self) {
 }
 
 // All that the page can do to a club.
-pub type Change = choose(Kind) | play(Move) | finish | start_over
+pub type Change = choose(Kind) | play(Move) | settle(List<Measurement>) | finish | start_over
 
 // Says that a change has done just what the rules call for, which is nothing if they refuse it.
 pub spec fn is_outcome(was: Club, change: Change, now: Club) -> Bool {
@@ -271,6 +284,10 @@ pub spec fn is_outcome(was: Club, change: Change, now: Club) -> Bool {
         == (if kind == :sequel { latest.sequel() } else { Tale {} })
       and now.yarns == was.yarns
     :play(move) if allows(was.tale, move) => now.tale.moves == was.tale.moves + [move]
+      and now.tale.prequel == was.tale.prequel
+      and now.yarns == was.yarns
+    :settle(listed) if listed == just_enough(was.tale) => now.tale.moves
+        == was.tale.moves + listed.map(it => Move.state(it))
       and now.tale.prequel == was.tale.prequel
       and now.yarns == was.yarns
     :finish if is_complete(was.tale) => now.tale == Tale {} and now.yarns == was.yarns + [was.tale]
@@ -292,6 +309,7 @@ pub fn Club.apply(edit self, change: Change, seen: Club) -> Bool {
   match change {
     :choose(kind) => @choose(kind)
     :play(move) => @play(move)
+    :settle(listed) => @settle(listed)
     :finish => @finish()
     :start_over => {
       @start_over()

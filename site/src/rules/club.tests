@@ -99,6 +99,19 @@ test "a sequel takes three new explanations, and none from earlier in the run" {
   expect not allows(third, :explain(:soil)) and not allows(third, :explain(:popcorn))
 }
 
+test "just enough is taken whole, and no other list of sizes is taken at all" {
+  var club = club_after([state(:fish, 22)])
+  before = copy club
+  listed = just_enough(club.tale)
+  bigger = listed[..2] + [Measurement { measure: :pan, size: 23 }]
+  others: List<List<Measurement>> = [[], listed[..2], listed.reversed(), bigger]
+  for other in others { expect not club.settle(other) and club == before }
+
+  expect club.settle(listed)
+  expect club == club_after([state(:fish, 22), state(:boat, 43), state(:pine, 43), state(:pan, 22)])
+  expect not club.settle(listed) and not club.settle([])
+}
+
 // Every move that's worth trying with a number, most of which the rules will refuse.
 fn candidates(size: Int) -> List<Move> {
   Measure.all.map(measure => Move.state(Measurement.nearest(measure, size)))
