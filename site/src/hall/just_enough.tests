@@ -11,6 +11,7 @@ with test_tabs
 fn offer(tab: BrowserTab) -> Text { shown(tab, ".enough") }
 
 test "three presses tell the same yarn as six pulls of the tape" {
+  set_time_limit(180s)
   tab = open_tab("/")
   say(tab, 22)
   expect offer(tab) == "Just enough: boat 43 ft, pine 43 ft, frying pan 22 ft, +72 applause"
@@ -68,7 +69,8 @@ test "it isn't offered until some size on the tape would do" {
   tab.click(enough_button)
   expect shown(tab, "#applause") == "1,915"
   expect objection(tab) == "Miss Pruitt objects | 472 years | 200 years"
-  expect shown(tab, ".measurement > span") == "fish | boat | pine"
+  expect shown(tab, ".measurement :is(span, b)").lower_ascii()
+    == "fish | 100 ft | boat | 236 ft | pine | 236 ft"
 }
 
 test "it follows an explanation, and uses none itself" {

@@ -10,6 +10,7 @@ import ../words/teller { chapter_title, excuse }
 import ../words/yarn { lead_in }
 import ./answers { Answers }
 import ./rosettes { Prospect }
+import ./shield { Shield }
 import ./tape { Tape }
 
 pub view Lectern() {
@@ -29,6 +30,7 @@ pub view Lectern() {
     } else {
       <Swearing/>
     }
+    <Shield/>
   </section>
 }
 

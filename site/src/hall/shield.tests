@@ -1,0 +1,128 @@
+// Double clicks on Just enough, and on the buttons whose place it can take.
+import json
+import test_tabs { BoundingBox, BrowserTab, css, open_tab, wait }
+import ../helpers { enough_button, objection, open_club, pull_to, reading, shown, slot_key, tape }
+import ../rules/club { Club }
+import ../rules/helpers as made { state }
+
+with test_tabs
+
+type Hand = mouse | finger
+
+// The middle of what two boxes have in common. The test fails if they don't overlap.
+fn shared_spot(one: BoundingBox, other: BoundingBox) -> (F64, F64) {
+  expect one.overlaps(other)
+  (
+    (max(one.x, other.x) + min(one.x + one.width, other.x + other.width)) / 2.0,
+    (max(one.y, other.y) + min(one.y + one.height, other.y + other.height)) / 2.0,
+  )
+}
+
+// Presses twice at a spot in the window, the first time on `target`.
+fn press_twice(tab: BrowserTab, hand: Hand, target: Str, spot: (F64, F64)) {
+  if hand == :mouse {
+    box = tab.bounding_box(target)
+    tab.point_at(target, spot.0 - box.x, spot.1 - box.y)
+    tab.double_click(target)
+    return
+  }
+
+  // A finger never lands on quite the same spot.
+  for (touched, slip) in [("{target}", 0.0), (css("html"), 3.0)] {
+    box = tab.bounding_box(touched)
+    tab.finger_down(touched, spot.0 - box.x + slip, spot.1 - box.y)
+    tab.finger_up()
+    wait(200ms)
+  }
+}
+
+fn open_at_fish(size: Int, window: (Int, Int)) -> BrowserTab {
+  tab = open_club([], [state(:fish, size)])
+  tab.set_reduced_motion(true)
+  tab.resize(window.0, window.1)
+  tab
+}
+
+test "a double click on Say it and another on Just enough each count once" {
+  tab = open_tab("/")
+  pull_to(tab, 8)
+  tab.double_click("Say it")
+  expect shown(tab, "#applause, .speech h2") == "75 | Mabel objects"
+  expect shown(tab, ".enough") == "Just enough: frying pan 8 ft, +10 applause"
+  tab.double_click(enough_button)
+  for _ in 0..2 {
+    expect objection(tab) == "" and shown(tab, "#applause, .measurement b") == "85 | 8 ft | 8 ft"
+    expect shown(tab, ".lectern h2") == "Boast 2 of 4 · The Storm" and tab.is_disabled("Say it")
+    tab.reload()
+  }
+}
+
+test "a double click doesn't move the tape that takes its place, but a later press does" {
+  set_time_limit(120s)
+  (hand, window) = (each(Hand.mouse, :finger), each((1366, 800), (390, 844)))
+  tab = open_at_fish(8, window)
+  button = tab.bounding_box(enough_button)
+  spot = (button.x + button.width * 0.9, button.y + 4.0)
+  press_twice(tab, hand, enough_button, spot)
+  expect shown(tab, "#applause") == "85" and reading(tab) == 1 and tab.is_disabled("Say it")
+  wait(500ms)
+  track = tab.bounding_box(tape)
+  tab.point_at(tape, spot.0 - track.x, spot.1 - track.y)
+  tab.click(tape)
+  expect tab.is_enabled("Say it")
+}
+
+test "nor does it pick an answer to the next objection" {
+  tab = open_at_fish(30, (390, 844))
+  button = tab.bounding_box(enough_button)
+  spot = (button.x + button.width / 2.0, button.y + button.height - 4.0)
+  press_twice(tab, each(Hand.mouse, :finger), enough_button, spot)
+  expect shown(tab, "#applause") == "543"
+  expect button.overlaps(tab.bounding_box("Explain: oily fish"))
+}
+
+test "a double click in a tab that's out of date doesn't give sizes that it never listed" {
+  tab = open_at_fish(20, (1366, 800))
+  var newer = Club()
+  expect newer.play(state(:fish, 30))
+  tab.store(:local, slot_key, json.encode(newer), is_heard: false)
+  button = tab.bounding_box(enough_button)
+  press_twice(tab, each(Hand.mouse, :finger), enough_button, shared_spot(button, button))
+  expect tab.stored(:local, slot_key) == json.encode(newer)
+  expect shown(tab, ".enough").starts_with("Just enough: boat 68 ft")
+}
+
+test "a press from the keyboard leaves nothing in the pointer's way" {
+  tab = open_at_fish(8, (1366, 800))
+  tab.press_in(enough_button, "enter")
+  expect shown(tab, "#applause") == "85" and tab.count(css(".shield")) == 0
+}
+
+// Presses a button twice, just where Just enough is about to be, and sees that it came there.
+fn press_over(tab: BrowserTab, hand: Hand, label: Str, button: BoundingBox) {
+  press_twice(tab, hand, label, shared_spot(tab.bounding_box(label), button))
+  expect tab.bounding_box(enough_button) == button
+}
+
+test "a double click on Say it doesn't press the Just enough that takes its place" {
+  rehearsal = open_at_fish(22, (390, 844))
+  button = rehearsal.bounding_box(enough_button)
+  rehearsal.close()
+
+  tab = open_club([], [])
+  tab.resize(390, 844)
+  pull_to(tab, 22)
+  press_over(tab, each(Hand.mouse, :finger), "Say it", button)
+  expect shown(tab, "#applause, .speech h2") == "285 | Gus objects"
+}
+
+test "nor does one on a button that uncovers it" {
+  (opener, closer, height) =
+    each(("Start over", "Keep telling it", 1130), ("Record book", "Close", 1550))
+  tab = open_at_fish(22, (390, height))
+  button = tab.bounding_box(enough_button)
+  tab.click(opener)
+  wait(1s)
+  press_over(tab, each(Hand.mouse, :finger), closer, button)
+  expect shown(tab, "#applause, .speech h2") == "285 | Gus objects"
+}
