@@ -230,6 +230,20 @@ pub fn Club.settle(edit self, listed: [Measurement]) -> Bool {
   claim is_outcome(old self, :settle(listed), self)
   claim result == (self != old self)
 
+  // No size that was stated changes, and neither does any boast or explanation.
+  claim every measure: Measure {
+    if boasts.has(measure) or (old @tale).stated(measure) is not none {
+      @tale.stated(measure) == (old @tale).stated(measure)
+    }
+  }
+
+  claim every explanation: Explanation {
+    @tale.has_accepted(explanation) == (old @tale).has_accepted(explanation)
+  }
+
+  // An inherited size stays too, unless it grows.
+  claim every measure: Measure { @tale.size(measure) >= (old @tale).size(measure) }
+
   if listed.is_empty() or listed != just_enough(@tale) { return false }
   @tale = @tale.after_stating(listed)
   true
