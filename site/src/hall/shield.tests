@@ -1,9 +1,11 @@
 // Double clicks on Just enough, and on the buttons whose place it can take.
 import json
 import test_tabs { BoundingBox, BrowserTab, css, open_tab, wait }
-import ../helpers { enough_button, objection, open_club, pull_to, reading, shown, slot_key, tape }
+import ../helpers {
+  enough_button, objection, open_club, pull_to, reading, shown, slot_key, take_back, tape,
+}
 import ../rules/club { Club }
-import ../rules/helpers as made { state }
+import ../rules/helpers as made { small, state }
 
 with test_tabs
 
@@ -125,4 +127,79 @@ test "nor does one on a button that uncovers it" {
   wait(1s)
   press_over(tab, each(Hand.mouse, :finger), closer, button)
   expect shown(tab, "#applause, .speech h2") == "285 | Gus objects"
+}
+
+// Presses whatever is at a spot in the window.
+fn press_at(tab: BrowserTab, hand: Hand, spot: (F64, F64), hold: Duration = 50ms) {
+  page = tab.bounding_box(css("html"))
+  (x, y) = (spot.0 - page.x, spot.1 - page.y)
+  if hand == :mouse {
+    tab.point_at(css("html"), x, y)
+    tab.pointer_down()
+  } else {
+    tab.finger_down(css("html"), x, y)
+  }
+
+  wait(hold)
+  if hand == :mouse { tab.pointer_up() } else { tab.finger_up() }
+}
+
+test "an unhurried double tap on Just enough doesn't swear to the tale, but a later tap does" {
+  set_time_limit(120s)
+  (window, spot, gap, hold) = each(
+    ((1366, 800), (154.0, 708.0), 280ms, 250ms),
+    ((1366, 800), (154.0, 708.0), 360ms, 2s),
+    ((390, 844), (104.0, 590.0), 600ms, 250ms),
+  )
+  tab = open_club([], small)
+  tab.resize(window.0, window.1)
+  take_back(tab, "fish", 10)
+  wait(1s)
+  expect shown(tab, ".enough") == "Just enough: boat 13 ft, +1 applause"
+  press_at(tab, :finger, spot)
+  wait(gap)
+  press_at(tab, :finger, spot, hold)
+  expect shown(tab, "#applause, .swear") == "183 | Swear it’s all true"
+  expect shown(tab, ".measurement b").contains("13 ft")
+  wait(1s)
+  press_at(tab, :finger, spot)
+  expect tab.is_visible(css(".gazette"))
+}
+
+test "an unhurried double tap only previews an explanation" {
+  set_time_limit(120s)
+  tab = open_at_fish(22, (390, 844))
+  saved = tab.stored(:local, slot_key)
+  press_at(tab, :finger, (334.0, 695.0))
+  wait(280ms)
+  press_at(tab, :finger, (334.0, 695.0), 250ms)
+  expect shown(tab, "#applause, .lectern h2") == "285 | A sly explanation"
+  expect tab.stored(:local, slot_key) == saved
+  wait(1s)
+  press_at(tab, :finger, (334.0, 695.0))
+  expect shown(tab, "#applause") == "325"
+}
+
+test "a slow double click doesn't move the next boast's tape, and quick clicks on plus all count" {
+  set_time_limit(120s)
+  tab = open_at_fish(8, (600, 900))
+  press_at(tab, :mouse, (304.0, 686.0))
+  wait(600ms)
+  press_at(tab, :mouse, (304.0, 686.0))
+  expect shown(tab, "#applause") == "85" and reading(tab) == 1 and tab.is_disabled("Say it")
+  wait(1s)
+  plus = tab.bounding_box("A little more")
+  for _ in 0..5 {
+    press_at(tab, :mouse, shared_spot(plus, plus))
+    wait(100ms)
+  }
+
+  expect reading(tab) == 6
+}
+
+test "the keyboard can say an explanation as soon as it's previewed" {
+  tab = open_club([], [state(:fish, 22)])
+  tab.press_in("Explain: mostly air", "enter")
+  tab.press("enter")
+  expect shown(tab, "#applause") == "325"
 }
