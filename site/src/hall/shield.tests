@@ -131,13 +131,14 @@ test "nor does one on a button that uncovers it" {
 
 // Presses whatever is at a spot in the window.
 fn press_at(tab: BrowserTab, hand: Hand, spot: (F64, F64), hold: Duration = 50ms) {
-  page = tab.bounding_box(css("html"))
-  (x, y) = (spot.0 - page.x, spot.1 - page.y)
+  layer = css(if tab.is_visible(css("dialog")) { "dialog" } else { "html" })
+  box = tab.bounding_box(layer)
+  (x, y) = (spot.0 - box.x, spot.1 - box.y)
   if hand == :mouse {
-    tab.point_at(css("html"), x, y)
+    tab.point_at(layer, x, y)
     tab.pointer_down()
   } else {
-    tab.finger_down(css("html"), x, y)
+    tab.finger_down(layer, x, y)
   }
 
   wait(hold)
@@ -202,4 +203,68 @@ test "the keyboard can say an explanation as soon as it's previewed" {
   tab.press_in("Explain: mostly air", "enter")
   tab.press("enter")
   expect shown(tab, "#applause") == "325"
+}
+
+// Between them, these have every kind of button that isn't meant to be pressed over and over.
+type Screen =
+  | challenge
+  | stretching
+  | explaining
+  | swearing
+  | front_page
+  | choosing
+  | bad_save
+  | notebook
+  | record_book
+  | starting_over
+
+// Brings up a screen, and gives the selector of its buttons.
+fn bring_up(tab: BrowserTab, screen: Screen) -> Text {
+  var club = Club()
+  is_told = screen is :swearing | :front_page | :choosing | :record_book | :starting_over
+  for move in if is_told { small } else { [state(:fish, 22)] } { expect club.play(move) }
+  if screen == :choosing { expect club.finish() }
+
+  tab.store(:local, slot_key, if screen == :bad_save { "torn" } else { json.encode(club) })
+  tab.reload()
+  (opener, buttons) = match screen {
+    :challenge => ("", "button")
+    :stretching => ("Stretch the boat", ".lectern button:not(.icon)")
+    :explaining => ("Explain: mostly air", ".lectern button")
+    :swearing => ("", ".swear")
+    :front_page => ("Swear it’s all true", ".actions button")
+    :choosing => ("", ".choice button")
+    :bad_save => ("", ".notice button")
+    :notebook => (css(".seat.objecting"), "dialog button")
+    :record_book => ("Record book", "dialog :is(header, td) button")
+    :starting_over => ("Start over", "dialog button")
+  }
+
+  if not opener.is_empty() { tab.press_in(opener, "enter") }
+  if screen == :stretching { pull_to(tab, 43) }
+  wait(1s)
+  buttons
+}
+
+// All that a press could have changed.
+fn outcome(tab: BrowserTab) -> (Text, Text?) { (tab.screen(), tab.stored(:local, slot_key)) }
+
+test "a double press on any button leaves just what its first half did" {
+  set_time_limit(300s)
+  (hand, window) = each((Hand.mouse, (1366, 1000)), (:finger, (390, 1500)))
+  screen = each(Screen.all)
+  tab = open_tab("/")
+  tab.set_reduced_motion(true)
+  tab.set_frame_rate(4)
+  tab.resize(window.0, window.1)
+  for button in tab.bounding_boxes(css(bring_up(tab, screen))) {
+    _ = bring_up(tab, screen)
+    (x, y) = shared_spot(button, button)
+    press_at(tab, hand, (x, y))
+    wait(700ms)
+    once = outcome(tab)
+    press_at(tab, hand, (x + 4.0, y - 3.0), hold: 1s)
+    wait(500ms)
+    expect outcome(tab) == once
+  }
 }
