@@ -1,5 +1,5 @@
 import test_tabs { BrowserTab, css, open_tab, wait }
-import ./helpers { open_sequel, pull_to, reading, say, shown, tape, tell_small_tale }
+import ./helpers { open_sequel, pick, pull_to, reading, say, shown, tape, tell_small_tale }
 import ./rules/helpers as made { small, trilogy, whopper }
 
 with test_tabs
@@ -76,14 +76,14 @@ test "a number that was pulled for the fish isn't used for the snow, when anothe
 test "starting over asks first, and keeps the records" {
   tab = open_tab("/")
   tell_small_tale(tab)
-  tab.click("On to the contest of 1909")
+  pick(tab, "On to the contest of 1909")
   say(tab, 20)
-  tab.click("Start over")
-  tab.click("Keep telling it")
+  pick(tab, "Start over")
+  pick(tab, "Keep telling it")
   expect shown(tab, "#applause") == "255"
-  tab.click("Stretch the boat")
-  tab.click("Start over")
-  tab.click("Throw it away")
+  pick(tab, "Stretch the boat")
+  pick(tab, "Start over")
+  pick(tab, "Throw it away")
   expect shown(tab, "#applause, #to-beat") == "0 | 212" and shown(tab, ".gauge") == "fish 3 ft"
 }
 
@@ -94,7 +94,7 @@ test "the room gets louder with the claim, and goes quiet at a retraction" {
   expect shown(tab, ".noise") == "Whoops and whistles!" and tab.count(css(".cheering")) == 14
   say(tab, 100)
   expect shown(tab, ".noise") == "The roof is coming off!" and tab.count(css(".cheering")) == 26
-  tab.click("Retract the fish")
+  pick(tab, "Retract the fish")
   say(tab, 99)
   expect shown(tab, ".noise") == "Somebody coughs."
 }
@@ -104,11 +104,11 @@ test "the hall and the front page fit a phone" {
   tab.resize(360, 740)
   say(tab, 100)
   expect not tab.overflows_horizontally(css("html"))
-  tab.click("Take back the 100 ft fish")
+  pick(tab, "Take back the 100 ft fish")
   tab.press("end")
   expect not tab.overflows_horizontally(css("html"))
-  tab.click("Record book")
-  tab.click("Read the yarn of 1907")
+  pick(tab, "Record book")
+  pick(tab, "Read the yarn of 1907")
   expect not tab.overflows_horizontally(css("html"))
 }
 
@@ -135,9 +135,9 @@ test "the choice, the ribbons and the record book fit a laptop and a phone" {
   tab.resize(width, height)
   expect_readable(tab, ".scores", "div", 3)
   expect_readable(tab, ".ledger", ".rosette", 2)
-  tab.click("Swear it’s all true")
+  pick(tab, "Swear it’s all true")
   expect_readable(tab, ".gazette", ".rosette", 2)
-  tab.click("Record book")
+  pick(tab, "Record book")
   expect_readable(tab, "dialog", "tbody td", 32)
 }
 
@@ -183,7 +183,7 @@ test "a yarn that one tab swears to is over in the other too" {
 
   wait(1s)
   expect second.is_visible("Swear it’s all true")
-  first.click("Swear it’s all true")
+  pick(first, "Swear it’s all true")
   wait(1s)
   expect second.is_visible("The Lake Perhaps Liars’ Contest of 1909")
   expect not second.is_visible("Swear it’s all true")

@@ -1,6 +1,6 @@
 // What the page does with a save that it can't read.
 import test_tabs { BrowserTab, css, open_tab, wait }
-import ./helpers { open_club, open_sequel, pull_to, say, shown, slot_key, tell_small_tale }
+import ./helpers { open_club, open_sequel, pick, pull_to, say, shown, slot_key, tell_small_tale }
 import ./rules/helpers as made { honest, tall, trilogy }
 
 with test_tabs
@@ -100,7 +100,7 @@ test "only dismissing or moving ends the notice, and each bad save gets its own"
   tab.store(:local, slot_key, "torn")
   pull_to(tab, 5)
   expect notice(tab) == afresh
-  tab.click("Dismiss")
+  pick(tab, "Dismiss")
   expect notice(tab) == "" and saved_text(tab) == "torn"
   say(tab, 3)
   tab.store(:local, slot_key, "burnt")
@@ -112,10 +112,10 @@ test "only dismissing or moving ends the notice, and each bad save gets its own"
 test "an open page keeps its run of sequels, and choosing saves it as a move would" {
   tab = open_sequel(trilogy, [])
   whole = saved_text(tab)
-  tab.click("A fresh tale")
+  pick(tab, "A fresh tale")
   tab.store(:local, slot_key, "torn")
   expect notice(tab) == still_open
-  tab.click("The sequel")
+  pick(tab, "The sequel")
   expect notice(tab) == "" and is_kept(tab, "torn") and saved_text(tab) == whole
 }
 
@@ -147,7 +147,7 @@ test "every open tab is told, even on a front page, until one of them saves the 
 test "the notice comes into view on a phone that's scrolled down" {
   tab = open_club([], tall)
   tab.resize(360, 740)
-  tab.click("Retract the flapjack stack")
+  pick(tab, "Retract the flapjack stack")
   tab.scroll_by(css(".lectern"), 0.0, 2000.0)
   tab.store(:local, slot_key, "torn")
   wait(1s)

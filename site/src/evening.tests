@@ -1,7 +1,7 @@
 // The claims stop at `save`, so these read back what it really leaves in the browser.
 import json
 import test_tabs { BrowserTab, open_tab, wait }
-import ./helpers { enough_button, exaggerate, explain, pull_to, say, shown, slot_key }
+import ./helpers { enough_button, exaggerate, explain, pick, pull_to, say, shown, slot_key }
 import ./rules/applause { applause }
 import ./rules/enough { just_enough }
 import ./rules/helpers as made { honest, retract, state }
@@ -24,21 +24,21 @@ test "what's saved is just what was said, sworn to and thrown away" {
   tab = open_tab("/")
   tell_honest_tale(tab)
   expect saved_moves(tab) == [honest]
-  tab.click("Swear it’s all true")
-  tab.click("On to the contest of 1909")
+  pick(tab, "Swear it’s all true")
+  pick(tab, "On to the contest of 1909")
   expect saved_moves(tab) == [honest, []]
   say(tab, 20)
   explain(tab, "mostly air")
   exaggerate(tab, "boat", 15)
-  tab.click("Retract the fish")
+  pick(tab, "Retract the fish")
   say(tab, 17)
   told: List<Move> = [state(:fish, 20), :explain(:hollow), state(:boat, 15), retract(:fish, 17)]
   expect saved_moves(tab) == [honest, told]
-  tab.click("Start over")
+  pick(tab, "Start over")
   tab.press("escape")
   expect saved_moves(tab) == [honest, told]
-  tab.click("Start over")
-  tab.click("Throw it away")
+  pick(tab, "Start over")
+  pick(tab, "Throw it away")
   expect saved_moves(tab) == [honest, []]
 }
 
@@ -80,20 +80,20 @@ test "a tab that hasn't heard of a new challenge can't swear past it" {
   tell_honest_tale(tab)
   challenged_moves = honest + [retract(:fish, 50)]
   save_unheard(tab, challenged_moves.map(it => Change.play(it)))
-  tab.click("Swear it’s all true")
+  pick(tab, "Swear it’s all true")
   expect saved_moves(tab) == [challenged_moves] and shown(tab, ".speech h2") == "Gus objects"
 }
 
 test "a yes to starting over spares a tale that was begun while the question was open" {
   (first, second) = (open_tab("/"), open_tab("/"))
   tell_honest_tale(first)
-  first.click("Start over")
+  pick(first, "Start over")
   wait(1s)
-  second.click("Swear it’s all true")
-  second.click("On to the contest of 1909")
+  pick(second, "Swear it’s all true")
+  pick(second, "On to the contest of 1909")
   say(second, 30)
   wait(1s)
-  first.click("Throw it away")
+  pick(first, "Throw it away")
   expect saved_moves(first) == [honest, [state(:fish, 30)]]
 }
 
@@ -102,11 +102,11 @@ test "a tab that's a year behind can't swear to a tale that it never showed" {
   tell_honest_tale(tab)
   plays = honest.map(it => Change.play(it))
   save_unheard(tab, plays + [:finish] + plays + [:play(retract(:road, 2))])
-  tab.click("Swear it’s all true")
+  pick(tab, "Swear it’s all true")
   expect saved_moves(tab) == [honest, honest + [retract(:road, 2)]]
 
   // Now that it has shown that tale, it can swear to it, and prints the right year's yarn.
-  tab.click("Swear it’s all true")
+  pick(tab, "Swear it’s all true")
   expect saved_moves(tab) == [honest, honest + [retract(:road, 2)], []]
   expect shown(tab, ".gazette h2") == "3-Foot Pike Hauled 2 Miles to Supper"
 }
@@ -122,23 +122,20 @@ const session: List<Change> = [
 fn line_up(tab: BrowserTab, change: Change) -> Text {
   match change {
     :start_over => {
-      tab.click("Start over")
+      pick(tab, "Start over")
       return "Throw it away"
     }
     :choose(:fresh) => return "A fresh tale"
     :choose(:sequel) => return "The sequel"
     :settle(_) => return enough_button
     :finish => return "Swear it’s all true"
-    :play(:explain(explanation)) => {
-      tab.click("Explain: {explanation.label}")
-      wait(400ms)
-    }
+    :play(:explain(explanation)) => { pick(tab, "Explain: {explanation.label}") }
     :play(:retract(given)) => {
-      tab.click("Retract the {given.measure.label}")
+      pick(tab, "Retract the {given.measure.label}")
       pull_to(tab, given.size)
     }
     :play(:state(given)) => {
-      if not boasts.has(given.measure) { tab.click("Stretch the {given.measure.label}") }
+      if not boasts.has(given.measure) { pick(tab, "Stretch the {given.measure.label}") }
       pull_to(tab, given.size)
     }
   }
@@ -199,7 +196,7 @@ fn expect_made_if_seen(changes: [Change], shown_at: Int, saved_at: Int) {
   tab.store(:local, slot_key, json.encode(seen))
   button = line_up(tab, changes[shown_at])
   save_unheard(tab, changes[..saved_at])
-  tab.click(button)
+  pick(tab, button)
 
   expected = if seen == newest { club_after(changes[..shown_at + 1]) } else { newest }
   expect tab.stored(:local, slot_key) == json.encode(expected)
@@ -221,7 +218,7 @@ test "whatever a tab was doing, it shows what a new tab would once its save is r
   tab.set_frame_rate(4)
   tab.store(:local, slot_key, json.encode(club_after(session[..at])))
   button = line_up(tab, session[at])
-  if session[at] == :finish { tab.click(button) }
+  if session[at] == :finish { pick(tab, button) }
   tab.store(:local, slot_key, replacement)
   wait(3s)
   expect shown(tab, ".banner, main") == shown(open_tab("/"), ".banner, main")

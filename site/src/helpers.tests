@@ -35,6 +35,12 @@ fn open_after(take club: Club, told: [Move]) -> BrowserTab {
   tab
 }
 
+// Clicks after a second's pause, so that it can't be taken for the second half of a double click.
+pub fn pick(tab: BrowserTab, target: Str) {
+  wait(1s)
+  tab.click(target)
+}
+
 pub fn reading(tab: BrowserTab) -> Int {
   (tab.attribute(tape, "aria-valuenow") else "").to_int() else panic("the tape has no reading")
 }
@@ -62,27 +68,26 @@ pub fn chalked(tab: BrowserTab) -> Text {
 }
 
 pub fn exaggerate(tab: BrowserTab, prop: Str, size: Int) {
-  tab.click("Stretch the {prop}")
+  pick(tab, "Stretch the {prop}")
   say(tab, size)
 }
 
 pub fn take_back(tab: BrowserTab, label: Str, size: Int) {
-  tab.click("Retract the {label}")
+  pick(tab, "Retract the {label}")
   say(tab, size)
 }
 
 pub fn start_over(tab: BrowserTab) {
-  tab.click("Start over")
-  tab.click("Throw it away")
+  pick(tab, "Start over")
+  pick(tab, "Throw it away")
 }
 
 // Who objects, with the two sides of their sum. It's empty if nobody does.
 pub fn objection(tab: BrowserTab) -> Text { shown(tab, ".speech h2, .total b") }
 
 pub fn explain(tab: BrowserTab, label: Str) {
-  tab.click("Explain: {label}")
-  wait(400ms)
-  tab.click("Say it")
+  pick(tab, "Explain: {label}")
+  pick(tab, "Say it")
 }
 
 // This earns 75 + 14 + 40 + 40 + 43 applause.
@@ -91,5 +96,5 @@ pub fn tell_small_tale(tab: BrowserTab) {
   exaggerate(tab, "frying pan", 10)
   for size in [5, 3, 45] { say(tab, size) }
 
-  tab.click("Swear it’s all true")
+  pick(tab, "Swear it’s all true")
 }

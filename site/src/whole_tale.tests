@@ -1,6 +1,6 @@
 // One game that meets all 14 objections, read back from the page against sums done by hand.
 import test_tabs { BrowserTab, css, open_tab }
-import ./helpers { chalked, exaggerate, explain, say, shown, take_back }
+import ./helpers { chalked, exaggerate, explain, pick, say, shown, take_back }
 
 with test_tabs
 
@@ -108,7 +108,7 @@ test "every objection is raised in its turn, and the yarn has all that was said"
   tell_the_storm(tab)
   tell_the_way_home(tab)
   tell_the_supper(tab)
-  tab.click("Swear it’s all true")
+  pick(tab, "Swear it’s all true")
   expect shown(tab, ".figure") == "16 ft | 24 ft | 19 mi | 150 ft | 1,121"
   expect shown(tab, ".prose del") == "110 ft | 60 ft | 400 ft | 151 ft"
   expect shown(tab, ".prose b")

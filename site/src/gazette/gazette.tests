@@ -1,6 +1,7 @@
 import test_tabs { BrowserTab, css, open_tab, wait }
 import ../helpers {
-  exaggerate, explain, objection, open_club, open_sequel, say, shown, slot_key, tell_small_tale,
+  exaggerate, explain, objection, open_club, open_sequel, pick, say, shown, slot_key,
+  tell_small_tale,
 }
 import ../rules/helpers as made {
   honest, retract, small, small_sequel, tall, taller, trilogy, whopper,
@@ -30,7 +31,7 @@ test "the yarn is next year's record, on the tape, in the lake and on the banner
   tab = open_tab("/")
   expect shown(tab, ".record") == "record 9" and tab.is_visible("the record, 9 ft")
   tell_small_tale(tab)
-  tab.click("On to the contest of 1909")
+  pick(tab, "On to the contest of 1909")
   expect shown(tab, ".record") == "record 8" and tab.is_visible("the record, 8 ft")
   expect shown(tab, "#applause, #to-beat") == "0 | 212"
   tab.reload()
@@ -40,11 +41,11 @@ test "the yarn is next year's record, on the tape, in the lake and on the banner
 test "an old front page has its own figures, and is compared with the year before it" {
   set_time_limit(120s)
   tab = open_club([tall, taller, tall], tall[..1])
-  tab.click("Record book")
+  pick(tab, "Record book")
   expect shown(tab, "dialog tbody td").starts_with(
     "1910 | 1 | 22 | 11 | 3 | 37 | 0 | 631 | 1909 | 1 | 23 | 13 | 5 | 60 | 0 | 764 | 1908"
   )
-  tab.click("Read the yarn of 1909")
+  pick(tab, "Read the yarn of 1909")
   expect shown(tab, ".figure") == "23 ft | 13 ft | 5 mi | 60 ft | 764"
   expect shown(tab, ".change").replace(" on last year", "") == "up 1 | up 2 | up 2 | up 23 | up 133"
   expect tab.texts(css(".gauge")) == [
@@ -58,7 +59,7 @@ test "a yarn can't be sworn to while a challenge stands" {
   for size in [3, 1, 1, 14] { say(tab, size) }
 
   expect not tab.is_visible("Swear it’s all true")
-  tab.click("Take back the 14 ft supper table")
+  pick(tab, "Take back the 14 ft supper table")
   say(tab, 13)
   tab.double_click("Swear it’s all true")
   expect tab.is_visible("On to the contest of 1909")
@@ -67,7 +68,7 @@ test "a yarn can't be sworn to while a challenge stands" {
 test "the yarn can be copied" {
   tab = open_tab("/")
   tell_small_tale(tab)
-  tab.click("Copy the yarn")
+  pick(tab, "Copy the yarn")
   copied = tab.copied() else ""
   expect copied.starts_with("8-Foot Pike Hauled 3 Miles to Supper (1908)\n\nThe Catch\nI hooked")
   expect copied.ends_with("the supper table ran 45 ft, with a guest to every foot.")
@@ -83,12 +84,12 @@ test "the hall has its applause and Start over, when the yarn that was being rea
 
 test "the banner names the year of the paper that's being read" {
   tab = open_club([], whopper)
-  tab.click("Swear it’s all true")
+  pick(tab, "Swear it’s all true")
   expect shown(tab, ".banner p") == "The Lake Perhaps Liars’ Contest of 1908"
-  tab.click("On to the contest of 1909")
+  pick(tab, "On to the contest of 1909")
   expect shown(tab, ".banner p") == "The Lake Perhaps Liars’ Contest of 1909"
-  tab.click("Record book")
-  tab.click("Read the yarn of 1907")
+  pick(tab, "Record book")
+  pick(tab, "Read the yarn of 1907")
   expect shown(tab, ".banner p") == "The Lake Perhaps Liars’ Contest of 1907"
 }
 
@@ -96,8 +97,8 @@ test "the banner agrees with each paper's dateline, and with the hall on the way
   set_time_limit(120s)
   (year, is_passed) = (each(1907..=1909), each(false, true))
   tab = open_club([tall, taller], tall)
-  tab.click("Record book")
-  tab.click("Read the yarn of {year}")
+  pick(tab, "Record book")
+  pick(tab, "Read the yarn of {year}")
 
   // Another tab may move the contest on while this one is reading.
   if is_passed { open_tab("/").click("Swear it’s all true") }
@@ -105,40 +106,40 @@ test "the banner agrees with each paper's dateline, and with the hall on the way
   expect shown(tab, ".banner p, .dateline :first-child")
     == "The Lake Perhaps Liars’ Contest of {year} | Winter {year}"
   coming = if is_passed { 1911 } else { 1910 }
-  tab.click("On to the contest of {coming}")
+  pick(tab, "On to the contest of {coming}")
   expect shown(tab, ".banner p") == "The Lake Perhaps Liars’ Contest of {coming}"
 }
 
 test "a sequel's front page has its part and its ribbons, and opens with what it inherited" {
   tab = open_sequel([small], small_sequel)
-  tab.click("Swear it’s all true")
+  pick(tab, "Swear it’s all true")
   expect shown(tab, ".part") == "Part 2 of a tale begun in 1908"
   expect shown(tab, ".figure") == "12 ft | 5 ft | 4 mi | 46 ft | 656"
   expect shown(tab, ".rosette")
     == "Ribbon for the fish | Ribbon for the road | Ribbon for the supper table"
   expect shown(tab, ".prose b") == "10 ft | 11 ft | 12 ft | 17 ft | 5 ft | 4 mi | 46 ft"
   expect shown(tab, ".prose del") == "11 ft | 15 ft"
-  tab.click("Copy the yarn")
+  pick(tab, "Copy the yarn")
   expect (tab.copied() else "").lines()[2..4] == [
     "From Last Year",
     "You’ll remember what I swore to last year. The frying pan was 10 ft across.",
   ]
-  tab.click("On to the contest of 1910")
+  pick(tab, "On to the contest of 1910")
   expect shown(tab, ".choice li") == "boat 17 ft | frying pan 11 ft | curled up"
 }
 
 test "a sequel may win nothing, and a fresh tale's front page has no word of sequels" {
   tab = open_sequel([small], [retract(:pan, 9)] + honest)
-  tab.click("Swear it’s all true")
+  pick(tab, "Swear it’s all true")
   expect shown(tab, ".prizes, .figures > :last-child .figure") == "No ribbons this year. | −62"
-  tab.click("On to the contest of 1910")
+  pick(tab, "On to the contest of 1910")
   tell_small_tale(tab)
   expect shown(tab, ".part, .prizes, .prologue") == ""
 }
 
 fn read_paper(tab: BrowserTab, year: Int) -> Text {
-  tab.click("Record book")
-  tab.click("Read the yarn of {year}")
+  pick(tab, "Record book")
+  pick(tab, "Read the yarn of {year}")
   shown(tab, ".gazette :is(h2, .part, .standfirst b, .prizes, .figures, .gauge, .prose)")
 }
 
@@ -147,7 +148,7 @@ test "part 3 makes the Teller of the Tallest Tale, and the earlier yarns read as
   tab = open_sequel(trilogy[..2], [])
   tab.set_reduced_motion(true)
   earlier = [read_paper(tab, 1908), read_paper(tab, 1909)]
-  tab.click("On to the contest of 1910")
+  pick(tab, "On to the contest of 1910")
   expect tab.count(css(".measurement")) == 5 and tab.count(css(".accepted")) == 7
   for size in [100, 60, 40] { say(tab, size) }
 
@@ -157,7 +158,7 @@ test "part 3 makes the Teller of the Tallest Tale, and the earlier yarns read as
   explain(tab, "stiff syrup")
   say(tab, 400)
   explain(tab, "bears in hats")
-  tab.click("Swear it’s all true")
+  pick(tab, "Swear it’s all true")
   expect shown(tab, ".part, .standfirst b")
     == "Part 3 of a tale begun in 1908 | Teller of the Tallest Tale"
   expect shown(tab, ".standfirst")

@@ -1,7 +1,7 @@
-import test_tabs { BrowserTab, css, open_tab }
+import test_tabs { BrowserTab, css, open_tab, wait }
 import ../helpers {
-  chalked, exaggerate, explain, objection, open_club, open_sequel, pull_to, reading, say, shown,
-  take_back, tape,
+  chalked, exaggerate, explain, objection, open_club, open_sequel, pick, pull_to, reading, say,
+  shown, take_back, tape,
 }
 import ../rules/helpers as made { honest, small, state, whopper }
 
@@ -15,7 +15,7 @@ fn after_fish(size: Int) -> BrowserTab {
 
 test "a bigger boat settles the carpenter, and the slate shows when it's big enough" {
   tab = after_fish(20)
-  tab.click("Stretch the boat")
+  pick(tab, "Stretch the boat")
   expect tab.is_focused(tape) and shown(tab, ".hint") == "37 to 250 ft would settle it."
   pull_to(tab, 36)
   expect shown(tab, ".verdict") == "4,000 is more than 3,888. It doesn’t add up."
@@ -28,21 +28,21 @@ test "a bigger boat settles the carpenter, and the slate shows when it's big eno
 
 test "the hint gives a single size as the only one, at either end of a tape" {
   tab = open_sequel([whopper], [state(:fish, 100), state(:snow, 60)])
-  tab.click("Stretch the ox")
+  pick(tab, "Stretch the ox")
   expect shown(tab, ".hint") == "Only 60 ft would settle it."
   take_back(tab, "snow", 59)
-  tab.click("Stretch the ox")
+  pick(tab, "Stretch the ox")
   expect shown(tab, ".hint") == "59 to 60 ft would settle it."
   tab.close()
 
   fresh = open_club([], [state(:fish, 4)])
-  fresh.click("Take back the 4 ft fish")
+  pick(fresh, "Take back the 4 ft fish")
   expect shown(fresh, ".hint") == "Only 3 ft would settle it."
 }
 
 test "an exaggeration has to be bigger than usual" {
   tab = after_fish(20)
-  tab.click("Stretch the boat")
+  pick(tab, "Stretch the boat")
   pull_to(tab, 12)
   tab.press("enter")
   expect tab.is_disabled("Say it") and shown(tab, "#applause") == "255"
@@ -53,7 +53,7 @@ test "a boat that fell short stands until it's retracted, which costs applause" 
   exaggerate(tab, "boat", 30)
   expect tab.is_visible("You said 30 ft for the boat, and that stands.")
   expect not tab.is_visible("Stretch the boat") and tab.count(css(".concession")) == 0
-  tab.click("Take back the 30 ft boat")
+  pick(tab, "Take back the 30 ft boat")
   expect reading(tab) == 30 and tab.is_disabled("Say it")
   pull_to(tab, 40)
   expect shown(tab, ".line") == "“Did I say 30 ft for the boat? I take that back. It was 40 ft.”"
@@ -64,16 +64,16 @@ test "a boat that fell short stands until it's retracted, which costs applause" 
 
 test "an answer that's abandoned changes nothing, and isn't carried into the next" {
   tab = after_fish(20)
-  tab.click("Take back the 20 ft fish")
+  pick(tab, "Take back the 20 ft fish")
   pull_to(tab, 50)
   tab.press("escape")
   expect shown(tab, ".gauge") == "fish 20 ft | boat 12 ft"
-  tab.click("Explain: mostly air")
+  pick(tab, "Explain: mostly air")
   expect chalked(tab) == "20 × 20 × 20 ÷ 2 ÷ 3 12 × 12 × 3"
-  tab.click("Never mind")
+  pick(tab, "Never mind")
   expect chalked(tab) == "20 × 20 × 20 ÷ 2 12 × 12 × 3"
     and shown(tab, "#explain small") == "4 of 4 left"
-  tab.click("Stretch the boat")
+  pick(tab, "Stretch the boat")
   expect reading(tab) == 12 and shown(tab, "#applause") == "255"
 }
 
@@ -105,9 +105,9 @@ test "what the carpenter accepted helps with the teacher, and comes back to bite
 
 test "the explanations run out after four" {
   tab = after_fish(100)
-  tab.click("Stretch the boat")
+  pick(tab, "Stretch the boat")
   expect shown(tab, ".hint") == "Nothing on this tape would settle it alone."
-  tab.click("Never mind")
+  pick(tab, "Never mind")
   explain(tab, "mostly air")
   explain(tab, "oily fish")
   expect tab.is_visible("You’ve used every explanation that bears on this.")
@@ -122,10 +122,11 @@ test "the explanations run out after four" {
 test "an explanation is only previewed by a double click, even where Say it takes its place" {
   tab = after_fish(20)
   tab.resize(390, 1200)
-  tab.click("Explain: mostly air")
+  pick(tab, "Explain: mostly air")
   button = tab.bounding_box("Say it")
-  tab.click("Never mind")
+  pick(tab, "Never mind")
   (x, y) = (button.x + button.width / 2.0, button.y + button.height / 2.0)
+  wait(1s)
   tab.point_at(css("html"), x, y)
   for _ in 0..2 {
     tab.pointer_down()
@@ -139,7 +140,7 @@ test "a retracted boast keeps the applause of the explanations that it led to" {
   tab = after_fish(20)
   explain(tab, "mostly air")
   explain(tab, "oily fish")
-  tab.click("Retract the fish")
+  pick(tab, "Retract the fish")
   say(tab, 3)
   expect shown(tab, "#applause") == "20"
 }
@@ -153,7 +154,7 @@ test "last year's pan can be stretched once, and only to a bigger size" {
   expect shown(tab, ".factor small") == "your fish | last year’s frying pan"
   expect shown(tab, ".question").ends_with("You swore to that 10 ft frying pan last year.”")
   expect tab.is_visible("Take back the 10 ft frying pan")
-  tab.click("Stretch the frying pan")
+  pick(tab, "Stretch the frying pan")
   tab.press("PageDown")
   expect reading(tab) == 10 and tab.is_disabled("Say it")
   expect shown(tab, ".hint") == "11 to 100 ft would settle it."
@@ -178,7 +179,7 @@ test "an inherited prop at its tape's end can't grow, but can be taken back" {
   tab = open_sequel([first + honest[1..]], [state(:fish, 100)])
   expect shown(tab, ".exaggerations :is(p, button)")
     == "The boat is at the end of its tape, at 250 ft. It can’t grow."
-  tab.click("Take back the 250 ft boat")
+  pick(tab, "Take back the 250 ft boat")
   pull_to(tab, 12)
   expect shown(tab, ".line") == "“Did I say 250 ft for the boat? I take that back. It was 12 ft.”"
 }

@@ -1,6 +1,6 @@
 import json
 import test_tabs { css, open_tab }
-import ../helpers { chalked, exaggerate, open_club, pull_to, say, shown, slot_key }
+import ../helpers { chalked, exaggerate, open_club, pick, pull_to, say, shown, slot_key }
 import ../rules/club { Club }
 import ../rules/helpers as made { random_game, retract, state, tall }
 import ../rules/tale { Move }
@@ -42,11 +42,11 @@ test "the listeners grow doubtful as the tape passes what they'd believe" {
 
 test "a listener will show the sums that came out right too" {
   tab = open_tab("/")
-  tab.click(css(".seat", showing: "Gus"))
+  pick(tab, css(".seat", showing: "Gus"))
   expect tab.is_visible("Nothing you’ve said so far concerns a carpenter.")
-  tab.click("Close")
+  pick(tab, "Close")
   say(tab, 3)
-  tab.click(css(".seat", showing: "Gus"))
+  pick(tab, css(".seat", showing: "Gus"))
   expect shown(tab, "dialog .total b") == "13 lb | 432 lb | 12 ft | 40 ft"
 }
 
@@ -63,16 +63,16 @@ test "each listener's notebook has their own sums, and nobody else's" {
       "140 years | 200 years | 5,324 lb | 7,840 lb | 11 ft | 14 ft | 94 minutes | 480 minutes | 37 people | 150 people",
     ),
   ] {
-    tab.click(css(".seat", showing: listener))
+    pick(tab, css(".seat", showing: listener))
     expect shown(tab, "dialog .total b") == totals
-    tab.click("Close")
+    pick(tab, "Close")
   }
 }
 
 test "a question quotes what was said, and not what's on the tape" {
   tab = open_tab("/")
   say(tab, 15)
-  tab.click("Stretch the boat")
+  pick(tab, "Stretch the boat")
   pull_to(tab, 20)
   expect shown(tab, ".question")
     .starts_with("“That’s 1,687 lb of fish, and a boat of 12 ft goes under past 432.")
@@ -103,8 +103,8 @@ test "there are no objections so far only until somebody objects, and again in t
   tab = open_tab("/")
   say(tab, 3)
   expect shown(tab, ".lull") == unchallenged
-  tab.click("Start over")
-  tab.click("Throw it away")
+  pick(tab, "Start over")
+  pick(tab, "Throw it away")
   say(tab, 8)
   exaggerate(tab, "frying pan", 10)
   expect shown(tab, ".lull") == satisfied
@@ -114,8 +114,8 @@ test "there are no objections so far only until somebody objects, and again in t
   expect shown(tab, ".lull") == satisfied
   for size in [3, 45] { say(tab, size) }
 
-  tab.click("Swear it’s all true")
-  tab.click("On to the contest of 1909")
+  pick(tab, "Swear it’s all true")
+  pick(tab, "On to the contest of 1909")
   say(tab, 3)
   expect shown(tab, ".lull") == unchallenged
 }

@@ -1,6 +1,7 @@
 import test_tabs { BrowserTab, open_tab }
 import ../helpers {
-  objection, open_club, open_sequel, say, shown, slot_key, start_over, take_back, tell_small_tale,
+  objection, open_club, open_sequel, pick, say, shown, slot_key, start_over, take_back,
+  tell_small_tale,
 }
 import ../rules/helpers as made { honest, whopper }
 
@@ -12,12 +13,12 @@ test "the sequel is offered from 1909 on, is told only if it's chosen, and outla
   tab = open_tab("/")
   expect not tab.is_visible("The sequel")
   tell_small_tale(tab)
-  tab.click("On to the contest of 1909")
+  pick(tab, "On to the contest of 1909")
   expect chosen(tab) == "A fresh tale" and shown(tab, ".choice li") == "frying pan 10 ft"
   say(tab, 8)
   expect objection(tab) == "Mabel objects | 8 ft | 3 ft" and not tab.is_visible("The sequel")
   start_over(tab)
-  tab.click("The sequel")
+  pick(tab, "The sequel")
   tab.reload()
   expect chosen(tab) == "The sequel" and shown(tab, "#applause") == "0"
   expect shown(tab, ".measurement > :not(button)") == "frying pan | last year’s | 10 ft"
@@ -36,8 +37,8 @@ test "the choice shows all that the sequel would inherit, or that there's nothin
 
 test "going back to a fresh tale drops a retraction that was being lined up" {
   tab = open_sequel([whopper], [])
-  tab.click("Retract the ox")
-  tab.click("A fresh tale")
+  pick(tab, "Retract the ox")
+  pick(tab, "A fresh tale")
   expect shown(tab, ".lectern h2") == "Boast 1 of 4 · The Catch"
     and shown(tab, ".ledger, .yarn") == ""
   tab.reload()
@@ -63,6 +64,6 @@ test "a save from before there were sequels opens as fresh tales, and has a sequ
   expect shown(tab, ".notice, .choice") == "" and objection(tab) == "Mabel objects | 8 ft | 3 ft"
   expect shown(tab, "#applause, #to-beat, #explain small") == "75 | 3,212 | 4 of 4 left"
   start_over(tab)
-  tab.click("The sequel")
+  pick(tab, "The sequel")
   expect shown(tab, ".measurement b") == "200 ft | 200 ft | 50 ft | 46 ft | 100 ft"
 }

@@ -1,6 +1,6 @@
 import test_tabs { BrowserTab, css, open_tab }
 import ../helpers {
-  enough_button, exaggerate, explain, objection, open_club, open_sequel, pull_to, say, shown,
+  enough_button, exaggerate, explain, objection, open_club, open_sequel, pick, pull_to, say, shown,
   slot_key, tape,
 }
 import ../rules/helpers as made { small, state, whopper }
@@ -15,14 +15,14 @@ test "three presses tell the same yarn as six pulls of the tape" {
   tab = open_tab("/")
   say(tab, 22)
   expect offer(tab) == "Just enough: boat 43 ft, pine 43 ft, frying pan 22 ft, +72 applause"
-  tab.click(enough_button)
+  pick(tab, enough_button)
   expect shown(tab, "#applause") == "357" and offer(tab) == ""
   say(tab, 10)
   expect offer(tab) == "Just enough: ox 12 ft, barn 20 ft, +25 applause"
-  tab.click(enough_button)
+  pick(tab, enough_button)
   say(tab, 3)
   expect offer(tab) == "Just enough: flapjack stack 8 ft, +6 applause"
-  tab.click(enough_button)
+  pick(tab, enough_button)
   say(tab, 37)
 
   by_hand = open_tab("/", browser: "other")
@@ -38,7 +38,7 @@ test "three presses tell the same yarn as six pulls of the tape" {
   exaggerate(by_hand, "flapjack stack", 8)
   say(by_hand, 37)
 
-  for teller in [tab, by_hand] { teller.click("Swear it’s all true") }
+  for teller in [tab, by_hand] { pick(teller, "Swear it’s all true") }
 
   expect shown(tab, ".figures > :last-child .figure") == "553"
   expect shown(tab, ".prose").contains("Gus asked where I got the keel. I cut the timber")
@@ -66,7 +66,7 @@ test "it isn't offered until some size on the tape would do" {
   expect offer(tab) == "" and tab.is_visible("Stretch the boat")
   explain(tab, "mostly air")
   expect offer(tab) == "Just enough: boat 236 ft, pine 236 ft, +420 applause"
-  tab.click(enough_button)
+  pick(tab, enough_button)
   expect shown(tab, "#applause") == "1,915"
   expect objection(tab) == "Miss Pruitt objects | 472 years | 200 years"
   expect shown(tab, ".measurement :is(span, b)").lower_ascii()
@@ -79,7 +79,7 @@ test "it follows an explanation, and uses none itself" {
   expect offer(tab) == "Just enough: boat 37 ft, frying pan 20 ft, +59 applause"
   explain(tab, "oily fish")
   expect offer(tab) == "Just enough: boat 26 ft, frying pan 20 ft, +48 applause"
-  tab.click(enough_button)
+  pick(tab, enough_button)
   expect shown(tab, "#applause") == "343"
   say(tab, 1)
   expect shown(tab, "#explain small") == "3 of 4 left"
@@ -88,10 +88,10 @@ test "it follows an explanation, and uses none itself" {
 test "it leaves a prop that has been stated to be retracted openly" {
   tab = open_tab("/")
   say(tab, 22)
-  tab.click(enough_button)
+  pick(tab, enough_button)
   say(tab, 20)
   expect offer(tab) == "Just enough: ox 12 ft, +21 applause"
-  tab.click(enough_button)
+  pick(tab, enough_button)
   expect objection(tab) == "Miss Pruitt objects | 20 ft | 12 ft" and offer(tab) == ""
   expect tab.is_visible("You said 12 ft for the ox, and that stands.")
 }
@@ -100,7 +100,7 @@ test "an inherited prop is said to have grown" {
   tab = open_sequel([small], [])
   say(tab, 11)
   expect offer(tab) == "Just enough: boat 15 ft, frying pan 11 ft, +5 applause"
-  tab.click(enough_button)
+  pick(tab, enough_button)
   expect shown(tab, "#applause") == "275"
   expect shown(tab, ".prose").ends_with(
     "Mabel asked what I fried it in. The frying pan has grown. Last year it was 10 ft, and now it’s 11 ft across."
@@ -114,9 +114,9 @@ test "all of the button can be read on a laptop and a phone" {
   tab.resize(width, height)
   say(tab, 100)
   say(tab, 60)
-  tab.click("Stretch the ox")
+  pick(tab, "Stretch the ox")
   expect shown(tab, ".hint") == "Only 60 ft would settle it."
-  tab.click("Never mind")
+  pick(tab, "Never mind")
   expect offer(tab) == "Just enough: ox 60 ft, barn 120 ft, pine 240 ft, +102 applause"
 
   button = tab.bounding_box(enough_button)

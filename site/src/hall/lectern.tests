@@ -1,5 +1,5 @@
 import test_tabs { css, open_tab }
-import ../helpers { open_club, open_sequel, pull_to, say, shown }
+import ../helpers { open_club, open_sequel, pick, pull_to, say, shown }
 import ../rules/helpers as made { tall, taller, trilogy }
 
 with test_tabs
@@ -11,13 +11,13 @@ test "the mark on the tape is last year's size for whatever is being measured" {
     (:ox, 14, 16), (:barn, 26, 29), (:road, 3, 5), (:stack, 31, 40), (:board, 37, 60),
   ]
   for (measure, last_year, this_year) in sizes {
-    if not boasts.has(measure) { tab.click("Stretch the {measure.label}") }
+    if not boasts.has(measure) { pick(tab, "Stretch the {measure.label}") }
     expect shown(tab, ".track .record") == "record {last_year}"
     say(tab, this_year)
   }
 
   for (measure, last_year, _) in sizes {
-    tab.click("Retract the {measure.label}")
+    pick(tab, "Retract the {measure.label}")
     expect shown(tab, ".track .record") == "record {last_year}"
   }
 }
@@ -34,12 +34,12 @@ test "the mark is where the tape ends when it's pulled to the record" {
 test "a prop that last year's yarn didn't measure has no mark" {
   tab = open_tab("/")
   say(tab, 20)
-  tab.click("Stretch the boat")
+  pick(tab, "Stretch the boat")
   expect tab.count(css(".track")) == 1 and tab.count(css(".track .record")) == 0
 }
 
 test "a prop that last year's yarn only inherited has its mark too" {
   tab = open_sequel(trilogy[..2], [])
-  tab.click("Retract the ox")
+  pick(tab, "Retract the ox")
   expect shown(tab, ".track .record") == "record 46"
 }

@@ -1,5 +1,5 @@
 import test_tabs { css, open_tab }
-import ../helpers { exaggerate, explain, pull_to, reading, say, shown }
+import ../helpers { exaggerate, explain, pick, pull_to, reading, say, shown }
 
 with test_tabs
 
@@ -18,7 +18,7 @@ test "a number can be retracted unprompted, and that can reopen a settled challe
   say(tab, 8)
   exaggerate(tab, "frying pan", 8)
   expect tab.count(css(".speech")) == 0
-  tab.click("Retract the fish")
+  pick(tab, "Retract the fish")
   say(tab, 9)
   expect shown(tab, ".speech h2") == "Mabel objects"
   expect shown(tab, ".prose del") == "8 ft" and shown(tab, ".prose b") == "8 ft | 9 ft"
@@ -29,16 +29,16 @@ test "a half-pulled boast isn't carried into a retraction" {
   tab = open_tab("/")
   say(tab, 3)
   pull_to(tab, 30)
-  tab.click("Retract the fish")
+  pick(tab, "Retract the fish")
   expect reading(tab) == 3 and tab.is_disabled("Say it")
 }
 
 test "a stated size stands in the yarn until its retraction has been said" {
   tab = open_tab("/")
   say(tab, 3)
-  tab.click("Retract the fish")
+  pick(tab, "Retract the fish")
   pull_to(tab, 9)
   expect shown(tab, ".prose b") == "3 ft" and shown(tab, ".prose del") == ""
-  tab.click("Say it")
+  pick(tab, "Say it")
   expect shown(tab, ".prose b") == "9 ft" and shown(tab, ".prose del") == "3 ft"
 }

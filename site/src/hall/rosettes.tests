@@ -1,5 +1,7 @@
 import test_tabs { BrowserTab }
-import ../helpers { objection, open_club, open_sequel, pull_to, say, shown, start_over, take_back }
+import ../helpers {
+  objection, open_club, open_sequel, pick, pull_to, say, shown, start_over, take_back,
+}
 import ../rules/helpers as made { honest, small, whopper }
 
 with test_tabs
@@ -20,7 +22,7 @@ test "a ribbon follows the size as it stands, and shows before it's won or lost"
   expect standing(tab) == "75 | 0"
   take_back(tab, "fish", 9)
   expect standing(tab) == "180 | 1 | fish"
-  tab.click("Retract the fish")
+  pick(tab, "Retract the fish")
   expect shown(tab, ".prospect") == "That keeps its ribbon."
   pull_to(tab, 8)
   expect shown(tab, ".prospect, .gain") == "That loses its ribbon, worth 150. | −225 applause"
@@ -33,7 +35,7 @@ test "there's no ribbon for a tie at the tape's end, for a prop, or in a fresh t
   pull_to(tab, 100)
   expect shown(tab, ".prospect") == "No ribbon: last year’s took the whole tape."
   tab.click("Say it")
-  tab.click("Retract the ox")
+  pick(tab, "Retract the ox")
   expect standing(tab) == "1,455 | 0" and shown(tab, ".prospect") == ""
   fresh = open_club([small], [])
   pull_to(fresh, 9)
@@ -45,7 +47,7 @@ test "shrinking last year's ox costs its rate, on top of the retraction" {
   take_back(tab, "ox", 5)
   expect standing(tab) == "−183 | 0" and objection(tab) == ""
   start_over(tab)
-  tab.click("The sequel")
+  pick(tab, "The sequel")
   take_back(tab, "ox", 40)
   expect standing(tab) == "−78 | 0"
 }

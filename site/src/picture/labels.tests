@@ -1,7 +1,7 @@
 // These measure the tags as a browser lays them out.
 import json
 import test_tabs { BoundingBox, BrowserTab, css, wait }
-import ../helpers { open_club, open_sequel, slot_key, tape }
+import ../helpers { open_club, open_sequel, pick, slot_key, tape }
 import ../rules/club { Club }
 import ../rules/helpers as made {
   club_after_run, honest, random_game, retract, state, tall, whopper,
@@ -55,7 +55,7 @@ test "the front page shows each size beside a tall pine and a tall stack" {
     ],
   )
   tab.resize(width, 768)
-  tab.click("Swear it’s all true")
+  pick(tab, "Swear it’s all true")
   expect spoiled_on_front_page(tab) == []
 }
 
@@ -80,7 +80,7 @@ fn expect_readable_game(take told: Club, width: Int, seed: Int) {
     expect spoiled_tags(tab, ".stage") == []
   }
 
-  tab.click("Swear it’s all true")
+  pick(tab, "Swear it’s all true")
   expect spoiled_on_front_page(tab) == [] and shadow_faults(tab, "article:first-child") == []
 }
 
@@ -109,7 +109,7 @@ test "the boat's tag is clear of the record's shadow and its caption" {
   (width, height) = each((1366, 800), (390, 844))
   tab = open_club([], [state(:fish, 33)])
   tab.resize(width, height)
-  tab.click("Stretch the boat")
+  pick(tab, "Stretch the boat")
   wait(2s)
   expect tab.is_visible("boat 12 ft") and tab.is_visible("the record, 9 ft")
   expect shadow_faults(tab, ".stage") == []
@@ -149,7 +149,7 @@ test "any record's shadow is in the water and in the clear, at both ends of each
     tab = open_club([record], told)
     tab.resize(width, 768)
     tab.set_reduced_motion(true)
-    tab.click(button)
+    pick(tab, button)
     for end in ["home", "end"] {
       tab.press_in(tape, end)
       wait(50ms)
@@ -165,6 +165,6 @@ test "the front page has last year's shadow in the water and in the clear" {
   (width, record, yarn) = (each(1366, 360), each(honest, whopper), each(honest, tall, whopper))
   tab = open_club([record], yarn)
   tab.resize(width, 768)
-  tab.click("Swear it’s all true")
+  pick(tab, "Swear it’s all true")
   expect shadow_faults(tab, "article:first-child") == [] and spoiled_on_front_page(tab) == []
 }

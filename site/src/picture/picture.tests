@@ -1,6 +1,6 @@
 // These measure the drawings as a browser lays them out.
 import test_tabs { BrowserTab, css, open_tab, wait }
-import ../helpers { explain, open_club, open_sequel, pull_to, say, shown }
+import ../helpers { explain, open_club, open_sequel, pick, pull_to, say, shown }
 import ../rules/helpers as made { state, tall, taller, whopper }
 import ../rules/measures { Measure }
 
@@ -69,8 +69,8 @@ test "each thing is to scale as it's measured, in the frame, and spanned by its 
     (Measure.barn, 27, true),
     (Measure.stack, 32, true),
   ] {
-    tab.click("Retract the {measure.label}")
-    tab.click("A little more")
+    pick(tab, "Retract the {measure.label}")
+    pick(tab, "A little more")
     expect shown(tab, ".gauge") == "{measure.label} {size} ft"
     (from, to) = ends(tab, ".measured.{measure.name}", is_upright)
     (tape_from, tape_to) = ends(tab, ".gauge .ribbon", is_upright)
@@ -86,7 +86,7 @@ test "each thing is to scale as it's measured, in the frame, and spanned by its 
 
 test "the front page draws the yarn, and the record that it replaced, to one scale" {
   tab = open_club([tall], taller)
-  tab.click("Swear it’s all true")
+  pick(tab, "Swear it’s all true")
   teller = tab.bounding_box(css("article:first-child .measured.teller")).height
   for (name, length) in [("fish", 23.0), ("record-fish", 22.0), ("boat", 50.0)] {
     drawn = tab.bounding_box(css("article:first-child .measured.{name}")).width
@@ -116,7 +116,7 @@ test "the camera backs away until the whole fish shows, and the record shrinks w
 
 test "the road is drawn at the scale of its bar" {
   tab = open_tall_tale()
-  tab.click("Retract the road")
+  pick(tab, "Retract the road")
   pull_to(tab, 12)
   wait(2s)
   expect shown(tab, ".scale-bar") == "2 mi"
@@ -128,7 +128,7 @@ test "a curled fish is drawn about half its length across, as the cook reckons i
   tab = open_tab("/")
   say(tab, 8)
   explain(tab, "curled up")
-  tab.click("Stretch the frying pan")
+  pick(tab, "Stretch the frying pan")
   wait(2s)
   expect 4.0 <= tab.bounding_box(css(".fish.curled")).width / foot(tab) <= 4.7
   expect shown(tab, ".gauge") == "fish 8 ft, uncurled | frying pan 3 ft"
@@ -139,7 +139,7 @@ test "the ox's horn tips are drawn as far under the snow as the teacher's sum ha
     each((false, 8, 0.0), (false, 7, 1.0), (true, 8, 0.0), (true, 7, 1.0))
   told = [state(:fish, 3), state(:snow, if has_snowshoes { 24 } else { 8 })]
   tab = open_club([], if has_snowshoes { told + [:explain(:snowshoes)] } else { told })
-  tab.click("Stretch the ox")
+  pick(tab, "Stretch the ox")
   pull_to(tab, ox)
   wait(2s)
   (tips, surface) =
