@@ -8,6 +8,7 @@ import ./hall/bench { Bench }
 import ./hall/choice { Choice }
 import ./hall/lectern { Lectern }
 import ./hall/minutes { Ledger, YarnSoFar }
+import ./hall/shield { Shield }
 import ./hall/stage { Stage }
 import ./rules/applause { applause, ribbons }
 import ./rules/club { Club }
@@ -31,6 +32,7 @@ view Page() {
     }
     <dialog.ConfirmDialog/>
     <toasts.ToastList/>
+    <Shield/>
   </div>
 }
 

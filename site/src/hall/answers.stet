@@ -11,7 +11,6 @@ import ../rules/sums { conflict }
 import ../words/listeners { warning }
 import ../words/score { signed }
 import ../words/teller { excuse }
-import ./shield
 
 pub view Answers(objection: Objection) {
   <div class="answers">
@@ -48,14 +47,7 @@ view Exaggerations(objection: Objection) {
 view JustEnough(sizes: [Measurement]) {
   live gain = applause(evening.tale.after_stating(sizes)) - applause(evening.tale)
 
-  fn press(event: PointerEvent) {
-    // Stet drops the rest of a double click for half a second, but a mouse can be set to be slower.
-    if event.click_count > 1 { return }
-    shield.raise(event)
-    evening.settle(sizes)
-  }
-
-  <button class="plain answer enough" on.click={press(event)}>
+  <button class="plain answer enough" on.click={evening.settle(sizes)}>
     <b>"Just enough: "</b>
     for given in sizes key given.measure {
       <span>"{given.measure.label} {given.measure.show(given.size)},"</span>

@@ -10,7 +10,6 @@ import ../words/teller { chapter_title, excuse }
 import ../words/yarn { lead_in }
 import ./answers { Answers }
 import ./rosettes { Prospect }
-import ./shield { Shield }
 import ./tape { Tape }
 
 pub view Lectern() {
@@ -30,7 +29,6 @@ pub view Lectern() {
     } else {
       <Swearing/>
     }
-    <Shield/>
   </section>
 }
 
@@ -61,10 +59,18 @@ view Pulling(reading: Measurement) {
     <Prospect boast={@measure} to_beat={to_beat}/>
   }
   <footer>
-    <button class="icon" aria-label="A little less" on.click={evening.pull(reading.size - 1)}>
+    <button
+      class="icon stepper"
+      aria-label="A little less"
+      on.click={evening.pull(reading.size - 1)}
+    >
       <Icon name={icons.minus}/>
     </button>
-    <button class="icon" aria-label="A little more" on.click={evening.pull(reading.size + 1)}>
+    <button
+      class="icon stepper"
+      aria-label="A little more"
+      on.click={evening.pull(reading.size + 1)}
+    >
       <Icon name={icons.plus}/>
     </button>
     <p class="hint">
@@ -82,7 +88,7 @@ view Pulling(reading: Measurement) {
         "Pull the tape. The bigger the claim, the louder the room."
       }
     </p>
-    <Buttons on.say={evening.speak()}/>
+    <Buttons/>
   </footer>
 }
 
@@ -93,16 +99,13 @@ fn heading(measure: Measure, is_retraction: Bool) -> Text {
 }
 
 view Explaining(explanation: Explanation) {
-  // Say it can appear under the second half of a double click, and an explanation can't be unsaid.
-  task wait_out_double_click { await sleep(350ms) }
-
   <h2 class="eyebrow">"A sly explanation"</h2>
   <p class="line">"“{excuse(explanation)}”"</p>
   <footer>
     <p class="hint">
       "Once they accept this, it’s true for the rest of the tale and its sequels, whether that suits you or not."
     </p>
-    <Buttons on.say={if not wait_out_double_click.running { evening.speak() }}/>
+    <Buttons/>
   </footer>
 }
 
@@ -115,7 +118,7 @@ view Swearing() {
   <button class="primary swear" on.click={evening.swear()}>"Swear it’s all true"</button>
 }
 
-view Buttons(on.say) {
+view Buttons() {
   live gain = applause(evening.imagined) - applause(evening.tale)
 
   if evening.can_speak {
@@ -128,7 +131,7 @@ view Buttons(on.say) {
     class="primary"
     autofocus={evening.answer is some(:explain(_))}
     disabled={not evening.can_speak}
-    on.click={on.say()}
+    on.click={evening.speak()}
   >
     "Say it"
   </button>

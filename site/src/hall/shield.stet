@@ -1,25 +1,78 @@
-// An unseen patch that lies over a click for a moment, and takes the rest of a double click. Stet
-// drops a second click that lands on a new button, but the tape moves as soon as it's touched.
+// Keeps the second half of a double press from setting anything off. It listens at the window, so
+// it covers every button and whatever takes one's place, in a dialog too.
+import browser
 
-const double_click_time = 500ms
+// A press that starts within 0.7 seconds has to be dropped, and one after a second has to work.
+// This is halfway, so that a busy page can be a little late for either.
+const double_press_time = 850ms
 
-var middle: (F64, F64)? = none
+// How many pixels a second press may stray, and still be at about the same spot.
+const most_slip = 32.0
 
-pub fn raise(click: PointerEvent) {
-  // A press from the keyboard has no clicks, and no place.
-  if click.click_count > 0 { cover(click.client_x, click.client_y) }
+// A dialog is one too, since a press on its backdrop closes it.
+const controls = "button, dialog"
+
+// The buttons that take one more step at each press: the tape's plus and minus, a picture's zoom
+// and the record book's headings.
+const steppers = ".stepper, .zoomable-buttons button, th button"
+
+data Press { control: Element, click: MouseEvent, ended_at: MonotonicTime }
+
+// The last press that counted, unless something else has been done since.
+var last_press: Press? = none
+
+// This is settled as a press starts, so it doesn't matter how long that's held.
+var is_dropping = false
+
+fn control_of(event: Event) -> Element? { event.target?.as<Element>()?.closest(controls) }
+
+fn is_second_half(down: MouseEvent, first: Press) -> Bool {
+  if Clock.monotonic() - first.ended_at > double_press_time { return false }
+  control = control_of(down)
+  if first.control.matches(steppers) and control?.matches(steppers) == true { return false }
+
+  (x, y) = (first.click.client_x, first.click.client_y)
+  if max((down.client_x - x).abs(), (down.client_y - y).abs()) > most_slip { return false }
+
+  // While nothing has taken the first control's place, its neighbors can still be pressed.
+  is_replaced = document.element_from_point(x, y)?.closest(controls) != first.control
+  is_replaced or (control == first.control and first.control.matches("button"))
 }
 
-action cover(x: F64, y: F64) {
-  restart if running
+fn start_press(down: MouseEvent) {
+  @is_dropping = @last_press is some(first) and is_second_half(down, first)
+  if not @is_dropping { @last_press = none }
+  hold_back(down)
+}
 
-  @middle = (x, y)
-  await sleep(double_click_time)
-  @middle = none
+fn end_press(click: MouseEvent) {
+  // A click that comes from the keyboard has no count.
+  if click.detail == 0 { return }
+  if not @is_dropping and control_of(click) is some(control) {
+    @last_press = Press { control, click, ended_at: Clock.monotonic() }
+  }
+
+  hold_back(click)
+}
+
+fn hold_back(event: Event) {
+  if not @is_dropping { return }
+  event.prevent_default()
+  event.stop_immediate_propagation()
 }
 
 pub view Shield() {
-  if @middle is some((x, y)) {
-    <div class="shield" style.left="{x}px" style.top="{y}px"></div>
+  task listen {
+    window.on_pointerdown(event => start_press(event), capture: true)
+    window.on_click(event => end_press(event), capture: true)
+
+    // These would move the focus, or zoom.
+    window.on_mousedown(event => hold_back(event), capture: true)
+    window.on_touchend(event => hold_back(event), capture: true)
+    window.on_dblclick(event => hold_back(event), capture: true)
+
+    window.on_keydown(_ => @last_press = none, capture: true)
+    window.on_wheel(_ => @last_press = none, capture: true)
+    window.on_pointercancel(_ => @last_press = none, capture: true)
   }
 }

@@ -1,4 +1,4 @@
-// Double clicks on Just enough, and on the buttons whose place it can take.
+// Double clicks and double taps.
 import json
 import test_tabs { BoundingBox, BrowserTab, css, open_tab, wait }
 import ../helpers {
@@ -96,8 +96,10 @@ test "a double click in a tab that's out of date doesn't give sizes that it neve
 
 test "a press from the keyboard leaves nothing in the pointer's way" {
   tab = open_at_fish(8, (1366, 800))
+  button = tab.bounding_box(enough_button)
   tab.press_in(enough_button, "enter")
-  expect shown(tab, "#applause") == "85" and tab.count(css(".shield")) == 0
+  press_at(tab, :mouse, shared_spot(button, tab.bounding_box(tape)))
+  expect shown(tab, "#applause") == "85" and tab.is_enabled("Say it")
 }
 
 // Presses a button twice, just where Just enough is about to be, and sees that it came there.
@@ -205,6 +207,45 @@ test "the keyboard can say an explanation as soon as it's previewed" {
   expect shown(tab, "#applause") == "325"
 }
 
+test "a quick press at the same spot works after a key, and so does one on a button's neighbor" {
+  set_time_limit(120s)
+  tab = open_at_fish(3, (1366, 800))
+  button = tab.bounding_box("Say it")
+  for size in [2, 3] {
+    pull_to(tab, size)
+    press_at(tab, :mouse, shared_spot(button, button))
+  }
+
+  expect shown(tab, ".measurement b") == "3 ft | 2 ft | 3 mi"
+  for label in ["fish", "snow"] { tab.click("Retract the {label}") }
+
+  expect shown(tab, ".line strong") == "2 ft" and shown(tab, ".lectern h2") == "An open retraction"
+}
+
+test "quick presses of plus and minus all count, however wide the window is" {
+  set_time_limit(120s)
+  (hand, width) = each((Hand.finger, 320), (:finger, 390), (:mouse, 640), (:mouse, 1366))
+  tab = open_at_fish(3, (width, 1000))
+  (plus, minus) = (tab.bounding_box("A little more"), tab.bounding_box("A little less"))
+  for button in List.filled(12, plus) + List.filled(4, minus) {
+    press_at(tab, hand, shared_spot(button, button))
+  }
+
+  expect reading(tab) == 9
+}
+
+test "a double press on a dialog's backdrop doesn't swear to the tale behind it" {
+  set_time_limit(120s)
+  hand = each(Hand.all)
+  tab = open_club([], small)
+  swear = tab.bounding_box("Swear it’s all true")
+  tab.click("Record book")
+  press_at(tab, hand, shared_spot(swear, swear))
+  wait(600ms)
+  press_at(tab, hand, shared_spot(swear, swear))
+  expect not tab.is_visible(css("dialog")) and tab.is_visible("Swear it’s all true")
+}
+
 // Between them, these have every kind of button that isn't meant to be pressed over and over.
 type Screen =
   | challenge
@@ -229,7 +270,7 @@ fn bring_up(tab: BrowserTab, screen: Screen) -> Text {
   tab.reload()
   (opener, buttons) = match screen {
     :challenge => ("", "button")
-    :stretching => ("Stretch the boat", ".lectern button:not(.icon)")
+    :stretching => ("Stretch the boat", ".lectern button:not(.stepper)")
     :explaining => ("Explain: mostly air", ".lectern button")
     :swearing => ("", ".swear")
     :front_page => ("Swear it’s all true", ".actions button")
