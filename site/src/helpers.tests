@@ -7,6 +7,7 @@ import ./rules/tale { Move }
 
 pub const tape = "Tape measure"
 pub const enough_button = css(".enough")
+pub const save_warning = css("[role=alert]", showing: "Your changes couldn't be saved on this device.")
 pub const slot_key = "it-was-this-big"
 
 // Opens the page at a club that has sworn to `yarns`, oldest first, and is partway through `told`.
@@ -97,4 +98,16 @@ pub fn tell_small_tale(tab: BrowserTab) {
   for size in [5, 3, 45] { say(tab, size) }
 
   pick(tab, "Swear it’s all true")
+}
+
+// The warning is all in the window, and clear of the picture, the tape and every other button.
+pub fn expect_warning_in_view(tab: BrowserTab, window_height: Int) {
+  wait(1s)
+  box = tab.bounding_box(save_warning)
+  expect 0.0 <= box.y <= F64(window_height) - box.height
+  for other in tab.bounding_boxes(css(".stage, .tape, button:not([role=alert] *)")) {
+    expect not box.overlaps(other)
+  }
+
+  expect not tab.overflows_horizontally(css("html"))
 }

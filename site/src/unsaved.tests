@@ -1,0 +1,38 @@
+// What the page says when a move can't be saved.
+import test_tabs { css, open_tab }
+import ./helpers { expect_warning_in_view, pick, save_warning, say, shown }
+
+with test_tabs
+
+test "the warning keeps clear of Say it, comes back at each unsaved move, and goes with a save" {
+  set_time_limit(120s)
+  (width, height) = each((1366, 800), (1280, 720), (390, 664))
+  tab = open_tab("/")
+  tab.set_reduced_motion(true)
+  tab.resize(width, height)
+  tab.set_storage_full(true)
+  expect not tab.is_visible(save_warning)
+  say(tab, 3)
+  expect_warning_in_view(tab, height)
+  say(tab, 2)
+  expect shown(tab, ".measurement b") == "3 ft | 2 ft"
+  expect_warning_in_view(tab, height)
+  pick(tab, "Dismiss")
+  expect not tab.is_visible(save_warning)
+  say(tab, 2)
+  expect_warning_in_view(tab, height)
+  say(tab, 10)
+  pick(tab, "Dismiss")
+  pick(tab, "Swear it’s all true")
+  expect shown(tab, ".figures > :last-child .figure") == "38"
+  expect_warning_in_view(tab, height)
+
+  tab.set_storage_full(false)
+  pick(tab, "On to the contest of 1909")
+  expect_warning_in_view(tab, height)
+  say(tab, 3)
+  expect not tab.is_visible(save_warning)
+  tab.reload()
+  pick(tab, "Record book")
+  expect tab.texts(css("dialog tbody td"))[..8] == ["1908", "1", "3", "2", "2", "10", "0", "38"]
+}
