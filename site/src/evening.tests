@@ -1,11 +1,14 @@
 // The claims stop at `save`, so these read back what it really leaves in the browser.
 import json
 import test_tabs { BrowserTab, open_tab, wait }
-import ./helpers { enough_button, exaggerate, explain, pick, pull_to, say, shown, slot_key }
+import ./helpers {
+  enough_button, exaggerate, expect_warning_in_view, explain, save_warning, pick, pull_to, say,
+  shown, slot_key,
+}
 import ./rules/applause { applause }
 import ./rules/enough { just_enough }
 import ./rules/helpers as made { honest, retract, state }
-import ./rules/measures { boasts }
+import ./rules/measures { Measurement, boasts }
 
 with test_tabs
 
@@ -185,6 +188,32 @@ test "a press of Just enough is saved whole or not at all" {
   tab.set_storage_full(false)
   say(tab, 1)
   expect saved_moves(tab) == [pressed + [state(:snow, 1)]]
+}
+
+test "every kind of change brings the warning into view until one is saved, dismissed or not" {
+  set_time_limit(240s)
+  (width, height) = each((1280, 720), (800, 600), (390, 664))
+  is_dismissed = each(false, true)
+  pan = Measurement { measure: :pan, size: 6 }
+  changes = session[..9] + [:choose(:sequel), :choose(:fresh), session[9], :settle([pan])]
+  tab = open_tab("/")
+  tab.set_reduced_motion(true)
+  tab.set_frame_rate(4)
+  tab.resize(width, height)
+  tab.set_storage_full(true)
+  for change in changes {
+    pick(tab, line_up(tab, change))
+    expect_warning_in_view(tab, height)
+    if is_dismissed { pick(tab, "Dismiss") }
+    if change == :finish { pick(tab, "On to the contest of 1909") }
+    wait(1m)
+    expect tab.is_visible(save_warning) == not is_dismissed
+  }
+
+  tab.set_storage_full(false)
+  say(tab, 1)
+  expect not tab.is_visible(save_warning)
+  expect tab.stored(:local, slot_key) == json.encode(club_after(changes + [:play(state(:snow, 1))]))
 }
 
 // A tab that shows the club after `shown_at` changes makes the next, when `saved_at` have been
