@@ -26,6 +26,7 @@ view Page() {
     <Banner/>
     if evening.needs_notice { <BadSaveNotice/> }
     if evening.front_page is some((year, yarn)) {
+      <UnsavedWarning/>
       <Gazette year={year} yarn={yarn} key={year}/>
     } else {
       <Contest/>
@@ -36,20 +37,34 @@ view Page() {
   </div>
 }
 
-view BadSaveNotice() {
-  task come_into_view { Window.scroll_into_view("notice") }
+// A message that stays up during play. It has a place of its own, so that it lies over nothing.
+view Bulletin(id: Literal, children: view(), on.dismiss, ...div) {
+  task come_into_view { Window.scroll_into_view(id) }
 
-  <div id="notice" class="notice paper" role="alert">
-    <p>
-      if evening.is_starting_afresh {
-        "Your saved tales couldn’t be read, so the contest starts afresh."
-      } else {
-        "Your saved tales couldn’t be read. This page still has what it last read, and your next move saves that. If you leave first, the contest starts afresh."
-      }
-      " The old save is kept in this browser."
-    </p>
-    <button on.click={evening.dismiss_notice()}>"Dismiss"</button>
+  <div id={id} class="bulletin paper" role="alert" ...>
+    <p>children()</p>
+    <button on.click={on.dismiss()}>"Dismiss"</button>
   </div>
+}
+
+view BadSaveNotice() {
+  <Bulletin id="notice" class="notice" on.dismiss={evening.dismiss_notice()}>
+    if evening.is_starting_afresh {
+      "Your saved tales couldn’t be read, so the contest starts afresh."
+    } else {
+      "Your saved tales couldn’t be read. This page still has what it last read, and your next move saves that. If you leave first, the contest starts afresh."
+    }
+    " The old save is kept in this browser."
+  </Bulletin>
+}
+
+view UnsavedWarning() {
+  // The key brings it into view again at each change, and has it read out again.
+  if evening.needs_warning {
+    <Bulletin id="unsaved" key={evening.changes_made} on.dismiss={evening.dismiss_warning()}>
+      "Your changes couldn't be saved on this device."
+    </Bulletin>
+  }
 }
 
 view Contest() {
@@ -59,6 +74,7 @@ view Contest() {
     <Stage/>
     <Lectern/>
     <div class="sidelines">
+      <UnsavedWarning/>
       if evening.club.offered_sequel() is some(sequel) { <Choice sequel={sequel}/> }
       <Bench/>
       if @has_minutes { <Ledger/> }

@@ -8,8 +8,13 @@ import ./rules/sums { challenge }
 import ./rules/tale { Move, Tale }
 
 // If another tab moves the tale on, whatever was being lined up here no longer fits it.
-live saved =
-  storage.slot("it-was-this-big", Club(), from_text: read_club, on.outside_change: put_down())
+live saved = storage.slot(
+  "it-was-this-big",
+  Club(),
+  from_text: read_club,
+  shows_notice: false,
+  on.outside_change: put_down(),
+)
 
 var is_notice_dismissed = false
 
@@ -27,6 +32,15 @@ task renew_notice {
   @is_notice_dismissed = false
 }
 
+// How many changes this page has made, and how many it had made when the warning was dismissed.
+pub var changes_made = 0
+var warning_dismissed_at = 0
+
+// Each change that isn't saved calls for a warning, until that's dismissed or a save succeeds.
+pub live needs_warning = @saved.has_failed and @changes_made > @warning_dismissed_at
+
+pub fn dismiss_warning() { @warning_dismissed_at = @changes_made }
+
 // The one way to change the saved club, as app.stet claims. This says whether it was changed.
 // `it` is the newest saved club, which may be ahead of the one that the teller has `seen`.
 fn save(change: Change, seen: Club) -> Bool {
@@ -36,7 +50,11 @@ fn save(change: Change, seen: Club) -> Bool {
   if @saved.is_unreadable and not was_unreadable { return false }
 
   is_made = @saved.change(it => it.apply(change, seen))
-  if is_made { dismiss_notice() }
+  if is_made {
+    @changes_made += 1
+    dismiss_notice()
+  }
+
   if not is_made and @club != seen {
     toasts.show("The tale has changed in another tab, so that wasn’t done.", kind: :warning)
   }

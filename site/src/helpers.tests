@@ -7,7 +7,10 @@ import ./rules/tale { Move }
 
 pub const tape = "Tape measure"
 pub const enough_button = css(".enough")
-pub const save_warning = css("[role=alert]", showing: "Your changes couldn't be saved on this device.")
+
+pub const save_warning =
+  css("[role=alert]", showing: "Your changes couldn't be saved on this device.")
+
 pub const slot_key = "it-was-this-big"
 
 // Opens the page at a club that has sworn to `yarns`, oldest first, and is partway through `told`.
