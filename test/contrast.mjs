@@ -1,22 +1,31 @@
 #!/usr/bin/env node
 // The page's messages can be read, in light and dark mode. This goes by the pixels on the screen,
 // which a page test can't see.
+import assert from "node:assert";
 import { setTimeout as sleep } from "node:timers/promises";
 import { withBrowser } from "./lib/chromium.mjs";
 
 const leastContrast = 4.5;
 
-// In the page: the box round the last place where some words are written.
-function boxOf(words) {
+// In the page: each piece of writing in a message or a dialog, with the box round it.
+function writings() {
   const walker = document.createTreeWalker(document.body, NodeFilter.SHOW_TEXT);
-  let box = null;
+  const messages = document.querySelector(":modal")
+    ? ":modal"
+    : "[role=alert], [role=status], [aria-live], [popover]";
+  const found = [];
   while (walker.nextNode()) {
+    const { data: words, parentElement } = walker.currentNode;
     const range = document.createRange();
     range.selectNode(walker.currentNode);
     const { x, y, width, height } = range.getBoundingClientRect();
-    if (walker.currentNode.data.includes(words) && height > 1) box = { x, y, width, height };
+    // What's only for a screen reader has no room on the screen.
+    const isDrawn = width > 0 && parentElement.getBoundingClientRect().width > 1;
+    if (parentElement.closest(messages) && isDrawn && words.trim()) {
+      found.push({ words, box: { x, y, width, height } });
+    }
   }
-  return box;
+  return found;
 }
 
 // In the page: the contrast between the commonest shade in a box, and the one that's least like it.
@@ -40,15 +49,27 @@ async function contrastIn(screenshot, { x, y, width, height }) {
   return Math.max(...shades.map(it => Math.max(it / shades[0], shades[0] / it)));
 }
 
-async function expectReadable(tab, scheme, words) {
+// Waits for some words to show, and then measures every message that's on the screen.
+async function expectReadable(tab, scheme, awaited) {
   await tab.send("Page.bringToFront");
-  await tab.until(boxOf, words);
+  await tab.until(words => document.body.innerText.includes(words), awaited);
+
+  // A toast stays while the pointer is on it, so none goes as it's being measured.
+  const toast = await tab.run(() => document.querySelector(".toast")?.getBoundingClientRect().toJSON());
+  if (toast) {
+    await tab.send("Input.dispatchMouseEvent", { type: "mouseMoved", x: toast.x + 9, y: toast.y + 9 });
+  }
+
   await sleep(300);
-  const box = await tab.run(boxOf, words);
+  const found = await tab.run(writings);
   const { data } = await tab.send("Page.captureScreenshot");
-  const contrast = await tab.run(contrastIn, data, box);
-  console.log(`${contrast.toFixed(2)} in ${scheme} mode: ${words}`);
-  if (!(contrast >= leastContrast)) process.exitCode = 1;
+  assert(found.some(({ words }) => words.includes(awaited)), `no message says "${awaited}"`);
+  for (const { words, box } of found) {
+    const contrast = await tab.run(contrastIn, data, box);
+    if (contrast >= leastContrast) continue;
+    console.log(`A contrast of ${contrast.toFixed(2)} in ${scheme} mode: ${words}`);
+    process.exitCode = 1;
+  }
 }
 
 // In the page: allows or refuses a copy.
@@ -70,17 +91,35 @@ for (const scheme of ["light", "dark"]) {
     await tab.run(setClipboard, true);
     await tab.click("Copy the yarn");
     await expectReadable(tab, scheme, "The yarn is copied. Go and tell someone.");
+    await tab.click("Dismiss");
     await tab.run(setClipboard, false);
     await tab.click("Copy the yarn");
     await expectReadable(tab, scheme, "This browser wouldn’t copy it.");
+    await tab.click("Dismiss");
 
     await tab.click("On to the contest of 1909");
     await tab.say(8);
     await tab.click("Start over");
+    await expectReadable(tab, scheme, "Start this tale over?");
     const other = await openTab();
     await other.click("Just enough");
     await tab.until(() => document.querySelector("#applause").textContent === "85");
     await tab.click("Throw it away");
     await expectReadable(tab, scheme, "The tale has changed in another tab, so that wasn’t done.");
+
+    // No toast is of the plain kind yet.
+    await tab.run(() => document.querySelector(".toast").setAttribute("data-kind", "info"));
+    await expectReadable(tab, scheme, "The tale has changed");
+    await tab.click("Dismiss");
+
+    await other.run(() => localStorage.setItem("it-was-this-big", "torn"));
+    await expectReadable(tab, scheme, "Your saved tales couldn’t be read.");
+    await tab.run(() => {
+      Storage.prototype.setItem = () => {
+        throw new DOMException("Full", "QuotaExceededError");
+      };
+    });
+    await tab.say(60);
+    await expectReadable(tab, scheme, "Your changes couldn't be saved on this device.");
   });
 }
