@@ -64,6 +64,9 @@ p, h1, h2, h3, dl, ul, ol { margin-block: 0 }
 .yarn { grid-area: yarn }
 .sidelines { grid-area: side; display: grid; gap: 0.75rem }
 
+/* A toast has a pale box, and would otherwise take the hall's cream. */
+.toast { color: var(--ink) }
+
 dialog { color: var(--ink); background: var(--paper) }
 dialog > header { display: flex; align-items: center; justify-content: space-between; gap: 1rem }
 
