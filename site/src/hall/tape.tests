@@ -1,6 +1,8 @@
 // The record's mark and the green band, measured on the screen against the tape's printed numbers.
 import test_tabs { BoundingBox, BrowserTab, css, open_tab, wait }
-import ../helpers { pick, pull_to, reading, shown, tape }
+import ../helpers { open_club, pick, pull_to, reading, shown, tape }
+import ../rules/helpers as made { honest, retract, tall, whopper }
+import ../rules/measures { Measure }
 
 with test_tabs
 
@@ -49,5 +51,49 @@ test "the record and the band stand at their own numbers, and beyond the hook sh
     tab.point_at(tape, mark - tab.bounding_box(tape).x, 40.0)
     tab.click(tape)
     expect reading(tab) == 9
+  }
+}
+
+// Something at `x` stands for `size`. That's by the printed numbers once the hook has reached it,
+// and until then it's where the hook would have to go.
+fn expect_stands_for(tab: BrowserTab, measure: Measure, size: Int, x: F64) {
+  track = tab.bounding_box(tape)
+  if size <= reading(tab) {
+    expect is_near(x, printed_at(tab, size))
+  } else {
+    expect is_near(x, track.x + track.width * reach_of(measure, size)) and x > hook_at(tab)
+  }
+}
+
+// The record's label is all on the lectern, and pointing at it fails if anything lies over it.
+fn expect_label_readable(tab: BrowserTab) {
+  (label, lectern) = (tab.bounding_box(record_mark), tab.bounding_box(css(".lectern")))
+  expect lectern.x <= label.x <= lectern.x + lectern.width - label.width
+  for share in [0.05, 0.3, 0.5, 0.95] {
+    tab.point_at(record_mark, label.width * share, label.height * 0.75)
+  }
+}
+
+test "however far a tape is pulled, no mark contradicts its numbers, and the label can be read" {
+  set_time_limit(120s)
+  (width, record) = each((1366, honest), (1366, whopper), (320, honest), (390, tall))
+  (measure, too_big) = each((Measure.fish, 60), (:snow, 50), (:road, 30), (:board, 300))
+  tab = open_club([record], tall + [retract(measure, too_big)])
+  tab.set_reduced_motion(true)
+  tab.resize(width, 900)
+  pick(tab, "Retract the {measure.label}")
+  best = shown(tab, ".track .record").words().list()[1].to_int() else panic("it has a number")
+  [low, high] = shown(tab, ".hint").words().list().filter_map(it => it.to_int())
+    else panic("the hint has a range")
+  for share in [0.3, 0.5, 0.75, 0.999] {
+    wait(1s)
+    tab.point_at(tape, tab.bounding_box(tape).width * share, 40.0)
+    tab.click(tape)
+    wait(1s)
+    under = tab.bounding_box(band)
+    expect_stands_for(tab, measure, best, middle(tab.bounding_box(record_mark)))
+    expect_stands_for(tab, measure, low, under.x)
+    expect_stands_for(tab, measure, high, under.x + under.width)
+    expect_label_readable(tab)
   }
 }
