@@ -15,6 +15,13 @@ pub fn size_at(measure: Measure, reach: F64) -> Int {
   measure.least + (pull * pull * F64(measure.most - measure.least)).round().to_int_clamped()
 }
 
+// Where to mark a size while the tape has this `reading`. Up to the hook, that's by the printed
+// numbers, which are evenly spaced from 0. Beyond it, it's where the hook would have to go.
+pub fn place_of(size: Int, reading: Measurement) -> F64 {
+  if size >= reading.size { return reach_of(reading.measure, size) }
+  reach_of(reading.measure, reading.size) * F64(size) / F64(reading.size)
+}
+
 // How many feet or miles there are between the numbers that are printed on the tape.
 pub fn numbering(reading: Measurement) -> Int {
   room = (reach_of(reading.measure, reading.size) * 10.0).to_int_clamped(1, 10)

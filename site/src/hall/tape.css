@@ -1,5 +1,5 @@
 .tape { display: flex; align-items: end; padding-right: 22px; user-select: none }
-.case { z-index: 1; flex: none; width: 64px }
+.case { flex: none; width: 64px }
 
 .track {
   position: relative;
@@ -43,7 +43,8 @@
 
 .settling { position: absolute; bottom: -8px; height: 6px; min-width: 4px; border-radius: 3px; background: #58a86b }
 
-.record { position: absolute; top: 0; translate: -50%; color: var(--faded); font-size: 0.8rem; font-style: italic; white-space: nowrap }
+/* A small record is marked right by the case, so its label has paper of its own. */
+.record { position: absolute; top: 0; translate: -50%; padding-inline: 3px; border-radius: 4px; color: var(--faded); background: var(--paper); font-size: 0.8rem; font-style: italic; white-space: nowrap }
 .record::after { content: ""; position: absolute; top: 100%; left: 50%; height: 42px; border-left: 1.5px solid }
 
 @keyframes beckon { 10%, 30% { translate: 7px } 0%, 20%, 40% { translate: 0 } }

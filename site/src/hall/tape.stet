@@ -1,7 +1,7 @@
 // The tape measure, which is a slider.
 import icons { Icon }
 import ../rules/measures { Measurement }
-import ./stretch { numbering, reach_of, size_at }
+import ./stretch { numbering, place_of, reach_of, size_at }
 
 // The pointer that has hold of the tape, and what the tape read when it took hold.
 data Grip { pointer: Int, size_before: Int }
@@ -73,13 +73,13 @@ pub view Tape(
       on.keydown={press(event)}
     >
       if record is some(best) {
-        <span class="record" style.left="{reach_of(@measure, best) * 100.0}%">"record {best}"</span>
+        <span class="record" style.left="{place_of(best, reading) * 100.0}%">"record {best}"</span>
       }
       if settling is some((low, high)) {
         <span
           class="settling"
-          style.left="{reach_of(@measure, low) * 100.0}%"
-          style.right="{100.0 - reach_of(@measure, high) * 100.0}%"
+          style.left="{place_of(low, reading) * 100.0}%"
+          style.right="{100.0 - place_of(high, reading) * 100.0}%"
         ></span>
       }
       <Ribbon reading={reading}/>

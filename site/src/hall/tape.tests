@@ -29,6 +29,15 @@ fn rest_at(tab: BrowserTab, size: Int) {
   wait(1s)
 }
 
+// Drags the tape from its start to `x` pixels along the track, and lets it come to rest.
+fn drag_to(tab: BrowserTab, x: F64) {
+  tab.point_at(tape, 1.0, 40.0)
+  tab.pointer_down()
+  tab.point_at(tape, x, 40.0)
+  tab.pointer_up()
+  wait(1s)
+}
+
 test "the record and the band stand at their own numbers, and beyond the hook show where to pull" {
   set_time_limit(120s)
   (width, height) = each((1366, 800), (390, 844))
@@ -48,8 +57,7 @@ test "the record and the band stand at their own numbers, and beyond the hook sh
     (mark, settling) = (middle(tab.bounding_box(record_mark)), tab.bounding_box(band))
     expect is_near(settling.x + settling.width, mark)
     expect if size == 9 { is_near(hook_at(tab), mark) } else { hook_at(tab) < mark - 10.0 }
-    tab.point_at(tape, mark - tab.bounding_box(tape).x, 40.0)
-    tab.click(tape)
+    drag_to(tab, mark - tab.bounding_box(tape).x)
     expect reading(tab) == 9
   }
 }
@@ -86,10 +94,7 @@ test "however far a tape is pulled, no mark contradicts its numbers, and the lab
   [low, high] = shown(tab, ".hint").words().list().filter_map(it => it.to_int())
     else panic("the hint has a range")
   for share in [0.3, 0.5, 0.75, 0.999] {
-    wait(1s)
-    tab.point_at(tape, tab.bounding_box(tape).width * share, 40.0)
-    tab.click(tape)
-    wait(1s)
+    drag_to(tab, tab.bounding_box(tape).width * share)
     under = tab.bounding_box(band)
     expect_stands_for(tab, measure, best, middle(tab.bounding_box(record_mark)))
     expect_stands_for(tab, measure, low, under.x)
