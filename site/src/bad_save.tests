@@ -1,7 +1,7 @@
 // What the page does with a save that it can't read.
 import test_tabs { BrowserTab, css, open_tab, wait }
 import ./helpers { open_club, open_sequel, pick, pull_to, say, shown, slot_key, tell_small_tale }
-import ./rules/helpers as made { honest, tall, trilogy }
+import ./rules/helpers as made { honest, small, state, tall, trilogy }
 
 with test_tabs
 
@@ -153,4 +153,51 @@ test "the notice comes into view on a phone that's scrolled down" {
   wait(1s)
   box = tab.bounding_box(css(".notice"))
   expect 0.0 <= box.y <= 740.0 - box.height and not tab.overflows_horizontally(css("html"))
+}
+
+const rescued = "Another tab started afresh. Your earlier tales are kept in this browser."
+
+const not_rescued =
+  "Another tab started afresh, and there was no room in this browser to keep your earlier tales."
+
+test "a tab keeps the tales that it held when another starts afresh, and says so until it moves" {
+  first = open_club([small], [])
+  first.store(:local, slot_key, "torn")
+  second = open_tab("/")
+  expect notice(first) == still_open and notice(second) == afresh
+  say(second, 3)
+  wait(1s)
+  expect shown(first, ".banner p").ends_with("1908") and shown(first, ".measurement b") == "3 ft"
+  expect notice(first) == rescued and notice(second) == "" and is_kept(first, "torn")
+  say(second, 1)
+  wait(1m)
+  expect notice(first) == rescued
+  if each(false, true) { pick(first, "Dismiss") } else { say(first, 1) }
+  expect notice(first) == ""
+
+  first.store(:local, slot_key, first.stored(:local, "{slot_key}.earlier"))
+  first.reload()
+  expect shown(first, ".banner p").ends_with("1909") and shown(first, "#to-beat") == "212"
+}
+
+test "there's no such notice if the tab that held the tales moves first" {
+  first = open_club([small], [])
+  first.store(:local, slot_key, "torn")
+  second = open_tab("/")
+  say(first, 3)
+  wait(1s)
+  say(second, 1)
+  wait(1s)
+  expect notice(first) == "" and notice(second) == ""
+  expect shown(first, "#to-beat, .measurement b") == "212 | 3 ft | 1 ft"
+  expect first.stored_keys(:local) == [slot_key, "{slot_key}.unread"]
+}
+
+test "if there's no room to keep them, it says that instead" {
+  tab = open_club([], [state(:fish, 3)])
+  fresh_start = saved_text(tab).replace("3", "4")
+  tab.store(:local, slot_key, "torn")
+  tab.set_storage_full(true)
+  tab.store(:local, slot_key, fresh_start)
+  expect notice(tab) == not_rescued and tab.stored_keys(:local) == [slot_key]
 }
