@@ -1,7 +1,11 @@
 // What the page does with a save that it can't read.
+import json
 import test_tabs { BrowserTab, css, open_tab, wait }
-import ./helpers { open_club, open_sequel, pick, pull_to, say, shown, slot_key, tell_small_tale }
-import ./rules/helpers as made { honest, small, state, tall, trilogy }
+import ./helpers {
+  open_club, open_sequel, pick, pull_to, say, shown, slot_key, start_over, tell_small_tale,
+}
+import ./rules/club { Club }
+import ./rules/helpers as made { club_after_run, honest, small, state, tall, trilogy }
 
 with test_tabs
 
@@ -200,4 +204,63 @@ test "if there's no room to keep them, it says that instead" {
   tab.set_storage_full(true)
   tab.store(:local, slot_key, fresh_start)
   expect notice(tab) == not_rescued and tab.stored_keys(:local) == [slot_key]
+}
+
+// What a tab does between its notice of a bad save and another tab's fresh start.
+type Meanwhile = nothing | dismisses | moves_unsaved | sleeps | has_a_twin
+
+test "whatever a tab held or did, one copy of it outlasts a fresh start, and replaces nothing" {
+  set_time_limit(120s)
+  var held = each(club_after_run([small]), club_after_run(trilogy), Club())
+  if held.yarns.is_empty() or each(false, true) { expect held.play(state(:fish, 3)) }
+  meanwhile = each(Meanwhile.all)
+  var newer = Club()
+  expect newer.play(state(:fish, 4))
+
+  tab = open_tab("/")
+  tab.set_frame_rate(4)
+  tab.store(:local, "{slot_key}.earlier", "from another time")
+  tab.store(:local, slot_key, json.encode(held))
+  twin = if meanwhile == :has_a_twin { open_tab("/") } else { tab }
+  tab.store(:local, slot_key, "torn")
+  expect notice(tab) == still_open
+  if meanwhile == :dismisses { pick(tab, "Dismiss") }
+  if meanwhile == :moves_unsaved {
+    tab.set_storage_full(true)
+    say(tab, 3)
+    expect held.play(state(held.tale.next_boast() else panic("there are more"), 3))
+    tab.set_storage_full(false)
+  }
+
+  tab.store(:local, slot_key, json.encode(newer), is_heard: meanwhile != :sleeps)
+  if meanwhile == :sleeps { say(tab, 3) }
+  wait(1s)
+  expect notice(tab) == rescued and notice(twin) == rescued
+  expect tab.stored_keys(:local).map(key => tab.stored(:local, key) else "")
+    == [json.encode(newer), "from another time", json.encode(held)]
+}
+
+test "a tab that carries on with the same tales hasn't started afresh, whatever it does" {
+  set_time_limit(120s)
+  (told, button) = each(
+    (small[..0], "The sequel"),
+    (small[..1], "Just enough: frying pan 8 ft, +10 applause"),
+    (small[..1], "Start over"),
+    (small[..], "Swear it’s all true"),
+  )
+  (first, second) = (open_club([small], told), open_tab("/"))
+  first.store(:local, slot_key, "torn")
+  expect notice(first) == still_open
+  if button == "Start over" { start_over(second) } else { pick(second, button) }
+  wait(1s)
+  expect notice(first) == "" and notice(second) == ""
+  expect first.stored_keys(:local) == [slot_key, "{slot_key}.unread"]
+}
+
+test "nor has one that throws its own first tale away, and a cleared browser stays cleared" {
+  tab = open_club([], small[..1])
+  tab.store(:local, slot_key, "torn")
+  if each(false, true) { start_over(tab) } else { tab.store(:local, slot_key, none) }
+  wait(1s)
+  expect notice(tab) == "" and tab.stored(:local, "{slot_key}.earlier") is none
 }
