@@ -1,7 +1,7 @@
 import icons { Icon }
 import widgets/dialog
 import widgets/toasts
-import ./evening
+import ./evening { Rescue }
 import ./gazette/gazette { Gazette }
 import ./gazette/record_book { RecordBook }
 import ./hall/bench { Bench }
@@ -10,12 +10,14 @@ import ./hall/lectern { Lectern }
 import ./hall/minutes { Ledger, YarnSoFar }
 import ./hall/shield { Shield }
 import ./hall/stage { Stage }
+import ./keepsake
 import ./rules/applause { applause, ribbons }
 import ./rules/club { Club }
 import ./words/score { score }
 
-// Whatever is saved goes through `evening.save`, which makes one of the club's own changes.
-claim never uses Storage.set except [evening.save]
+// Whatever is saved goes through `evening.save`, which makes one of the club's own changes. The
+// only other write keeps a text aside, and replaces nothing.
+claim never uses Storage.set except [evening.save, keepsake.keep]
 
 // Starting over is the one way to lose a stated measurement without retracting it.
 claim before evening.start_over(_) { dialog.confirm returned true }
@@ -25,6 +27,7 @@ view Page() {
   <div class="light hall">
     <Banner/>
     if evening.needs_notice { <BadSaveNotice/> }
+    if evening.rescue is some(rescue) { <RescueNotice rescue={rescue}/> }
     if evening.front_page is some((year, yarn)) {
       <UnsavedWarning/>
       <Gazette year={year} yarn={yarn} key={year}/>
@@ -55,6 +58,15 @@ view BadSaveNotice() {
       "Your saved tales couldn’t be read. This page still has what it last read, and your next move saves that. If you leave first, the contest starts afresh."
     }
     " The old save is kept in this browser."
+  </Bulletin>
+}
+
+view RescueNotice(rescue: Rescue) {
+  <Bulletin id="rescue" class="notice" on.dismiss={evening.dismiss_rescue()}>
+    match rescue {
+      :kept => "Another tab started afresh. Your earlier tales are kept in this browser."
+      :no_room => "Another tab started afresh, and there was no room in this browser to keep your earlier tales."
+    }
   </Bulletin>
 }
 

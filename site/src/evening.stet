@@ -1,15 +1,19 @@
 // The state of the contest: the club's saved tales, and the move that the teller is lining up.
+import json
 import storage
 import widgets/toasts
+import ./keepsake
 import ./rules/club { Change, Club, Kind, allows, read_club }
 import ./rules/explanations { Explanation }
 import ./rules/measures { Measure, Measurement }
 import ./rules/sums { challenge }
 import ./rules/tale { Move, Tale }
 
+const save_key = "it-was-this-big"
+
 // If another tab moves the tale on, whatever was being lined up here no longer fits it.
 live saved = storage.slot(
-  "it-was-this-big",
+  save_key,
   Club(),
   from_text: read_club,
   shows_notice: false,
@@ -30,6 +34,45 @@ task renew_notice {
   restart on @saved.is_unreadable
 
   @is_notice_dismissed = false
+}
+
+// The club that this tab holds in place of a bad save, which may be the only good copy.
+var stranded: Club? = none
+
+// What became of it when another tab started afresh, until that's dismissed or the teller moves on.
+pub type Rescue = kept | no_room
+
+pub var rescue: Rescue? = none
+
+pub fn dismiss_rescue() { @rescue = none }
+
+live held_over: Club? = if @saved.is_unreadable { @saved.found } else { none }
+
+task mind_stranded_club {
+  restart on @held_over
+
+  // A tab that started afresh itself has only its unsaved moves, and no earlier tales.
+  has_earlier_tales = @stranded is not none or not @saved.has_failed
+  if has_earlier_tales and @held_over is some(held) { @stranded = held }
+  rescue_if_replaced()
+}
+
+// A slot whose save has failed stops taking other tabs' values, so it wouldn't notice.
+live other_tabs = storage.watch(save_key, on.outside_change: rescue_if_replaced())
+
+fn rescue_if_replaced() {
+  held = @stranded else return
+
+  // If there's no save at all, the teller has cleared the browser, and nothing is put back in it.
+  if Storage.get(:local, save_key) is some(text) {
+    newer = read_club(text) else return
+    if not newer.carries_on(held) {
+      is_kept = keepsake.keep("{save_key}.earlier", json.encode(held))
+      @rescue = if is_kept { :kept } else { :no_room }
+    }
+  }
+
+  @stranded = none
 }
 
 // How many changes this page has made, and how many it had made when the warning was dismissed.
@@ -53,6 +96,8 @@ fn save(change: Change, seen: Club) -> Bool {
   if is_made {
     @changes_made += 1
     dismiss_notice()
+    dismiss_rescue()
+    if not @saved.has_failed { @stranded = none }
   }
 
   if not is_made and @club != seen {

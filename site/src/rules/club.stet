@@ -158,6 +158,19 @@ pub fn Club.yarn_of(self, year: Int) -> Tale? {
   if year == founding_year { founding_tale } else { @yarns.get(year - founding_year - 1) }
 }
 
+// Whether this club has gone on from an `earlier` one, and wasn't started afresh. Only its yarns
+// can show that of a club that has just started over.
+pub fn Club.carries_on(self, earlier: Club) -> Bool {
+  claim if result {
+    every at in 0..earlier.yarns.size { @yarns.get(at) == earlier.yarns[at] }
+  }
+
+  count = earlier.yarns.size
+  if @yarns.size < count or @yarns[..count] != earlier.yarns { return false }
+  told = @yarns.get(count) else @tale
+  (count > 0 and told == Tale {}) or told.moves.starts_with(earlier.tale.moves)
+}
+
 // The sequel to last year's yarn, for as long as there's a choice. The founding record has none.
 pub fn Club.offered_sequel(self) -> Tale? {
   claim (result is not none) == (@year() >= 1909 and @tale.moves.is_empty())
