@@ -41,8 +41,12 @@ fn is_second_half(down: MouseEvent, first: Press) -> Bool {
 
 fn start_press(down: MouseEvent) {
   @is_dropping = @last_press is some(first) and is_second_half(down, first)
-  if not @is_dropping { @last_press = none }
   hold_back(down)
+  if @is_dropping { return }
+  @last_press = none
+
+  // Stet would drop this press if the mouse calls it a double click, however late it comes.
+  if control_of(down) is some(control) { control.set_attribute("data-allow-double-press", "") }
 }
 
 fn end_press(click: MouseEvent) {
