@@ -234,6 +234,16 @@ test "quick presses of plus and minus all count, however wide the window is" {
   expect reading(tab) == 9
 }
 
+test "plus stays under the pointer as the applause to be won grows beside it" {
+  set_time_limit(120s)
+  tab = open_at_fish(22, (each(992, 1024, 1060), 900))
+  tab.click("Retract the fish")
+  plus = tab.bounding_box("A little more")
+  for _ in 0..14 { press_at(tab, :mouse, shared_spot(plus, plus)) }
+
+  expect reading(tab) == 36
+}
+
 test "a double press on a dialog's backdrop doesn't swear to the tale behind it" {
   set_time_limit(120s)
   hand = each(Hand.all)
