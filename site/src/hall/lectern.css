@@ -9,6 +9,12 @@ footer { display: flex; flex-wrap: wrap; align-items: center; justify-content: e
 .gain { color: var(--green); font-weight: 700 }
 .gain.loss { color: var(--red) }
 
+/* A second row would lift plus and minus from under the pointer, so the hint gives way instead. */
+@media (width >= 40rem) {
+  footer { flex-wrap: nowrap }
+  footer > :not(.hint) { flex: none }
+}
+
 @media (width < 40rem) {
   /* There's room for the longest line, so that the tape stays put under a finger as the number grows. */
   .line:has(strong) { min-height: 4.05em }
