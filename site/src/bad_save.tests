@@ -184,6 +184,22 @@ test "a tab keeps the tales that it held when another starts afresh, and says so
   expect shown(first, ".banner p").ends_with("1909") and shown(first, "#to-beat") == "212"
 }
 
+test "a tab with an unsaved change is told of a fresh start too, and dismisses each on its own" {
+  unsaved = "Your changes couldn't be saved on this device."
+  first = open_tab("/")
+  say(first, 3)
+  first.store(:local, slot_key, "torn")
+  first.set_storage_full(true)
+  say(first, 2)
+  expect shown(first, "[role=alert] p") == unsaved
+  first.set_storage_full(false)
+  say(open_tab("/"), 4)
+  wait(1s)
+  expect shown(first, "[role=alert] p") == "{rescued} | {unsaved}"
+  pick(first, css(".notice button"))
+  expect shown(first, "[role=alert] p") == unsaved
+}
+
 test "there's no such notice if the tab that held the tales moves first" {
   first = open_club([small], [])
   first.store(:local, slot_key, "torn")

@@ -1,6 +1,7 @@
 // What the page says when a move can't be saved.
-import test_tabs { css, open_tab }
-import ./helpers { expect_warning_in_view, pick, save_warning, say, shown }
+import test_tabs { css, open_tab, wait }
+import ./helpers { expect_warning_in_view, open_club, pick, save_warning, say, shown, slot_key }
+import ./rules/helpers as made { small }
 
 with test_tabs
 
@@ -35,4 +36,35 @@ test "the warning keeps clear of Say it, comes back at each unsaved move, and go
   tab.reload()
   pick(tab, "Record book")
   expect tab.texts(css("dialog tbody td"))[..8] == ["1908", "1", "3", "2", "2", "10", "0", "38"]
+}
+
+test "a tab whose save failed plays on alone once another tab saves, until it's reloaded" {
+  first = open_tab("/")
+  first.set_storage_full(true)
+  say(first, 3)
+  first.set_storage_full(false)
+  second = open_tab("/")
+  say(second, 4)
+  wait(1s)
+  seconds_save = second.stored(:local, slot_key)
+  pick(first, "Dismiss")
+  expect not first.is_visible(save_warning)
+  say(first, 2)
+  expect shown(first, ".measurement :is(span, b)").lower_ascii() == "fish | 3 ft | snow | 2 ft"
+  expect first.is_visible(save_warning) and first.stored(:local, slot_key) == seconds_save
+  first.reload()
+  expect shown(first, ".measurement :is(span, b)").lower_ascii() == "fish | 4 ft"
+  expect not first.is_visible(save_warning)
+}
+
+test "the warning goes when the choice that's already made is pressed again, and that saves it" {
+  tab = open_club([small], [])
+  tab.set_storage_full(true)
+  pick(tab, "The sequel")
+  expect tab.is_visible(save_warning)
+  tab.set_storage_full(false)
+  pick(tab, "The sequel")
+  expect not tab.is_visible(save_warning)
+  tab.reload()
+  expect shown(tab, ".choice [aria-pressed=true]") == "The sequel"
 }

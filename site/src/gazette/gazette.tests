@@ -1,6 +1,6 @@
 import test_tabs { BrowserTab, css, open_tab, wait }
 import ../helpers {
-  exaggerate, explain, objection, open_club, open_sequel, pick, say, shown, slot_key,
+  enough_button, exaggerate, explain, objection, open_club, open_sequel, pick, say, shown, slot_key,
   tell_small_tale,
 }
 import ../rules/helpers as made {
@@ -25,6 +25,21 @@ test "a sworn yarn makes the front page, and is compared with last year's" {
   ]
   expect shown(tab, ".gauge")
     == "fish 8 ft | snow 5 ft | road 3 mi | frying pan 10 ft | supper table 45 ft"
+}
+
+test "the teller's rank turns on the last point of applause, and one mile is singular" {
+  (table, applause, rank) = each((117, 699, "Promising Fibber"), (118, 700, "Stretcher of Truths"))
+  tab = open_tab("/")
+  for size in [25, 13, 1] {
+    say(tab, size)
+    pick(tab, enough_button)
+  }
+
+  say(tab, table)
+  pick(tab, "Swear it’s all true")
+  expect shown(tab, ".gazette h2") == "25-Foot Pike Hauled 1 Mile to Supper"
+  expect shown(tab, ".figures > :last-child .figure") == "{applause}"
+  expect shown(tab, ".standfirst") == "Teller named {rank}. This is the local record for 1909."
 }
 
 test "the yarn is next year's record, on the tape, in the lake and on the banner" {

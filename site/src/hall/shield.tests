@@ -2,7 +2,8 @@
 import json
 import test_tabs { BoundingBox, BrowserTab, css, open_tab, wait }
 import ../helpers {
-  enough_button, objection, open_club, pull_to, reading, shown, slot_key, take_back, tape,
+  enough_button, objection, open_club, pick, pull_to, reading, say, shown, slot_key, take_back,
+  tape,
 }
 import ../rules/club { Club }
 import ../rules/helpers as made { small, state }
@@ -242,6 +243,38 @@ test "plus stays under the pointer as the applause to be won grows beside it" {
   for _ in 0..14 { press_at(tab, :mouse, shared_spot(plus, plus)) }
 
   expect reading(tab) == 36
+}
+
+test "two clicks on a picture's Zoom in both count, however quick they are" {
+  set_time_limit(120s)
+  pause = each(100ms, 1s)
+  tab = open_tab("/")
+  tab.resize(1366, 1200)
+  pick(tab, "Record book")
+  pick(tab, "Read the yarn of 1907")
+  wait(1s)
+  fish = css("article:first-child .measured.fish")
+  length = tab.bounding_box(fish).width
+  zoom_in = tab.bounding_box(css("article:first-child [aria-label='Zoom in']"))
+  press_at(tab, :mouse, shared_spot(zoom_in, zoom_in))
+  wait(pause)
+  press_at(tab, :mouse, shared_spot(zoom_in, zoom_in))
+  wait(2s)
+  expect (tab.bounding_box(fish).width / length).is_near(4.0, 0.01)
+}
+
+test "a second click is dropped 30 pixels from the first, and pulls the tape at 35" {
+  set_time_limit(120s)
+  (x, is_dropped) = each((334.0, true), (339.0, false))
+  tab = open_tab("/")
+  tab.resize(600, 900)
+  say(tab, 8)
+  wait(1s)
+  press_at(tab, :mouse, (304.0, 686.0))
+  wait(300ms)
+  press_at(tab, :mouse, (x, 686.0))
+  expect (reading(tab) == 1) == is_dropped and tab.is_disabled("Say it") == is_dropped
+  expect shown(tab, "#applause, .lectern h2") == "85 | Boast 2 of 4 · The Storm"
 }
 
 test "a double press on a dialog's backdrop doesn't swear to the tale behind it" {

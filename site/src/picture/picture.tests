@@ -1,6 +1,6 @@
 // These measure the drawings as a browser lays them out.
 import test_tabs { BrowserTab, css, open_tab, wait }
-import ../helpers { explain, open_club, open_sequel, pick, pull_to, say, shown }
+import ../helpers { enough_button, explain, open_club, open_sequel, pick, pull_to, say, shown }
 import ../rules/helpers as made { state, tall, taller, whopper }
 import ../rules/measures { Measure }
 
@@ -145,4 +145,38 @@ test "the ox's horn tips are drawn as far under the snow as the teacher's sum ha
   (tips, surface) =
     (tab.bounding_box(css(".measured.ox")).y, tab.bounding_box(css(".measured.snow")).y)
   expect ((tips - surface) / foot(tab)).is_near(feet_under, 0.05)
+}
+
+// Which of three explanations' drawings are in the picture.
+fn touches(tab: BrowserTab) -> List<Text> {
+  names: List<Text> = ["balloon-string", "snowshoes", "icicles"]
+  names.filter(name => tab.count(css(".picture .{name}")) > 0)
+}
+
+test "an explanation is drawn while it's previewed, and stays once it's accepted" {
+  tab = open_tab("/")
+  say(tab, 13)
+  pick(tab, "Explain: mostly air")
+  expect touches(tab) == ["balloon-string"]
+  pick(tab, "Never mind")
+  expect touches(tab) == []
+  explain(tab, "mostly air")
+  pick(tab, enough_button)
+  say(tab, 24)
+  explain(tab, "snowshoes")
+  expect touches(tab) == ["balloon-string", "snowshoes"]
+  explain(tab, "cold snap")
+  tab.reload()
+  expect touches(tab) == ["balloon-string", "snowshoes", "icicles"]
+}
+
+test "a screen reader is told the sizes in the picture, which follow the tape" {
+  tab = open_tab("/")
+  say(tab, 20)
+  expect tab.name_of(css(".picture"))
+    == "Drawn to scale: the fish at 20 ft, the boat at 12 ft, and the teller at 6 ft"
+  pick(tab, "Stretch the boat")
+  pull_to(tab, 37)
+  expect tab.name_of(css(".picture"))
+    == "Drawn to scale: the fish at 20 ft, the boat at 37 ft, and the teller at 6 ft"
 }

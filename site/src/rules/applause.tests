@@ -16,7 +16,11 @@ test "each measure is cheered at its own rate" {
 
 test "the ranks meet at their edges" {
   expect rank(-60) == "Honest to a Fault" and rank(299) == "Honest to a Fault"
-  expect rank(300) == "Promising Fibber" and rank(2700) == "Liar Laureate"
+  expect rank(300) == "Promising Fibber" and rank(699) == "Promising Fibber"
+  expect rank(700) == "Stretcher of Truths" and rank(1299) == "Stretcher of Truths"
+  expect rank(1300) == "Barefaced Liar" and rank(1999) == "Barefaced Liar"
+  expect rank(2000) == "Living Legend" and rank(2699) == "Living Legend"
+  expect rank(2700) == "Liar Laureate"
 }
 
 test "an inherited prop earns or loses its own rate, from its inherited size" {
