@@ -3,17 +3,16 @@ import json
 import storage
 import widgets/toasts
 import ./keepsake
-import ./rules/club { Change, Club, Kind, allows, read_club }
+import ./rules/club { Change, Club, Kind, allows }
 import ./rules/explanations { Explanation }
 import ./rules/measures { Measure, Measurement }
 import ./rules/sums { challenge }
 import ./rules/tale { Move, Tale }
-
-const save_key = "it-was-this-big"
+import ./saving/format { read_club }
 
 // If another tab moves the tale on, whatever was being lined up here no longer fits it.
 live saved = storage.slot(
-  save_key,
+  format.key,
   Club(),
   from_text: read_club,
   shows_notice: false,
@@ -58,16 +57,16 @@ task mind_stranded_club {
 }
 
 // A slot whose save has failed stops taking other tabs' values, so it wouldn't notice.
-live other_tabs = storage.watch(save_key, on.outside_change: rescue_if_replaced())
+live other_tabs = storage.watch(format.key, on.outside_change: rescue_if_replaced())
 
 fn rescue_if_replaced() {
   held = @stranded else return
 
   // If there's no save at all, the teller has cleared the browser, and nothing is put back in it.
-  if Storage.get(:local, save_key) is some(text) {
+  if Storage.get(:local, format.key) is some(text) {
     newer = read_club(text) else return
     if not newer.carries_on(held) {
-      is_kept = keepsake.keep("{save_key}.earlier", json.encode(held))
+      is_kept = keepsake.keep("{format.key}.earlier", json.encode(held))
       @rescue = if is_kept { :kept } else { :no_room }
     }
   }

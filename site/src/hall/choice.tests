@@ -1,7 +1,6 @@
 import test_tabs { BrowserTab, open_tab }
 import ../helpers {
-  objection, open_club, open_sequel, pick, say, shown, slot_key, start_over, take_back,
-  tell_small_tale,
+  objection, open_club, open_sequel, pick, say, shown, start_over, take_back, tell_small_tale,
 }
 import ../rules/helpers as made { honest, whopper }
 
@@ -52,18 +51,4 @@ test "a retraction before the fish is a first move, and is in the yarn" {
   expect shown(tab, ".prose del") == "46 ft"
   expect shown(tab, ".prose b") == "200 ft | 200 ft | 50 ft | 100 ft | 40 ft"
   expect shown(tab, ".measurement:has(small) span") == "boat | pine | frying pan | barn"
-}
-
-// The page wrote this before it had sequels.
-const old_save = `{"tale":{"moves":[{"state":{"measure":"fish","size":8}}]},"yarns":[{"moves":[{"state":{"measure":"fish","size":100}},{"explain":"hollow"},{"explain":"oily"},{"state":{"measure":"boat","size":200}},{"state":{"measure":"pine","size":200}},{"explain":"soil"},{"explain":"curled"},{"state":{"measure":"pan","size":50}},{"state":{"measure":"snow","size":46}},{"state":{"measure":"ox","size":46}},{"state":{"measure":"barn","size":100}},{"state":{"measure":"road","size":14}},{"retract":{"measure":"road","size":12}},{"state":{"measure":"stack","size":192}},{"state":{"measure":"board","size":150}}]}]}`
-
-test "a save from before there were sequels opens as fresh tales, and has a sequel" {
-  tab = open_tab("/")
-  tab.store(:local, slot_key, old_save)
-  tab.reload()
-  expect shown(tab, ".notice, .choice") == "" and objection(tab) == "Mabel objects | 8 ft | 3 ft"
-  expect shown(tab, "#applause, #to-beat, #explain small") == "75 | 3,212 | 4 of 4 left"
-  start_over(tab)
-  pick(tab, "The sequel")
-  expect shown(tab, ".measurement b") == "200 ft | 200 ft | 50 ft | 46 ft | 100 ft"
 }

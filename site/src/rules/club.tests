@@ -1,4 +1,3 @@
-import json
 import ./applause { applause, rank }
 import ./helpers { club_after_run, retract, small, state, trilogy, whopper }
 
@@ -159,15 +158,4 @@ test "the largest props and every explanation can be inherited, and the end stil
   var club = Club { tale: Tale { moves: largest }.sequel() }
   retract_to_the_end(edit club)
   expect club.record().part() == 2
-}
-
-test "no save that the page wrote is taken for a damaged one" (club: Club) {
-  expect read_club(json.encode(club)) == club
-}
-
-test "a saved sequel is refused with any one character spoiled, and never read as a fresh tale" {
-  first = Tale { moves: [state(:pan, 10), :explain(:curled)] }
-  whole = json.encode(Club { tale: first.sequel().sequel(), yarns: [first, first.sequel()] })
-  expect read_club(whole)?.tale.part() == 3
-  for at in 0..whole.size { expect read_club("{whole[..at]}#{whole[at + 1..]}") is none }
 }
