@@ -50,9 +50,6 @@ p, h1, h2, h3, dl, ul, ol { margin-block: 0 }
 .tools button { display: flex; align-items: center; gap: 0.4rem; padding: 0.4rem 0.7rem; border: 1px solid #d9c29a55; border-radius: 8px; color: var(--paper); white-space: nowrap }
 .tools button:hover:enabled { background: #fff2 }
 
-.bulletin.paper { display: flex; align-items: center; justify-content: space-between; gap: 1rem; margin-bottom: 0.75rem; padding-block: 0.5rem; border-left: 6px solid var(--red); scroll-margin-block: 0.5rem }
-.sidelines .bulletin.paper { margin-bottom: 0 }
-
 .contest {
   display: grid;
   grid-template: "stage side" auto "lectern side" auto "yarn side" 1fr / minmax(0, 1fr) 25rem;

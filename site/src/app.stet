@@ -1,7 +1,7 @@
 import icons { Icon }
 import widgets/dialog
 import widgets/toasts
-import ./evening { Rescue }
+import ./evening
 import ./gazette/gazette { Gazette }
 import ./gazette/record_book { RecordBook }
 import ./hall/bench { Bench }
@@ -13,6 +13,7 @@ import ./hall/stage { Stage }
 import ./keepsake
 import ./rules/applause { applause, ribbons }
 import ./rules/club { Club }
+import ./saving/notices { NoticeOf }
 import ./words/score { score }
 
 // Whatever is saved goes through `evening.save`, which makes one of the club's own changes. The
@@ -26,10 +27,10 @@ claim before Club.start_over(_) { dialog.confirm returned true }
 view Page() {
   <div class="light hall">
     <Banner/>
-    if evening.needs_notice { <BadSaveNotice/> }
-    if evening.rescue is some(rescue) { <RescueNotice rescue={rescue}/> }
+    <NoticeOf trouble={:bad_save}/>
+    <NoticeOf trouble={:earlier_tales}/>
     if evening.front_page is some((year, yarn)) {
-      <UnsavedWarning/>
+      <NoticeOf trouble={:unsaved_change}/>
       <Gazette year={year} yarn={yarn} key={year}/>
     } else {
       <Contest/>
@@ -40,45 +41,6 @@ view Page() {
   </div>
 }
 
-// A message that stays up during play. It has a place of its own, so that it lies over nothing.
-view Bulletin(id: Literal, children: view(), on.dismiss, ...div) {
-  task come_into_view { Window.scroll_into_view(id) }
-
-  <div id={id} class="bulletin paper" role="alert" ...>
-    <p>children()</p>
-    <button on.click={on.dismiss()}>"Dismiss"</button>
-  </div>
-}
-
-view BadSaveNotice() {
-  <Bulletin id="notice" class="notice" on.dismiss={evening.dismiss_notice()}>
-    if evening.is_starting_afresh {
-      "Your saved tales couldn’t be read, so the contest starts afresh."
-    } else {
-      "Your saved tales couldn’t be read. This page still has what it last read, and your next move saves that. If you leave first, the contest starts afresh."
-    }
-    " The old save is kept in this browser."
-  </Bulletin>
-}
-
-view RescueNotice(rescue: Rescue) {
-  <Bulletin id="rescue" class="notice" on.dismiss={evening.dismiss_rescue()}>
-    match rescue {
-      :kept => "Another tab started afresh. Your earlier tales are kept in this browser."
-      :no_room => "Another tab started afresh, and there was no room in this browser to keep your earlier tales."
-    }
-  </Bulletin>
-}
-
-view UnsavedWarning() {
-  // The key brings it into view again at each change, and has it read out again.
-  if evening.needs_warning {
-    <Bulletin id="unsaved" key={evening.changes_made} on.dismiss={evening.dismiss_warning()}>
-      "Your changes couldn't be saved on this device."
-    </Bulletin>
-  }
-}
-
 view Contest() {
   live has_minutes = evening.tale.is_sequel() or not evening.tale.moves.is_empty()
 
@@ -86,7 +48,7 @@ view Contest() {
     <Stage/>
     <Lectern/>
     <div class="sidelines">
-      <UnsavedWarning/>
+      <NoticeOf trouble={:unsaved_change}/>
       if evening.club.offered_sequel() is some(sequel) { <Choice sequel={sequel}/> }
       <Bench/>
       if @has_minutes { <Ledger/> }

@@ -2,7 +2,8 @@
 import json
 import test_tabs { BrowserTab, css, open_tab, wait }
 import ./helpers {
-  open_club, open_sequel, pick, pull_to, say, shown, slot_key, start_over, tell_small_tale,
+  not_saved, open_club, open_sequel, pick, pull_to, say, shown, slot_key, start_over,
+  tell_small_tale,
 }
 import ./rules/club { Club }
 import ./rules/helpers as made { club_after_run, honest, small, state, tall, trilogy }
@@ -11,9 +12,9 @@ with test_tabs
 
 const afresh = "Your saved tales couldn’t be read, so the contest starts afresh. The old save is kept in this browser."
 
-const still_open = "Your saved tales couldn’t be read. This page still has what it last read, and your next move saves that. If you leave first, the contest starts afresh. The old save is kept in this browser."
+const still_holding = "Your saved tales couldn’t be read. This page still has what it last read, and your next move saves that. If you leave first, the contest starts afresh. The old save is kept in this browser."
 
-fn notice(tab: BrowserTab) -> Text { shown(tab, ".notice p") }
+fn notices(tab: BrowserTab) -> Text { shown(tab, "[role=alert] p") }
 
 fn saved_text(tab: BrowserTab) -> Text {
   tab.stored(:local, slot_key) else panic("nothing was saved")
@@ -25,28 +26,28 @@ test "a damaged size gets a notice, which stays until a move keeps the old text 
   damaged = saved_text(tab).replace("45", "999")
   tab.store(:local, slot_key, damaged)
   tab.reload()
-  expect shown(tab, ".banner p").ends_with("1908") and notice(tab) == afresh
+  expect shown(tab, ".banner p").ends_with("1908") and notices(tab) == afresh
   wait(1m)
-  expect notice(tab) == afresh
+  expect notices(tab) == afresh
   expect saved_text(tab) == damaged and tab.stored_keys(:local) == [slot_key]
   say(tab, 3)
-  expect notice(tab) == "" and tab.stored(:local, "{slot_key}.unread") == damaged
+  expect notices(tab) == "" and tab.stored(:local, "{slot_key}.unread") == damaged
   tab.reload()
-  expect notice(tab) == "" and shown(tab, ".measurement b") == "3 ft"
+  expect notices(tab) == "" and shown(tab, ".measurement b") == "3 ft"
 }
 
 test "a save that's cut off gets the notice, and a first visit or a cleared save doesn't" {
   tab = open_tab("/")
-  expect notice(tab) == ""
+  expect notices(tab) == ""
   tell_small_tale(tab)
   whole = saved_text(tab)
   tab.store(:local, slot_key, whole.first_bytes(whole.size / 2))
   tab.reload()
-  expect notice(tab) == afresh
+  expect notices(tab) == afresh
   tab.store(:local, slot_key, none)
-  expect notice(tab) == ""
+  expect notices(tab) == ""
   tab.reload()
-  expect notice(tab) == ""
+  expect notices(tab) == ""
 }
 
 fn is_kept(tab: BrowserTab, text: Str) -> Bool {
@@ -63,7 +64,7 @@ test "wherever a save is spoiled or cut off, the player is told and nothing is w
   for at in 0..whole.size {
     damaged = if is_cut { "{whole[..at]}" } else { "{whole[..at]}#{whole[at + 1..]}" }
     tab.store(:local, slot_key, damaged)
-    expect (damaged, notice(tab)) == (damaged, afresh)
+    expect (damaged, notices(tab)) == (damaged, afresh)
     expect saved_text(tab) == damaged and tab.stored_keys(:local) == [slot_key]
   }
 }
@@ -73,7 +74,7 @@ test "a save that has every tale opens with no notice, even if it was edited by 
   edited = saved_text(tab).replace("22", " 99 ").replace(`"yarns"`, `"note": "mine", "yarns"`)
   tab.store(:local, slot_key, edited)
   tab.reload()
-  expect notice(tab) == "" and shown(tab, ".record") == "record 99"
+  expect notices(tab) == "" and shown(tab, ".record") == "record 99"
 }
 
 type Discovery = on_opening | heard | unheard
@@ -90,12 +91,12 @@ test "however the page finds a bad save, it says so before replacing it, and kee
   if discovery == :unheard { say(tab, 3) }
 
   has_tales = has_yarn and discovery != :on_opening
-  expect notice(tab) == if has_tales { still_open } else { afresh }
+  expect notices(tab) == if has_tales { still_holding } else { afresh }
   expect saved_text(tab) == "torn" and tab.count(css(".toast")) == 0
   say(tab, 3)
-  expect notice(tab) == "" and is_kept(tab, "torn")
+  expect notices(tab) == "" and is_kept(tab, "torn")
   tab.reload()
-  expect notice(tab) == "" and shown(tab, ".measurement b") == "3 ft"
+  expect notices(tab) == "" and shown(tab, ".measurement b") == "3 ft"
   expect shown(tab, ".banner p").ends_with(if has_tales { "1909" } else { "1908" })
 }
 
@@ -103,14 +104,14 @@ test "only dismissing or moving ends the notice, and each bad save gets its own"
   tab = open_tab("/")
   tab.store(:local, slot_key, "torn")
   pull_to(tab, 5)
-  expect notice(tab) == afresh
+  expect notices(tab) == afresh
   pick(tab, "Dismiss")
-  expect notice(tab) == "" and saved_text(tab) == "torn"
+  expect notices(tab) == "" and saved_text(tab) == "torn"
   say(tab, 3)
   tab.store(:local, slot_key, "burnt")
-  expect notice(tab) == still_open
+  expect notices(tab) == still_holding
   say(tab, 1)
-  expect notice(tab) == "" and is_kept(tab, "torn") and is_kept(tab, "burnt")
+  expect notices(tab) == "" and is_kept(tab, "torn") and is_kept(tab, "burnt")
 }
 
 test "an open page keeps its run of sequels, and choosing saves it as a move would" {
@@ -118,21 +119,21 @@ test "an open page keeps its run of sequels, and choosing saves it as a move wou
   whole = saved_text(tab)
   pick(tab, "A fresh tale")
   tab.store(:local, slot_key, "torn")
-  expect notice(tab) == still_open
+  expect notices(tab) == still_holding
   pick(tab, "The sequel")
-  expect notice(tab) == "" and is_kept(tab, "torn") and saved_text(tab) == whole
+  expect notices(tab) == "" and is_kept(tab, "torn") and saved_text(tab) == whole
 }
 
 test "a bad save isn't replaced while there's no room to keep it" {
   tab = open_tab("/")
   tab.store(:local, slot_key, "torn")
   tab.set_storage_full(true)
-  expect notice(tab) == afresh
+  expect notices(tab) == afresh
   say(tab, 3)
-  expect notice(tab) == "" and saved_text(tab) == "torn"
+  expect notices(tab) == not_saved and saved_text(tab) == "torn"
   tab.set_storage_full(false)
   say(tab, 1)
-  expect notice(tab) == "" and is_kept(tab, "torn")
+  expect notices(tab) == "" and is_kept(tab, "torn")
   expect shown(tab, ".measurement b") == "3 ft | 1 ft"
 }
 
@@ -141,11 +142,11 @@ test "every open tab is told, even on a front page, until one of them saves the 
   tell_small_tale(first)
   first.store(:local, slot_key, "torn")
   wait(1s)
-  expect first.is_visible(css(".gazette")) and notice(first) == still_open
-  expect notice(second) == still_open
+  expect first.is_visible(css(".gazette")) and notices(first) == still_holding
+  expect notices(second) == still_holding
   say(second, 3)
   wait(1s)
-  expect notice(first) == "" and first.is_visible(css(".gazette")) and is_kept(first, "torn")
+  expect notices(first) == "" and first.is_visible(css(".gazette")) and is_kept(first, "torn")
 }
 
 test "the notice comes into view on a phone that's scrolled down" {
@@ -159,25 +160,25 @@ test "the notice comes into view on a phone that's scrolled down" {
   expect 0.0 <= box.y <= 740.0 - box.height and not tab.overflows_horizontally(css("html"))
 }
 
-const rescued = "Another tab started afresh. Your earlier tales are kept in this browser."
+const copy_kept = "Another tab started afresh. Your earlier tales are kept in this browser."
 
-const not_rescued =
+const no_room_for_copy =
   "Another tab started afresh, and there was no room in this browser to keep your earlier tales."
 
 test "a tab keeps the tales that it held when another starts afresh, and says so until it moves" {
   first = open_club([small], [])
   first.store(:local, slot_key, "torn")
   second = open_tab("/")
-  expect notice(first) == still_open and notice(second) == afresh
+  expect notices(first) == still_holding and notices(second) == afresh
   say(second, 3)
   wait(1s)
   expect shown(first, ".banner p").ends_with("1908") and shown(first, ".measurement b") == "3 ft"
-  expect notice(first) == rescued and notice(second) == "" and is_kept(first, "torn")
+  expect notices(first) == copy_kept and notices(second) == "" and is_kept(first, "torn")
   say(second, 1)
   wait(1m)
-  expect notice(first) == rescued
+  expect notices(first) == copy_kept
   if each(false, true) { pick(first, "Dismiss") } else { say(first, 1) }
-  expect notice(first) == ""
+  expect notices(first) == ""
 
   first.store(:local, slot_key, first.stored(:local, "{slot_key}.earlier"))
   first.reload()
@@ -185,19 +186,18 @@ test "a tab keeps the tales that it held when another starts afresh, and says so
 }
 
 test "a tab with an unsaved change is told of a fresh start too, and dismisses each on its own" {
-  unsaved = "Your changes couldn't be saved on this device."
   first = open_tab("/")
   say(first, 3)
   first.store(:local, slot_key, "torn")
   first.set_storage_full(true)
   say(first, 2)
-  expect shown(first, "[role=alert] p") == unsaved
+  expect notices(first) == not_saved
   first.set_storage_full(false)
   say(open_tab("/"), 4)
   wait(1s)
-  expect shown(first, "[role=alert] p") == "{rescued} | {unsaved}"
-  pick(first, css(".notice button"))
-  expect shown(first, "[role=alert] p") == unsaved
+  expect notices(first) == "{copy_kept} | {not_saved}"
+  pick(first, css("#notice-earlier_tales button"))
+  expect notices(first) == not_saved
 }
 
 test "there's no such notice if the tab that held the tales moves first" {
@@ -208,7 +208,7 @@ test "there's no such notice if the tab that held the tales moves first" {
   wait(1s)
   say(second, 1)
   wait(1s)
-  expect notice(first) == "" and notice(second) == ""
+  expect notices(first) == "" and notices(second) == ""
   expect shown(first, "#to-beat, .measurement b") == "212 | 3 ft | 1 ft"
   expect first.stored_keys(:local) == [slot_key, "{slot_key}.unread"]
 }
@@ -219,7 +219,7 @@ test "if there's no room to keep them, it says that instead" {
   tab.store(:local, slot_key, "torn")
   tab.set_storage_full(true)
   tab.store(:local, slot_key, fresh_start)
-  expect notice(tab) == not_rescued and tab.stored_keys(:local) == [slot_key]
+  expect notices(tab) == no_room_for_copy and tab.stored_keys(:local) == [slot_key]
 }
 
 // What a tab does between its notice of a bad save and another tab's fresh start.
@@ -239,7 +239,7 @@ test "whatever a tab held or did, one copy of it outlasts a fresh start, and rep
   tab.store(:local, slot_key, json.encode(held))
   twin = if meanwhile == :has_a_twin { open_tab("/") } else { tab }
   tab.store(:local, slot_key, "torn")
-  expect notice(tab) == still_open
+  expect notices(tab) == still_holding
   if meanwhile == :dismisses { pick(tab, "Dismiss") }
   if meanwhile == :moves_unsaved {
     tab.set_storage_full(true)
@@ -251,7 +251,8 @@ test "whatever a tab held or did, one copy of it outlasts a fresh start, and rep
   tab.store(:local, slot_key, json.encode(newer), is_heard: meanwhile != :sleeps)
   if meanwhile == :sleeps { say(tab, 3) }
   wait(1s)
-  expect notice(tab) == rescued and notice(twin) == rescued
+  told = if meanwhile == :moves_unsaved { "{copy_kept} | {not_saved}" } else { "{copy_kept}" }
+  expect notices(tab) == told and notices(twin) == told
   expect tab.stored_keys(:local).map(key => tab.stored(:local, key) else "")
     == [json.encode(newer), "from another time", json.encode(held)]
 }
@@ -266,10 +267,10 @@ test "a tab that carries on with the same tales hasn't started afresh, whatever 
   )
   (first, second) = (open_club([small], told), open_tab("/"))
   first.store(:local, slot_key, "torn")
-  expect notice(first) == still_open
+  expect notices(first) == still_holding
   if button == "Start over" { start_over(second) } else { pick(second, button) }
   wait(1s)
-  expect notice(first) == "" and notice(second) == ""
+  expect notices(first) == "" and notices(second) == ""
   expect first.stored_keys(:local) == [slot_key, "{slot_key}.unread"]
 }
 
@@ -278,5 +279,5 @@ test "nor has one that throws its own first tale away, and a cleared browser sta
   tab.store(:local, slot_key, "torn")
   if each(false, true) { start_over(tab) } else { tab.store(:local, slot_key, none) }
   wait(1s)
-  expect notice(tab) == "" and tab.stored(:local, "{slot_key}.earlier") is none
+  expect notices(tab) == "" and tab.stored(:local, "{slot_key}.earlier") is none
 }

@@ -9,6 +9,7 @@ import ./rules/measures { Measure, Measurement }
 import ./rules/sums { challenge }
 import ./rules/tale { Move, Tale }
 import ./saving/format { read_club }
+import ./saving/notices
 
 // If another tab moves the tale on, whatever was being lined up here no longer fits it.
 live saved = storage.slot(
@@ -19,31 +20,26 @@ live saved = storage.slot(
   on.outside_change: put_down(),
 )
 
-var is_notice_dismissed = false
-
-// A save that can't be read calls for a notice, until that's dismissed or the teller moves on.
-pub live needs_notice = @saved.is_unreadable and not @is_notice_dismissed
-
 // A page that was open when its save went bad goes on with the club that it last read.
-pub live is_starting_afresh = @saved.found is none
-
-pub fn dismiss_notice() { @is_notice_dismissed = true }
-
-task renew_notice {
+task tell_of_bad_save {
   restart on @saved.is_unreadable
 
-  @is_notice_dismissed = false
+  if @saved.is_unreadable {
+    notices.post(if @saved.found is none { :starting_afresh } else { :still_holding })
+  } else {
+    notices.take_down(:bad_save)
+  }
+}
+
+// The slot tries a failed save again at any change, even one that the club refuses.
+task end_unsaved_notice {
+  restart on @saved.has_failed
+
+  if not @saved.has_failed { notices.take_down(:unsaved_change) }
 }
 
 // The club that this tab holds in place of a bad save, which may be the only good copy.
 var stranded: Club? = none
-
-// What became of it when another tab started afresh, until that's dismissed or the teller moves on.
-pub type Rescue = kept | no_room
-
-pub var rescue: Rescue? = none
-
-pub fn dismiss_rescue() { @rescue = none }
 
 live held_over: Club? = if @saved.is_unreadable { @saved.found } else { none }
 
@@ -67,21 +63,12 @@ fn rescue_if_replaced() {
     newer = read_club(text) else return
     if not newer.carries_on(held) {
       is_kept = keepsake.keep("{format.key}.earlier", json.encode(held))
-      @rescue = if is_kept { :kept } else { :no_room }
+      notices.post(if is_kept { :copy_kept } else { :no_room_for_copy })
     }
   }
 
   @stranded = none
 }
-
-// How many changes this page has made, and how many it had made when the warning was dismissed.
-pub var changes_made = 0
-var warning_dismissed_at = 0
-
-// Each change that isn't saved calls for a warning, until that's dismissed or a save succeeds.
-pub live needs_warning = @saved.has_failed and @changes_made > @warning_dismissed_at
-
-pub fn dismiss_warning() { @warning_dismissed_at = @changes_made }
 
 // The one way to change the saved club, as app.stet claims. This says whether it was changed.
 // `it` is the newest saved club, which may be ahead of the one that the teller has `seen`.
@@ -93,10 +80,8 @@ fn save(change: Change, seen: Club) -> Bool {
 
   is_made = @saved.change(it => it.apply(change, seen))
   if is_made {
-    @changes_made += 1
-    dismiss_notice()
-    dismiss_rescue()
-    if not @saved.has_failed { @stranded = none }
+    notices.clear()
+    if @saved.has_failed { notices.post(:not_saved) } else { @stranded = none }
   }
 
   if not is_made and @club != seen {

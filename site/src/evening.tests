@@ -1,14 +1,13 @@
 // The claims stop at `save`, so these read back what it really leaves in the browser.
-import json
 import test_tabs { BrowserTab, open_tab, wait }
 import ./helpers {
-  enough_button, exaggerate, expect_warning_in_view, explain, save_warning, pick, pull_to, say,
-  shown, slot_key,
+  enough_button, exaggerate, expect_unsaved_notice_in_view, explain, pick, pull_to, say, shown,
+  slot_key, unsaved_notice,
 }
 import ./rules/applause { applause }
 import ./rules/enough { just_enough }
 import ./rules/helpers as made { honest, retract, state }
-import ./rules/measures { Measurement, boasts }
+import ./rules/measures { boasts }
 
 with test_tabs
 
@@ -190,7 +189,7 @@ test "a press of Just enough is saved whole or not at all" {
   expect saved_moves(tab) == [pressed + [state(:snow, 1)]]
 }
 
-test "every kind of change brings the warning into view until one is saved, dismissed or not" {
+test "every kind of change brings the notice into view until one is saved, dismissed or not" {
   set_time_limit(240s)
   (width, height) = each((1280, 720), (800, 600), (390, 664))
   is_dismissed = each(false, true)
@@ -203,16 +202,16 @@ test "every kind of change brings the warning into view until one is saved, dism
   tab.set_storage_full(true)
   for change in changes {
     pick(tab, line_up(tab, change))
-    expect_warning_in_view(tab, height)
+    expect_unsaved_notice_in_view(tab, height)
     if is_dismissed { pick(tab, "Dismiss") }
     if change == :finish { pick(tab, "On to the contest of 1909") }
     wait(1m)
-    expect tab.is_visible(save_warning) == not is_dismissed
+    expect tab.is_visible(unsaved_notice) == not is_dismissed
   }
 
   tab.set_storage_full(false)
   say(tab, 1)
-  expect not tab.is_visible(save_warning)
+  expect not tab.is_visible(unsaved_notice)
   expect tab.stored(:local, slot_key) == json.encode(club_after(changes + [:play(state(:snow, 1))]))
 }
 

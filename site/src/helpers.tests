@@ -8,8 +8,8 @@ import ./rules/tale { Move }
 pub const tape = "Tape measure"
 pub const enough_button = css(".enough")
 
-pub const save_warning =
-  css("[role=alert]", showing: "Your changes couldn't be saved on this device.")
+pub const not_saved = "Your changes couldn't be saved on this device."
+pub const unsaved_notice = css("[role=alert]", showing: not_saved)
 
 pub const slot_key = "it-was-this-big"
 
@@ -103,10 +103,10 @@ pub fn tell_small_tale(tab: BrowserTab) {
   pick(tab, "Swear it’s all true")
 }
 
-// The warning is all in the window, and clear of the picture, the tape and every other button.
-pub fn expect_warning_in_view(tab: BrowserTab, window_height: Int) {
+// The notice is all in the window, and clear of the picture, the tape and every other button.
+pub fn expect_unsaved_notice_in_view(tab: BrowserTab, window_height: Int) {
   wait(1s)
-  box = tab.bounding_box(save_warning)
+  box = tab.bounding_box(unsaved_notice)
   expect 0.0 <= box.y <= F64(window_height) - box.height
   for other in tab.bounding_boxes(css(".stage, .tape, button:not([role=alert] *)")) {
     expect not box.overlaps(other)

@@ -1,38 +1,40 @@
 // What the page says when a move can't be saved.
 import test_tabs { css, open_tab, wait }
-import ./helpers { expect_warning_in_view, open_club, pick, save_warning, say, shown, slot_key }
+import ./helpers {
+  expect_unsaved_notice_in_view, open_club, pick, say, shown, slot_key, unsaved_notice,
+}
 import ./rules/helpers as made { small }
 
 with test_tabs
 
-test "the warning keeps clear of Say it, comes back at each unsaved move, and goes with a save" {
+test "the notice keeps clear of Say it, comes back at each unsaved move, and goes with a save" {
   set_time_limit(120s)
   (width, height) = each((1366, 800), (1280, 720), (390, 664))
   tab = open_tab("/")
   tab.set_reduced_motion(true)
   tab.resize(width, height)
   tab.set_storage_full(true)
-  expect not tab.is_visible(save_warning)
+  expect not tab.is_visible(unsaved_notice)
   say(tab, 3)
-  expect_warning_in_view(tab, height)
+  expect_unsaved_notice_in_view(tab, height)
   say(tab, 2)
   expect shown(tab, ".measurement b") == "3 ft | 2 ft"
-  expect_warning_in_view(tab, height)
+  expect_unsaved_notice_in_view(tab, height)
   pick(tab, "Dismiss")
-  expect not tab.is_visible(save_warning)
+  expect not tab.is_visible(unsaved_notice)
   say(tab, 2)
-  expect_warning_in_view(tab, height)
+  expect_unsaved_notice_in_view(tab, height)
   say(tab, 10)
   pick(tab, "Dismiss")
   pick(tab, "Swear it’s all true")
   expect shown(tab, ".figures > :last-child .figure") == "38"
-  expect_warning_in_view(tab, height)
+  expect_unsaved_notice_in_view(tab, height)
 
   tab.set_storage_full(false)
   pick(tab, "On to the contest of 1909")
-  expect_warning_in_view(tab, height)
+  expect_unsaved_notice_in_view(tab, height)
   say(tab, 3)
-  expect not tab.is_visible(save_warning)
+  expect not tab.is_visible(unsaved_notice)
   tab.reload()
   pick(tab, "Record book")
   expect tab.texts(css("dialog tbody td"))[..8] == ["1908", "1", "3", "2", "2", "10", "0", "38"]
@@ -48,23 +50,23 @@ test "a tab whose save failed plays on alone once another tab saves, until it's 
   wait(1s)
   seconds_save = second.stored(:local, slot_key)
   pick(first, "Dismiss")
-  expect not first.is_visible(save_warning)
+  expect not first.is_visible(unsaved_notice)
   say(first, 2)
   expect shown(first, ".measurement :is(span, b)").lower_ascii() == "fish | 3 ft | snow | 2 ft"
-  expect first.is_visible(save_warning) and first.stored(:local, slot_key) == seconds_save
+  expect first.is_visible(unsaved_notice) and first.stored(:local, slot_key) == seconds_save
   first.reload()
   expect shown(first, ".measurement :is(span, b)").lower_ascii() == "fish | 4 ft"
-  expect not first.is_visible(save_warning)
+  expect not first.is_visible(unsaved_notice)
 }
 
-test "the warning goes when the choice that's already made is pressed again, and that saves it" {
+test "the notice goes when the choice that's already made is pressed again, and that saves it" {
   tab = open_club([small], [])
   tab.set_storage_full(true)
   pick(tab, "The sequel")
-  expect tab.is_visible(save_warning)
+  expect tab.is_visible(unsaved_notice)
   tab.set_storage_full(false)
   pick(tab, "The sequel")
-  expect not tab.is_visible(save_warning)
+  expect not tab.is_visible(unsaved_notice)
   tab.reload()
   expect shown(tab, ".choice [aria-pressed=true]") == "The sequel"
 }
