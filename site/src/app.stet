@@ -2,6 +2,7 @@ import icons { Icon }
 import widgets/dialog
 import widgets/toasts
 import ./evening
+import ./front_page
 import ./gazette/gazette { Gazette }
 import ./gazette/record_book { RecordBook }
 import ./hall/bench { Bench }
@@ -10,15 +11,16 @@ import ./hall/lectern { Lectern }
 import ./hall/minutes { Ledger, YarnSoFar }
 import ./hall/shield { Shield }
 import ./hall/stage { Stage }
-import ./keepsake
 import ./rules/applause { applause, ribbons }
 import ./rules/club { Club }
+import ./saving/keepsake
 import ./saving/notices { NoticeOf }
+import ./saving/save
 import ./words/score { score }
 
-// Whatever is saved goes through `evening.save`, which makes one of the club's own changes. The
+// Whatever is saved goes through `save.apply`, which makes one of the club's own changes. The
 // only other write keeps a text aside, and replaces nothing.
-claim never uses Storage.set except [evening.save, keepsake.keep]
+claim never uses Storage.set except [save.apply, keepsake.keep]
 
 // Starting over is the one way to lose a stated measurement without retracting it.
 claim before evening.start_over(_) { dialog.confirm returned true }
@@ -29,7 +31,7 @@ view Page() {
     <Banner/>
     <NoticeOf trouble={:bad_save}/>
     <NoticeOf trouble={:earlier_tales}/>
-    if evening.front_page is some((year, yarn)) {
+    if front_page.open is some((year, yarn)) {
       <NoticeOf trouble={:unsaved_change}/>
       <Gazette year={year} yarn={yarn} key={year}/>
     } else {
@@ -49,7 +51,7 @@ view Contest() {
     <Lectern/>
     <div class="sidelines">
       <NoticeOf trouble={:unsaved_change}/>
-      if evening.club.offered_sequel() is some(sequel) { <Choice sequel={sequel}/> }
+      if save.club.offered_sequel() is some(sequel) { <Choice sequel={sequel}/> }
       <Bench/>
       if @has_minutes { <Ledger/> }
     </div>
@@ -58,14 +60,14 @@ view Contest() {
 }
 
 view Banner() {
-  live year = evening.front_page?.0 else evening.club.year()
+  live year = front_page.open?.0 else save.club.year()
 
   <header class="banner">
     <hgroup>
       <h1>"It Was " <em>"This"</em> " Big"</h1>
       <p>"The Lake Perhaps Liars’ Contest of {@year}"</p>
     </hgroup>
-    if evening.front_page is none { <Scores/> }
+    if front_page.open is none { <Scores/> }
     <Tools/>
   </header>
 }
@@ -77,7 +79,7 @@ view Scores() {
       <div><dt>"Ribbons"</dt><dd id="ribbons">"{ribbons(evening.tale).size}"</dd></div>
     }
     <div>
-      <dt>"Last year"</dt><dd id="to-beat">{score(applause(evening.club.record()))}</dd>
+      <dt>"Last year"</dt><dd id="to-beat">{score(applause(save.club.record()))}</dd>
     </div>
   </dl>
 }
@@ -89,7 +91,7 @@ view Tools() {
     skip if running
 
     // Another tab may move the club on while the question is open.
-    asked_about = copy evening.club
+    asked_about = copy save.club
     if await dialog.confirm(
       "Start this tale over?",
       detail: "The room will forget all that you’ve said tonight. The record book stays.",
@@ -105,7 +107,7 @@ view Tools() {
     <button class="plain" on.click={@is_book_open = true}>
       <Icon name={icons.book_open}/><span>"Record book"</span>
     </button>
-    if evening.front_page is none {
+    if front_page.open is none {
       <button class="plain" disabled={evening.tale.moves.is_empty()} on.click={ask_to_start_over()}>
         <Icon name={icons.rotate_ccw}/><span>"Start over"</span>
       </button>

@@ -1,4 +1,5 @@
 // The claims stop at `save`, so these read back what it really leaves in the browser.
+import json
 import test_tabs { BrowserTab, open_tab, wait }
 import ./helpers {
   enough_button, exaggerate, expect_unsaved_notice_in_view, explain, pick, pull_to, say, shown,

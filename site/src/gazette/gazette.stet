@@ -2,7 +2,7 @@
 import icons { Icon }
 import extra/zoomable { Zoomable }
 import widgets/toasts
-import ../evening
+import ../front_page
 import ../hall/prose { Prose }
 import ../hall/rosettes { Rosette }
 import ../picture/picture { Picture }
@@ -10,12 +10,13 @@ import ../picture/shots { Shot }
 import ../rules/applause { applause, is_tallest, ribbons, title }
 import ../rules/measures { Measure, boasts }
 import ../rules/tale { Tale }
+import ../saving/save
 import ../words/score { score }
 import ../words/teller { chapter_title, prologue_title }
 import ../words/yarn { Chapter, chapters, plain_text, prologue }
 
 pub view Gazette(year: Int, yarn: Tale) {
-  live previous = evening.club.yarn_of(year - 1)
+  live previous = save.club.yarn_of(year - 1)
 
   <main class="gazette paper">
     <header>
@@ -55,7 +56,7 @@ fn headline(yarn: Tale) -> Text {
 }
 
 fn standing(year: Int) -> Text {
-  verb = if year + 1 == evening.club.year() { "is" } else { "was" }
+  verb = if year + 1 == save.club.year() { "is" } else { "was" }
   "This {verb} the local record for {year + 1}."
 }
 
@@ -111,8 +112,8 @@ view Actions(year: Int, yarn: Tale) {
 
   <div class="actions">
     <button on.click={copy_yarn()}><Icon name={icons.clipboard}/>"Copy the yarn"</button>
-    <button class="primary" on.click={evening.return_to_hall()}>
-      "On to the contest of {evening.club.year()}"
+    <button class="primary" on.click={front_page.return_to_hall()}>
+      "On to the contest of {save.club.year()}"
     </button>
   </div>
 }

@@ -2,9 +2,10 @@
 import fields
 import extra/data_table
 import widgets/dialog
-import ../evening
+import ../front_page
 import ../rules/applause { applause, ribbons }
 import ../rules/club { Club, founding_year }
+import ../saving/save
 import ../words/score { score }
 
 pub data Entry {
@@ -52,10 +53,10 @@ pub view RecordBook(on.close) {
     data_table.column("applause", "Applause", width: 110, numeric: true),
   ]
   live table =
-    data_table.table(entries(evening.club), entry => "{entry.year}", @columns, is_paged: false)
+    data_table.table(entries(save.club), entry => "{entry.year}", @columns, is_paged: false)
 
   fn open(year: Int) {
-    evening.read_yarn(year)
+    front_page.read_yarn(year)
     on.close()
   }
 

@@ -1,10 +1,12 @@
 // Where the teller works: pulling the tape, picking an answer, and saying it.
 import icons { Icon }
 import ../evening
+import ../front_page
 import ../rules/applause { applause }
 import ../rules/explanations { Explanation }
 import ../rules/measures { Measure, Measurement, boasts }
 import ../rules/sums { settling_sizes }
+import ../saving/save
 import ../words/score { signed }
 import ../words/teller { chapter_title, excuse }
 import ../words/yarn { lead_in }
@@ -49,7 +51,7 @@ view Pulling(reading: Measurement) {
   <Tape
     reading={reading}
     least={evening.least_for(@measure)}
-    record={evening.club.record().held(@measure)}
+    record={save.club.record().held(@measure)}
     settling={@settling}
     takes_focus={evening.answer is not none}
     on.pull={evening.pull(value)}
@@ -115,7 +117,7 @@ view Swearing() {
   <p>
     "Three pencils are down, and nobody can find a hole in it. Swear to it, and it’s next year’s record."
   </p>
-  <button class="primary swear" on.click={evening.swear()}>"Swear it’s all true"</button>
+  <button class="primary swear" on.click={front_page.swear()}>"Swear it’s all true"</button>
 }
 
 view Buttons() {

@@ -3,6 +3,7 @@ import ../evening
 import ../picture/picture { Picture }
 import ../picture/shots { Shot }
 import ../rules/tale { Tale }
+import ../saving/save
 import ./crowd { Crowd }
 import ./stretch { reach_of }
 
@@ -18,7 +19,7 @@ pub view Stage() {
   live delight = afterglow(if evening.can_speak { evening.imagined } else { evening.tale })
 
   <div class="stage">
-    <Picture tale={evening.imagined} shot={@shot} record={evening.club.record()}/>
+    <Picture tale={evening.imagined} shot={@shot} record={save.club.record()}/>
     <Crowd delight={@delight}/>
   </div>
 }

@@ -4,20 +4,20 @@
 // What a notice is about. There's at most one notice about each.
 pub type Trouble = bad_save | earlier_tales | unsaved_change
 
-pub table Notice | trouble: Trouble {
-  starting_afresh | :bad_save
-  still_holding   | :bad_save
-  copy_kept       | :earlier_tales
+pub table Notice   | trouble: Trouble {
+  starting_afresh  | :bad_save
+  still_holding    | :bad_save
+  copy_kept        | :earlier_tales
   no_room_for_copy | :earlier_tales
-  not_saved       | :unsaved_change
+  not_saved        | :unsaved_change
 }
 
 table words(notice: Notice) -> Str {
-  :starting_afresh => "Your saved tales couldn’t be read, so the contest starts afresh. The old save is kept in this browser."
-  :still_holding => "Your saved tales couldn’t be read. This page still has what it last read, and your next move saves that. If you leave first, the contest starts afresh. The old save is kept in this browser."
-  :copy_kept => "Another tab started afresh. Your earlier tales are kept in this browser."
+  :starting_afresh  => "Your saved tales couldn’t be read, so the contest starts afresh. The old save is kept in this browser."
+  :still_holding    => "Your saved tales couldn’t be read. This page still has what it last read, and your next move saves that. If you leave first, the contest starts afresh. The old save is kept in this browser."
+  :copy_kept        => "Another tab started afresh. Your earlier tales are kept in this browser."
   :no_room_for_copy => "Another tab started afresh, and there was no room in this browser to keep your earlier tales."
-  :not_saved => "Your changes couldn't be saved on this device."
+  :not_saved        => "Your changes couldn't be saved on this device."
 }
 
 var posted = Map<Trouble, Notice>()
