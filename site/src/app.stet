@@ -9,12 +9,12 @@ import ./hall/bench { Bench }
 import ./hall/choice { Choice }
 import ./hall/lectern { Lectern }
 import ./hall/minutes { Ledger, YarnSoFar }
+import ./hall/notice { NoticeOf }
 import ./hall/shield { Shield }
 import ./hall/stage { Stage }
 import ./rules/applause { applause, ribbons }
 import ./rules/club { Club }
 import ./saving/keepsake
-import ./saving/notices { NoticeOf }
 import ./saving/save
 import ./words/score { score }
 

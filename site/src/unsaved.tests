@@ -70,3 +70,13 @@ test "the notice goes when the choice that's already made is pressed again, and 
   tab.reload()
   expect shown(tab, ".choice [aria-pressed=true]") == "The sequel"
 }
+
+test "a tab that has made a change is told when a refused one finds no room for the save" {
+  tab = open_tab("/")
+  say(tab, 3)
+  tab.store(:local, slot_key, none, is_heard: false)
+  tab.set_storage_full(true)
+  say(tab, 1)
+  expect tab.is_visible("The tale has changed in another tab, so that wasn’t done.")
+  expect tab.is_visible(unsaved_notice)
+}

@@ -4,7 +4,7 @@ import widgets/toasts
 import ../rules/club { Change, Club }
 import ./earlier_tales
 import ./format { read_club }
-import ./notices
+import ./notices { Trouble }
 
 // How many times the club has been changed by something other than this page, such as another tab.
 pub var outside_changes = 0
@@ -29,8 +29,8 @@ pub fn apply(change: Change, seen: Club) -> Bool {
 
   is_made = @slot.change(it => it.apply(change, seen))
   if is_made {
-    notices.clear()
-    if @slot.has_failed { notices.post(:not_saved) } else { earlier_tales.let_go() }
+    notices.renew()
+    if not @slot.has_failed { earlier_tales.let_go() }
   } else if @club != seen {
     toasts.show("The tale has changed in another tab, so that wasn’t done.", kind: :warning)
   }
@@ -38,11 +38,12 @@ pub fn apply(change: Change, seen: Club) -> Bool {
   is_made
 }
 
-// The slot tries a failed save again at any change, even one that the club refuses.
-task end_unsaved_notice {
-  restart on @slot.has_failed
-
-  if not @slot.has_failed { notices.take_down(:unsaved_change) }
+pub fn is_lasting(trouble: Trouble) -> Bool {
+  match trouble {
+    :bad_save => @slot.is_unreadable
+    :earlier_tales => true
+    :unsaved_change => @slot.has_failed
+  }
 }
 
 // A page that was open when its save went bad goes on with the club that it last `found`.
@@ -51,8 +52,6 @@ task tell_of_bad_save {
 
   if @slot.is_unreadable {
     notices.post(if @slot.found is none { :starting_afresh } else { :still_holding })
-  } else {
-    notices.take_down(:bad_save)
   }
 }
 
