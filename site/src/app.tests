@@ -1,5 +1,7 @@
 import test_tabs { BrowserTab, css, open_tab, wait }
-import ./helpers { open_sequel, pick, pull_to, reading, say, shown, tape, tell_small_tale }
+import ./helpers {
+  open_sequel, pick, pull_to, reading, saved_text, say, shown, slot_key, tape, tell_small_tale,
+}
 import ./rules/helpers as made { small, trilogy, whopper }
 
 with test_tabs
@@ -151,8 +153,7 @@ test "the tape and its button show without scrolling on a small laptop" {
 test "a saved size that no tape could show is refused, and the contest starts afresh" {
   tab = open_tab("/")
   say(tab, 20)
-  saved = tab.stored(:local, "it-was-this-big") else panic("nothing was saved")
-  tab.store(:local, "it-was-this-big", saved.replace("20", "2000"))
+  tab.store(:local, slot_key, saved_text(tab).replace("20", "2000"))
   tab.reload()
   expect shown(tab, ".gauge") == "fish 3 ft" and shown(tab, "#applause") == "0"
 }
@@ -167,13 +168,13 @@ test "a tale can be told when there's no room to save it" {
 test "a tab that hasn't heard of another's boast can't restate it" {
   (first, second) = (open_tab("/"), open_tab("/"))
   say(first, 20)
-  with_fish = first.stored(:local, "it-was-this-big")
-  first.store(:local, "it-was-this-big", none)
+  with_fish = saved_text(first)
+  first.store(:local, slot_key, none)
   wait(1s)
   pull_to(second, 50)
-  second.store(:local, "it-was-this-big", with_fish, is_heard: false)
+  second.store(:local, slot_key, with_fish, is_heard: false)
   second.click("Say it")
-  expect second.stored(:local, "it-was-this-big") == with_fish
+  expect saved_text(second) == with_fish
   expect shown(second, ".measurement b") == "20 ft" and shown(second, ".speech h2") == "Gus objects"
 }
 

@@ -2,11 +2,11 @@
 import json
 import test_tabs { BrowserTab, css, open_tab, wait }
 import ./helpers {
-  not_saved, open_club, open_sequel, pick, pull_to, say, shown, slot_key, start_over,
-  tell_small_tale,
+  not_saved, open_club, open_sequel, pick, pull_to, saved_text, say, shown, slot_key, start_over,
+  store_club, tell_small_tale,
 }
 import ./rules/club { Club }
-import ./rules/helpers as made { club_after_run, honest, small, state, tall, trilogy }
+import ./rules/helpers as made { club_of, honest, modest, small, state, trilogy }
 
 with test_tabs
 
@@ -15,10 +15,6 @@ const afresh = "Your saved tales couldn’t be read, so the contest starts afres
 const still_holding = "Your saved tales couldn’t be read. This page still has what it last read, and your next move saves that. If you leave first, the contest starts afresh. The old save is kept in this browser."
 
 fn notices(tab: BrowserTab) -> Text { shown(tab, "[role=alert] p") }
-
-fn saved_text(tab: BrowserTab) -> Text {
-  tab.stored(:local, slot_key) else panic("nothing was saved")
-}
 
 test "a damaged size gets a notice, which stays until a move keeps the old text aside" {
   tab = open_tab("/")
@@ -56,7 +52,7 @@ fn is_kept(tab: BrowserTab, text: Str) -> Bool {
 
 test "wherever a save is spoiled or cut off, the player is told and nothing is written" {
   set_time_limit(120s)
-  tab = open_club([honest], tall[..1])
+  tab = open_club([honest], modest[..1])
   tab.set_frame_rate(4)
   whole = saved_text(tab)
   is_cut = each(false, true)
@@ -70,7 +66,7 @@ test "wherever a save is spoiled or cut off, the player is told and nothing is w
 }
 
 test "a save that has every tale opens with no notice, even if it was edited by hand" {
-  tab = open_club([tall], [])
+  tab = open_club([modest], [])
   edited = saved_text(tab).replace("22", " 99 ").replace(`"yarns"`, `"note": "mine", "yarns"`)
   tab.store(:local, slot_key, edited)
   tab.reload()
@@ -82,7 +78,7 @@ type Discovery = on_opening | heard | unheard
 test "however the page finds a bad save, it says so before replacing it, and keeps the text" {
   set_time_limit(120s)
   (discovery, has_yarn) = (each(Discovery.all), each(false, true))
-  tab = open_club(if has_yarn { [tall] } else { [] }, [])
+  tab = open_club(if has_yarn { [modest] } else { [] }, [])
   if not has_yarn { tab.store(:local, slot_key, none) }
   tab.store(:local, slot_key, "torn", is_heard: discovery == :heard)
   if discovery == :on_opening { tab.reload() }
@@ -150,7 +146,7 @@ test "every open tab is told, even on a front page, until one of them saves the 
 }
 
 test "the notice comes into view on a phone that's scrolled down" {
-  tab = open_club([], tall)
+  tab = open_club([], modest)
   tab.resize(360, 740)
   pick(tab, "Retract the flapjack stack")
   tab.scroll_by(css(".lectern"), 0.0, 2000.0)
@@ -227,16 +223,15 @@ type Meanwhile = nothing | dismisses | moves_unsaved | sleeps | has_a_twin
 
 test "whatever a tab held or did, one copy of it outlasts a fresh start, and replaces nothing" {
   set_time_limit(120s)
-  var held = each(club_after_run([small]), club_after_run(trilogy), Club())
+  var held = each(club_of([small], [], kind: :sequel), club_of(trilogy, [], kind: :sequel), Club())
   if held.yarns.is_empty() or each(false, true) { expect held.play(state(:fish, 3)) }
   meanwhile = each(Meanwhile.all)
-  var newer = Club()
-  expect newer.play(state(:fish, 4))
+  newer = club_of([], [state(:fish, 4)])
 
   tab = open_tab("/")
   tab.set_frame_rate(4)
   tab.store(:local, "{slot_key}.earlier", "from another time")
-  tab.store(:local, slot_key, json.encode(held))
+  store_club(tab, held)
   twin = if meanwhile == :has_a_twin { open_tab("/") } else { tab }
   tab.store(:local, slot_key, "torn")
   expect notices(tab) == still_holding
@@ -248,7 +243,7 @@ test "whatever a tab held or did, one copy of it outlasts a fresh start, and rep
     tab.set_storage_full(false)
   }
 
-  tab.store(:local, slot_key, json.encode(newer), is_heard: meanwhile != :sleeps)
+  store_club(tab, newer, is_heard: meanwhile != :sleeps)
   if meanwhile == :sleeps { say(tab, 3) }
   wait(1s)
   told = if meanwhile == :moves_unsaved { "{copy_kept} | {not_saved}" } else { "{copy_kept}" }

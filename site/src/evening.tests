@@ -2,20 +2,19 @@
 import json
 import test_tabs { BrowserTab, open_tab, wait }
 import ./helpers {
-  enough_button, exaggerate, expect_unsaved_notice_in_view, explain, pick, pull_to, say, shown,
-  slot_key, unsaved_notice,
+  enough_button, exaggerate, expect_unsaved_notice_in_view, explain, pick, pull_to, saved_text, say,
+  shown, slot_key, store_club, unsaved_notice,
 }
 import ./rules/applause { applause }
 import ./rules/enough { just_enough }
-import ./rules/helpers as made { honest, retract, state }
+import ./rules/helpers as made { club_after, club_of, honest, retract, state }
 import ./rules/measures { boasts }
 
 with test_tabs
 
 // The moves of each saved yarn, and then those of the tale that's being told.
 fn saved_moves(tab: BrowserTab) -> List<List<Move>> {
-  text = tab.stored(:local, slot_key) else panic("nothing was saved")
-  found = json.try_decode<Club>(text) else panic("what was saved can't be read")
+  found = json.try_decode<Club>(saved_text(tab)) else panic("what was saved can't be read")
   (found.yarns + [found.tale]).map(it => it.moves)
 }
 
@@ -66,23 +65,11 @@ test "two tabs that take turns tell one tale" {
   expect saved_moves(tabs[0]) == [honest]
 }
 
-fn club_after(changes: [Change]) -> Club {
-  var other = Club()
-  for change in changes { expect other.apply(change, copy other) }
-
-  other
-}
-
-// Puts a club in the tab's storage, as another tab would have, without this one hearing of it.
-fn save_unheard(tab: BrowserTab, changes: [Change]) {
-  tab.store(:local, slot_key, json.encode(club_after(changes)), is_heard: false)
-}
-
 test "a tab that hasn't heard of a new challenge can't swear past it" {
   tab = open_tab("/")
   tell_honest_tale(tab)
   challenged_moves = honest + [retract(:fish, 50)]
-  save_unheard(tab, challenged_moves.map(it => Change.play(it)))
+  store_club(tab, club_of([], challenged_moves), is_heard: false)
   pick(tab, "Swear it’s all true")
   expect saved_moves(tab) == [challenged_moves] and shown(tab, ".speech h2") == "Gus objects"
 }
@@ -103,8 +90,7 @@ test "a yes to starting over spares a tale that was begun while the question was
 test "a tab that's a year behind can't swear to a tale that it never showed" {
   tab = open_tab("/")
   tell_honest_tale(tab)
-  plays = honest.map(it => Change.play(it))
-  save_unheard(tab, plays + [:finish] + plays + [:play(retract(:road, 2))])
+  store_club(tab, club_of([honest], honest + [retract(:road, 2)]), is_heard: false)
   pick(tab, "Swear it’s all true")
   expect saved_moves(tab) == [honest, honest + [retract(:road, 2)]]
 
@@ -213,7 +199,7 @@ test "every kind of change brings the notice into view until one is saved, dismi
   tab.set_storage_full(false)
   say(tab, 1)
   expect not tab.is_visible(unsaved_notice)
-  expect tab.stored(:local, slot_key) == json.encode(club_after(changes + [:play(state(:snow, 1))]))
+  expect saved_text(tab) == json.encode(club_after(changes + [:play(state(:snow, 1))]))
 }
 
 // A tab that shows the club after `shown_at` changes makes the next, when `saved_at` have been
@@ -222,13 +208,13 @@ fn expect_made_if_seen(changes: [Change], shown_at: Int, saved_at: Int) {
   (seen, newest) = (club_after(changes[..shown_at]), club_after(changes[..saved_at]))
   tab = open_tab("/")
   tab.set_frame_rate(4)
-  tab.store(:local, slot_key, json.encode(seen))
+  store_club(tab, seen)
   button = line_up(tab, changes[shown_at])
-  save_unheard(tab, changes[..saved_at])
+  store_club(tab, newest, is_heard: false)
   pick(tab, button)
 
   expected = if seen == newest { club_after(changes[..shown_at + 1]) } else { newest }
-  expect tab.stored(:local, slot_key) == json.encode(expected)
+  expect saved_text(tab) == json.encode(expected)
 
   // A tab that was out of date says so, and catches up.
   is_told = tab.is_visible("The tale has changed in another tab, so that wasn’t done.")
@@ -242,10 +228,10 @@ fn expect_made_if_seen(changes: [Change], shown_at: Int, saved_at: Int) {
 test "whatever a tab was doing, it shows what a new tab would once its save is replaced" {
   set_time_limit(120s)
   at = each(1..session.size)
-  replacement: Text? = each(none, json.encode(club_after([:play(state(:fish, 30))])))
+  replacement: Text? = each(none, json.encode(club_of([], [state(:fish, 30)])))
   tab = open_tab("/")
   tab.set_frame_rate(4)
-  tab.store(:local, slot_key, json.encode(club_after(session[..at])))
+  store_club(tab, club_after(session[..at]))
   button = line_up(tab, session[at])
   if session[at] == :finish { pick(tab, button) }
   tab.store(:local, slot_key, replacement)

@@ -1,8 +1,8 @@
 // Steps that the page tests share.
 import json
 import test_tabs { BrowserTab, css, open_tab, wait }
-import ./rules/club { Club }
-import ./rules/helpers as made { club_after_run }
+import ./rules/club { Club, Kind }
+import ./rules/helpers as made { club_of }
 import ./rules/tale { Move }
 
 pub const tape = "Tape measure"
@@ -13,30 +13,25 @@ pub const unsaved_notice = css("[role=alert]", showing: not_saved)
 
 pub const slot_key = "it-was-this-big"
 
-// Opens the page at a club that has sworn to `yarns`, oldest first, and is partway through `told`.
-pub fn open_club(yarns: [List<Move>], told: [Move]) -> BrowserTab {
-  var club = Club()
-  for yarn in yarns {
-    for move in yarn { expect club.play(move) }
-
-    expect club.finish()
-  }
-
-  open_after(club, told)
+// Saves a club as another tab would have.
+pub fn store_club(tab: BrowserTab, club: Club, is_heard: Bool = true) {
+  tab.store(:local, slot_key, json.encode(club), is_heard: is_heard)
 }
 
-// The same, where each tale after the first is the sequel to the one before.
-pub fn open_sequel(yarns: [List<Move>], told: [Move]) -> BrowserTab {
-  open_after(club_after_run(yarns), told)
+pub fn saved_text(tab: BrowserTab) -> Text {
+  tab.stored(:local, slot_key) else panic("nothing was saved")
 }
 
-fn open_after(take club: Club, told: [Move]) -> BrowserTab {
-  for move in told { expect club.play(move) }
-
+// Opens the page at the `club_of` these tales.
+pub fn open_club(yarns: [List<Move>], told: [Move], kind: Kind = :fresh) -> BrowserTab {
   tab = open_tab("/")
-  tab.store(:local, slot_key, json.encode(club))
+  store_club(tab, club_of(yarns, told, kind: kind))
   tab.reload()
   tab
+}
+
+pub fn open_sequel(yarns: [List<Move>], told: [Move]) -> BrowserTab {
+  open_club(yarns, told, kind: :sequel)
 }
 
 // Clicks after a second's pause, so that it can't be taken for the second half of a double click.

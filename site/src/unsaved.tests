@@ -1,7 +1,7 @@
 // What the page says when a move can't be saved.
 import test_tabs { css, open_tab, wait }
 import ./helpers {
-  expect_unsaved_notice_in_view, open_club, pick, say, shown, slot_key, unsaved_notice,
+  expect_unsaved_notice_in_view, open_club, pick, saved_text, say, shown, slot_key, unsaved_notice,
 }
 import ./rules/helpers as made { small }
 
@@ -48,12 +48,12 @@ test "a tab whose save failed plays on alone once another tab saves, until it's 
   second = open_tab("/")
   say(second, 4)
   wait(1s)
-  seconds_save = second.stored(:local, slot_key)
+  seconds_save = saved_text(second)
   pick(first, "Dismiss")
   expect not first.is_visible(unsaved_notice)
   say(first, 2)
   expect shown(first, ".measurement :is(span, b)").lower_ascii() == "fish | 3 ft | snow | 2 ft"
-  expect first.is_visible(unsaved_notice) and first.stored(:local, slot_key) == seconds_save
+  expect first.is_visible(unsaved_notice) and saved_text(first) == seconds_save
   first.reload()
   expect shown(first, ".measurement :is(span, b)").lower_ascii() == "fish | 4 ft"
   expect not first.is_visible(unsaved_notice)

@@ -4,7 +4,7 @@ import ../helpers {
   tell_small_tale,
 }
 import ../rules/helpers as made {
-  honest, retract, small, small_sequel, tall, taller, trilogy, whopper,
+  honest, less_modest, modest, retract, small, small_sequel, trilogy, whopper,
 }
 
 with test_tabs
@@ -55,7 +55,7 @@ test "the yarn is next year's record, on the tape, in the lake and on the banner
 
 test "an old front page has its own figures, and is compared with the year before it" {
   set_time_limit(120s)
-  tab = open_club([tall, taller, tall], tall[..1])
+  tab = open_club([modest, less_modest, modest], modest[..1])
   pick(tab, "Record book")
   expect shown(tab, "dialog tbody td").starts_with(
     "1910 | 1 | 22 | 11 | 3 | 37 | 0 | 631 | 1909 | 1 | 23 | 13 | 5 | 60 | 0 | 764 | 1908"
@@ -111,7 +111,7 @@ test "the banner names the year of the paper that's being read" {
 test "the banner agrees with each paper's dateline, and with the hall on the way back" {
   set_time_limit(120s)
   (year, is_passed) = (each(1907..=1909), each(false, true))
-  tab = open_club([tall, taller], tall)
+  tab = open_club([modest, less_modest], modest)
   pick(tab, "Record book")
   pick(tab, "Read the yarn of {year}")
 

@@ -1,6 +1,6 @@
 import test_tabs { css, open_tab }
 import ../helpers { objection, open_club, open_sequel, pick, say, shown, tell_small_tale }
-import ../rules/helpers as made { random_game, tall, trilogy, whopper }
+import ../rules/helpers as made { modest, random_game, trilogy, whopper }
 
 with test_tabs
 
@@ -38,7 +38,7 @@ test "applause has its comma, and a margin from the table's edge" {
 
 test "the book gives each year's applause just as that year's front page does" {
   set_time_limit(120s)
-  tab = open_club([random_game(1), whopper, random_game(2), tall], [])
+  tab = open_club([random_game(1), whopper, random_game(2), modest], [])
   for year in 1907..=1911 {
     pick(tab, "Record book")
     listed = tab.texts(css("dialog tbody td:last-child"))[1911 - year]
@@ -48,7 +48,7 @@ test "the book gives each year's applause just as that year's front page does" {
 }
 
 test "applause sorts by number, and not by its text" {
-  tab = open_club([whopper, tall], [])
+  tab = open_club([whopper, modest], [])
   pick(tab, "Record book")
   pick(tab, css("dialog th:last-child button"))
   expect shown(tab, "dialog tbody td:last-child") == "192 | 631 | 3,212"

@@ -1,8 +1,7 @@
-import json
 import test_tabs { css, open_tab }
-import ../helpers { chalked, exaggerate, open_club, pick, pull_to, say, shown, slot_key }
+import ../helpers { chalked, exaggerate, open_club, pick, pull_to, say, shown, store_club }
 import ../rules/club { Club }
-import ../rules/helpers as made { random_game, retract, state, tall }
+import ../rules/helpers as made { modest, random_game, retract, state }
 import ../rules/tale { Move }
 
 with test_tabs
@@ -51,7 +50,7 @@ test "a listener will show the sums that came out right too" {
 }
 
 test "each listener's notebook has their own sums, and nobody else's" {
-  tab = open_club([], tall)
+  tab = open_club([], modest)
   for (listener, totals) in [
     ("Gus", "5,324 lb | 6,075 lb | 45 ft | 70 ft | 110 lb | 130 lb | 52 ft | 70 ft"),
     (
@@ -134,7 +133,7 @@ test "all through a game, the lull goes by whether the page has shown an objecti
   var told = Club(), was_heckled = false
   for move in if game == 0 { second_thoughts } else { random_game(game) } {
     expect told.play(move)
-    tab.store(:local, slot_key, json.encode(told))
+    store_club(tab, told)
     if tab.count(css(".speech")) > 0 {
       was_heckled = true
       expect shown(tab, ".lull") == ""

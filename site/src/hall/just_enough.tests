@@ -1,7 +1,7 @@
 import test_tabs { BrowserTab, css, open_tab }
 import ../helpers {
-  enough_button, exaggerate, explain, objection, open_club, open_sequel, pick, pull_to, say, shown,
-  slot_key, tape,
+  enough_button, exaggerate, explain, objection, open_club, open_sequel, pick, pull_to, saved_text,
+  say, shown,
 }
 import ../rules/helpers as made { small, state, whopper }
 
@@ -43,7 +43,7 @@ test "three presses tell the same yarn as six pulls of the tape" {
   expect shown(tab, ".figures > :last-child .figure") == "553"
   expect shown(tab, ".prose").contains("Gus asked where I got the keel. I cut the timber")
   expect shown(tab, ".gazette") == shown(by_hand, ".gazette")
-  expect tab.stored(:local, slot_key) == by_hand.stored(:local, slot_key)
+  expect saved_text(tab) == saved_text(by_hand)
 }
 
 test "it works from the keyboard, and stops at the lard" {

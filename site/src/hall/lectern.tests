@@ -1,11 +1,11 @@
 import test_tabs { css, open_tab }
 import ../helpers { open_club, open_sequel, pick, pull_to, say, shown }
-import ../rules/helpers as made { tall, taller, trilogy }
+import ../rules/helpers as made { less_modest, modest, trilogy }
 
 with test_tabs
 
 test "the mark on the tape is last year's size for whatever is being measured" {
-  tab = open_club([taller, tall], [])
+  tab = open_club([less_modest, modest], [])
   sizes: List<(Measure, Int, Int)> = [
     (:fish, 22, 23), (:boat, 45, 50), (:pine, 70, 80), (:pan, 24, 25), (:snow, 11, 13),
     (:ox, 14, 16), (:barn, 26, 29), (:road, 3, 5), (:stack, 31, 40), (:board, 37, 60),
@@ -23,7 +23,7 @@ test "the mark on the tape is last year's size for whatever is being measured" {
 }
 
 test "the mark is where the tape ends when it's pulled to the record" {
-  tab = open_club([tall], taller[..4])
+  tab = open_club([modest], less_modest[..4])
   mark = tab.attribute(css(".track .record"), "style")
   pull_to(tab, 11)
   expect mark

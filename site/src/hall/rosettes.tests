@@ -1,7 +1,5 @@
 import test_tabs { BrowserTab }
-import ../helpers {
-  objection, open_club, open_sequel, pick, pull_to, say, shown, start_over, take_back,
-}
+import ../helpers { objection, open_club, open_sequel, pick, pull_to, shown, start_over, take_back }
 import ../rules/helpers as made { honest, small, whopper }
 
 with test_tabs

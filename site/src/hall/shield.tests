@@ -2,11 +2,10 @@
 import json
 import test_tabs { BoundingBox, BrowserTab, css, open_tab, wait }
 import ../helpers {
-  enough_button, objection, open_club, pick, pull_to, reading, say, shown, slot_key, take_back,
-  tape,
+  enough_button, objection, open_club, pick, pull_to, reading, saved_text, say, shown, slot_key,
+  store_club, take_back, tape,
 }
-import ../rules/club { Club }
-import ../rules/helpers as made { small, state }
+import ../rules/helpers as made { club_of, small, state }
 
 with test_tabs
 
@@ -86,12 +85,11 @@ test "nor does it pick an answer to the next objection" {
 
 test "a double click in a tab that's out of date doesn't give sizes that it never listed" {
   tab = open_at_fish(20, (1366, 800))
-  var newer = Club()
-  expect newer.play(state(:fish, 30))
-  tab.store(:local, slot_key, json.encode(newer), is_heard: false)
+  newer = club_of([], [state(:fish, 30)])
+  store_club(tab, newer, is_heard: false)
   button = tab.bounding_box(enough_button)
   press_twice(tab, each(Hand.mouse, :finger), enough_button, shared_spot(button, button))
-  expect tab.stored(:local, slot_key) == json.encode(newer)
+  expect saved_text(tab) == json.encode(newer)
   expect shown(tab, ".enough").starts_with("Just enough: boat 68 ft")
 }
 
@@ -173,12 +171,12 @@ test "an unhurried double tap on Just enough doesn't swear to the tale, but a la
 test "an unhurried double tap only previews an explanation" {
   set_time_limit(120s)
   tab = open_at_fish(22, (390, 844))
-  saved = tab.stored(:local, slot_key)
+  saved = saved_text(tab)
   press_at(tab, :finger, (334.0, 695.0))
   wait(280ms)
   press_at(tab, :finger, (334.0, 695.0), 250ms)
   expect shown(tab, "#applause, .lectern h2") == "285 | A sly explanation"
-  expect tab.stored(:local, slot_key) == saved
+  expect saved_text(tab) == saved
   wait(1s)
   press_at(tab, :finger, (334.0, 695.0))
   expect shown(tab, "#applause") == "325"
@@ -304,12 +302,14 @@ type Screen =
 
 // Brings up a screen, and gives the selector of its buttons.
 fn bring_up(tab: BrowserTab, screen: Screen) -> Text {
-  var club = Club()
-  is_told = screen is :swearing | :front_page | :choosing | :record_book | :starting_over
-  for move in if is_told { small } else { [state(:fish, 22)] } { expect club.play(move) }
-  if screen == :choosing { expect club.finish() }
+  match screen {
+    :challenge | :stretching | :explaining | :notebook =>
+      store_club(tab, club_of([], [state(:fish, 22)]))
+    :swearing | :front_page | :record_book | :starting_over => store_club(tab, club_of([], small))
+    :choosing => store_club(tab, club_of([small], []))
+    :bad_save => tab.store(:local, slot_key, "torn")
+  }
 
-  tab.store(:local, slot_key, if screen == :bad_save { "torn" } else { json.encode(club) })
   tab.reload()
   (opener, buttons) = match screen {
     :challenge => ("", "button")
@@ -331,7 +331,7 @@ fn bring_up(tab: BrowserTab, screen: Screen) -> Text {
 }
 
 // All that a press could have changed.
-fn outcome(tab: BrowserTab) -> (Text, Text?) { (tab.screen(), tab.stored(:local, slot_key)) }
+fn outcome(tab: BrowserTab) -> (Text, Text) { (tab.screen(), saved_text(tab)) }
 
 test "a double press on any button leaves just what its first half did" {
   set_time_limit(300s)

@@ -1,7 +1,7 @@
 // The record's mark and the green band, measured on the screen against the tape's printed numbers.
 import test_tabs { BoundingBox, BrowserTab, css, open_tab, wait }
 import ../helpers { open_club, pick, pull_to, reading, shown, tape }
-import ../rules/helpers as made { honest, retract, tall, whopper }
+import ../rules/helpers as made { honest, modest, retract, whopper }
 import ../rules/measures { Measure }
 
 with test_tabs
@@ -84,9 +84,9 @@ fn expect_label_readable(tab: BrowserTab) {
 
 test "however far a tape is pulled, no mark contradicts its numbers, and the label can be read" {
   set_time_limit(120s)
-  (width, record) = each((1366, honest), (1366, whopper), (320, honest), (390, tall))
+  (width, record) = each((1366, honest), (1366, whopper), (320, honest), (390, modest))
   (measure, too_big) = each((Measure.fish, 60), (:snow, 50), (:road, 30), (:board, 300))
-  tab = open_club([record], tall + [retract(measure, too_big)])
+  tab = open_club([record], modest + [retract(measure, too_big)])
   tab.set_reduced_motion(true)
   tab.resize(width, 900)
   pick(tab, "Retract the {measure.label}")

@@ -1,11 +1,8 @@
 // These measure the tags as a browser lays them out.
-import json
 import test_tabs { BoundingBox, BrowserTab, css, wait }
-import ../helpers { open_club, open_sequel, pick, slot_key, tape }
+import ../helpers { open_club, open_sequel, pick, store_club, tape }
 import ../rules/club { Club }
-import ../rules/helpers as made {
-  club_after_run, honest, random_game, retract, state, tall, whopper,
-}
+import ../rules/helpers as made { club_of, honest, modest, random_game, retract, state, whopper }
 import ../rules/tale { Move }
 
 with test_tabs
@@ -66,7 +63,11 @@ test "every size can be read in every picture of a game, on a laptop and on a ph
 
 test "so can those of a sequel" {
   set_time_limit(120s)
-  expect_readable_game(club_after_run([each(whopper, random_game(1))]), each(1366, 360), 2)
+  expect_readable_game(
+    club_of([each(whopper, random_game(1))], [], kind: :sequel),
+    each(1366, 360),
+    2,
+  )
 }
 
 fn expect_readable_game(take told: Club, width: Int, seed: Int) {
@@ -75,7 +76,7 @@ fn expect_readable_game(take told: Club, width: Int, seed: Int) {
   tab.set_reduced_motion(true)
   for move in random_game(seed, start: told.tale) {
     expect told.play(move)
-    tab.store(:local, slot_key, json.encode(told))
+    store_club(tab, told)
     wait(50ms)
     expect spoiled_tags(tab, ".stage") == []
   }
@@ -124,7 +125,7 @@ test "a 100 ft record is wholly in the water" {
 
 test "last year's boat leaves the record's shadow and both tags in the clear" {
   set_time_limit(120s)
-  tab = open_sequel([each(tall, whopper)], [])
+  tab = open_sequel([each(modest, whopper)], [])
   tab.resize(each(1366, 360), 768)
   expect shadow_faults(tab, ".stage") == [] and spoiled_tags(tab, ".stage") == []
 }
@@ -144,7 +145,7 @@ const lake_tapes: List<(List<Move>, Str)> = [
 
 test "any record's shadow is in the water and in the clear, at both ends of each tape at the lake" {
   set_time_limit(120s)
-  (width, record) = (each(1366, 360), each(honest, tall, whopper))
+  (width, record) = (each(1366, 360), each(honest, modest, whopper))
   for (told, button) in lake_tapes {
     tab = open_club([record], told)
     tab.resize(width, 768)
@@ -162,7 +163,7 @@ test "any record's shadow is in the water and in the clear, at both ends of each
 
 test "the front page has last year's shadow in the water and in the clear" {
   set_time_limit(120s)
-  (width, record, yarn) = (each(1366, 360), each(honest, whopper), each(honest, tall, whopper))
+  (width, record, yarn) = (each(1366, 360), each(honest, whopper), each(honest, modest, whopper))
   tab = open_club([record], yarn)
   tab.resize(width, 768)
   pick(tab, "Swear it’s all true")

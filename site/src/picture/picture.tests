@@ -1,14 +1,13 @@
 // These measure the drawings as a browser lays them out.
 import test_tabs { BrowserTab, css, open_tab, wait }
 import ../helpers { enough_button, explain, open_club, open_sequel, pick, pull_to, say, shown }
-import ../rules/helpers as made { state, tall, taller, whopper }
-import ../rules/measures { Measure }
+import ../rules/helpers as made { less_modest, modest, state, whopper }
 
 with test_tabs
 
 // Opens the page at the end of a tale in which everything has been given a different size.
-fn open_tall_tale() -> BrowserTab {
-  tab = open_club([], tall)
+fn open_modest_tale() -> BrowserTab {
+  tab = open_club([], modest)
   tab.resize(1400, 900)
   wait(2s)
   tab
@@ -20,7 +19,7 @@ fn foot(tab: BrowserTab) -> F64 { tab.bounding_box(css(".measured.teller")).heig
 fn is_about(feet: F64, expected: F64) -> Bool { feet.is_near(expected, expected * 0.025) }
 
 test "every drawing is the size that was stated, at the teller's scale" {
-  tab = open_tall_tale()
+  tab = open_modest_tale()
   for (name, length) in [("fish", 22.0), ("boat", 45.0), ("pan", 24.0), ("board", 37.0)] {
     expect is_about(tab.bounding_box(css(".measured.{name}")).width / foot(tab), length)
   }
@@ -56,7 +55,7 @@ fn ends(tab: BrowserTab, selector: Str, is_upright: Bool) -> (F64, F64) {
 
 test "each thing is to scale as it's measured, in the frame, and spanned by its tape" {
   set_time_limit(120s)
-  tab = open_tall_tale()
+  tab = open_modest_tale()
   tab.set_reduced_motion(true)
   for (measure, size, is_upright) in [
     (Measure.fish, 23, false),
@@ -85,7 +84,7 @@ test "each thing is to scale as it's measured, in the frame, and spanned by its 
 }
 
 test "the front page draws the yarn, and the record that it replaced, to one scale" {
-  tab = open_club([tall], taller)
+  tab = open_club([modest], less_modest)
   pick(tab, "Swear it’s all true")
   teller = tab.bounding_box(css("article:first-child .measured.teller")).height
   for (name, length) in [("fish", 23.0), ("record-fish", 22.0), ("boat", 50.0)] {
@@ -95,7 +94,7 @@ test "the front page draws the yarn, and the record that it replaced, to one sca
 }
 
 test "the table has a guest to every foot" {
-  tab = open_tall_tale()
+  tab = open_modest_tale()
   heads = ["g:has(> .board) > g > .guests", "g:has(> .board) > .guests"].sum(
     row => (tab.attribute(css(row), "d") else "").bytes.count(it => it == 'M')
   )
@@ -115,7 +114,7 @@ test "the camera backs away until the whole fish shows, and the record shrinks w
 }
 
 test "the road is drawn at the scale of its bar" {
-  tab = open_tall_tale()
+  tab = open_modest_tale()
   pick(tab, "Retract the road")
   pull_to(tab, 12)
   wait(2s)

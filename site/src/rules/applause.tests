@@ -1,5 +1,5 @@
 import ./helpers {
-  club_after_run, random_game, retract, sample, small, small_sequel, state, tale_of, trilogy,
+  club_of, random_game, retract, sample, small, small_sequel, state, tale_of, trilogy,
 }
 
 test "applause counts each foot above the ordinary, each explanation and each retraction" {
@@ -33,14 +33,15 @@ test "an inherited prop earns or loses its own rate, from its inherited size" {
 }
 
 test "a boast wins a ribbon by beating last year's, and not by a tie, even at the tape's end" {
-  yarns = club_after_run([small, small_sequel]).yarns + club_after_run(trilogy).yarns
+  yarns = club_of([small, small_sequel], [], kind: :sequel).yarns
+    + club_of(trilogy, [], kind: :sequel).yarns
   expect yarns.map(it => applause(it)) == [212, 656, 3212, 3023, 3785]
   expect yarns.map(it => ribbons(it).map(boast => boast.name).join(" "))
     == ["", "fish road board", "", "snow road", "road board"]
 }
 
 test "the tallest tale needs all four boasts at their tapes' ends" {
-  tallest = club_after_run(trilogy).record()
+  tallest = club_of(trilogy, [], kind: :sequel).record()
   expect title(tallest) == "Teller of the Tallest Tale"
   for boast in boasts {
     expect title(tallest.after(retract(boast, boast.most - 1))) == "Liar Laureate"

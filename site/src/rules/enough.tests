@@ -1,11 +1,8 @@
-import ./club { allows }
-import ./helpers { random_game, retract, small, state, tale_of, whopper }
+import ./helpers { random_game, retract, sequel_to, small, state, tale_of, whopper }
 import ./sums { settling_sizes }
 import ./tale { Move }
 
 fn listed(tale: Tale) -> List<Move> { just_enough(tale).map(it => Move.state(it)) }
-
-fn sequel_to(yarn: [Move], moves: [Move]) -> Tale { Tale { ..tale_of(yarn).sequel(), moves } }
 
 test "it answers one listener after another, until nobody objects" {
   tale = tale_of([state(:fish, 22)])

@@ -1,5 +1,5 @@
 import random
-import ./club { Club, allows, is_complete }
+import ./club { Change, Club, Kind, allows, is_complete }
 import ./explanations { Explanation }
 import ./measures { Measure, Measurement }
 import ./sums { challenge, settling_sizes }
@@ -10,6 +10,8 @@ pub fn state(measure: Measure, size: Int) -> Move { :state(Measurement { measure
 pub fn retract(measure: Measure, size: Int) -> Move { :retract(Measurement { measure, size }) }
 
 pub fn tale_of(moves: [Move]) -> Tale { Tale { moves } }
+
+pub fn sequel_to(yarn: [Move], moves: [Move]) -> Tale { Tale { ..tale_of(yarn).sequel(), moves } }
 
 // No two sizes are the same, so a formula that reads the wrong one gets a different answer.
 pub const sample: List<Move> = [
@@ -22,12 +24,12 @@ pub const honest: List<Move> = [state(:fish, 3), state(:snow, 1), state(:road, 1
 
 // Two tales that can really be told, with every size stated. The second has no size in common with
 // the first.
-pub const tall: List<Move> = [
+pub const modest: List<Move> = [
   state(:fish, 22), state(:boat, 45), state(:pine, 70), state(:pan, 24), state(:snow, 11),
   state(:ox, 14), state(:barn, 26), state(:road, 3), state(:stack, 31), state(:board, 37),
 ]
 
-pub const taller: List<Move> = [
+pub const less_modest: List<Move> = [
   state(:fish, 23), state(:boat, 50), state(:pine, 80), state(:pan, 25), state(:snow, 13),
   state(:ox, 16), state(:barn, 29), state(:road, 5), state(:stack, 40), state(:board, 60),
 ]
@@ -63,16 +65,21 @@ pub const trilogy: List<List<Move>> = [
   ],
 ]
 
-// A club that has sworn to a fresh tale and its sequels, and has chosen to tell one more.
-pub fn club_after_run(yarns: [List<Move>]) -> Club {
-  var club = Club()
-  for yarn in yarns {
-    for move in yarn { expect club.play(move) }
+fn plays(moves: [Move]) -> List<Change> { moves.map(it => Change.play(it)) }
 
-    expect club.finish() and club.choose(:sequel)
-  }
+// A new club after these changes. The test fails if it refuses any.
+pub fn club_after(changes: [Change]) -> Club {
+  var club = Club()
+  for change in changes { expect club.apply(change, copy club) }
 
   club
+}
+
+// A club that has sworn to `yarns`, oldest first, and is partway through `told`. Each tale after
+// the first is of this `kind`.
+pub fn club_of(yarns: [List<Move>], told: [Move], kind: Kind = :fresh) -> Club {
+  between: List<Change> = if kind == :sequel { [:finish, :choose(:sequel)] } else { [:finish] }
+  club_after(yarns.flat_map(yarn => plays(yarn) + between) + plays(told))
 }
 
 // A whole game, played at random by a teller who takes the hints and leans to the smaller sizes.

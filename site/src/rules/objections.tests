@@ -1,6 +1,6 @@
 // The claims take the tables as given, so these tests hold the tables to a plain model. The model
 // spells out each number again, and must not read the tables or call the real arithmetic.
-import ./helpers { sample, state, tale_of }
+import ./helpers { sample, sequel_to, state, tale_of }
 import ./sums { challenge, reckon }
 import ./tale { Move, Tale }
 
@@ -139,7 +139,7 @@ test "the sums agree with the model, whichever props are inherited and whichever
       if ((chosen >> (bit + 5)) & 1) == 1 { moves.push(state(prop, 53 + bit)) }
     }
 
-    expect_sums_of(earlier[1..] + moves, Tale { ..tale_of(earlier).sequel(), moves })
+    expect_sums_of(earlier[1..] + moves, sequel_to(earlier, moves))
   }
 }
 

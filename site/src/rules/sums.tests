@@ -1,5 +1,5 @@
 import ./helpers { sample, state, tale_of }
-import ./measures { Measurement, boasts }
+import ./measures { boasts }
 import ./tale { Move }
 
 // What a sum needs and what it has.

@@ -1,6 +1,5 @@
 import ../picture/scene { lay_out }
-import ../rules/helpers { retract, sample, state, tale_of }
-import ../rules/objections { effect }
+import ../rules/helpers { retract, sample, sequel_to, state, tale_of }
 import ../rules/sums { reckon }
 import ../rules/tale { Move }
 import ./yarn { plain_text }
@@ -42,7 +41,7 @@ test "every explanation that can backfire has a reminder of its own" {
 }
 
 test "a listener says that I swore to each inherited size in the sum, once, until it changes" {
-  sequel = Tale { ..tale_of(sample + [:explain(:cold)]).sequel(), moves: sample[..4] }
+  sequel = sequel_to(sample + [:explain(:cold)], sample[..4])
   (boat, pine, ox) = (
     "You swore to that 50 ft boat last year.",
     "You swore to that 60 ft pine last year.",

@@ -1,5 +1,5 @@
 import ../rules/helpers {
-  honest, random_game, retract, small, small_sequel, state, tale_of, whopper,
+  honest, random_game, retract, sequel_to, small, small_sequel, state, tale_of, whopper,
 }
 
 test "a yarn has each challenge once, and each retraction in the open" {
@@ -50,8 +50,7 @@ test "a yarn has every figure that was given, and strikes out just those that we
 }
 
 test "a sequel opens with what it inherited, and with any retraction before the fish" {
-  tale =
-    tale_of(whopper).sequel().after(retract(:ox, 40)).after(state(:fish, 3)).after(retract(:pan, 9))
+  tale = sequel_to(whopper, [retract(:ox, 40), state(:fish, 3), retract(:pan, 9)])
   expect plain_text(tale).lines() == [
     "From Last Year",
     "You’ll remember what I swore to last year. The boat was 200 ft from stem to stern. "
@@ -67,7 +66,7 @@ test "a sequel opens with what it inherited, and with any retraction before the 
 }
 
 test "a sequel that inherits nothing says so" {
-  expect plain_text(tale_of(honest).sequel()).ends_with("It left me no props and no explanations.")
+  expect plain_text(sequel_to(honest, [])).ends_with("It left me no props and no explanations.")
 }
 
 // Every figure in a sequel's yarn, and whether it's struck out.
@@ -82,7 +81,7 @@ fn figures(tale: Tale) -> List<(Text, Bool)> {
 }
 
 test "a size that has grown isn't struck out, even if its new size is" {
-  grown = Tale { ..tale_of(small).sequel(), moves: small_sequel[..3] }
+  grown = sequel_to(small, small_sequel[..3])
   expect plain_text(grown)
     .ends_with("The frying pan has grown. Last year it was 10 ft, and now it’s 11 ft across.")
   expect figures(grown.after(retract(:pan, 12)))
