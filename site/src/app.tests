@@ -1,6 +1,7 @@
 import test_tabs { BrowserTab, css, open_tab, wait }
 import ./helpers {
-  open_sequel, pick, pull_to, reading, saved_text, say, shown, slot_key, tape, tell_small_tale,
+  is_inside, is_within_width, open_sequel, pick, pull_to, reading, saved_text, say, shown, slot_key,
+  tape, tell_small_tale, window_box,
 }
 import ./rules/helpers as made { small, trilogy, whopper }
 
@@ -119,9 +120,9 @@ fn expect_readable(tab: BrowserTab, frame: Str, selector: Str, count: Int) {
   outer = tab.bounding_box(css(frame))
   boxes = tab.bounding_boxes(css("{frame} {selector}"))
   expect boxes.size == count
-  for box in boxes { expect outer.x <= box.x <= outer.x + outer.width - box.width }
+  for box in boxes { expect is_within_width(box, outer) }
 
-  expect 0.0 <= outer.x <= tab.bounding_box(css("html")).width - outer.width
+  expect is_within_width(outer, tab.bounding_box(css("html")))
   expect not tab.overflows_horizontally(css(frame)) and not tab.overflows_horizontally(css("html"))
 }
 
@@ -146,8 +147,7 @@ test "the choice, the ribbons and the record book fit a laptop and a phone" {
 test "the tape and its button show without scrolling on a small laptop" {
   tab = open_tab("/")
   tab.resize(1366, 660)
-  button = tab.bounding_box("Say it")
-  expect button.y + button.height <= 660.0
+  expect is_inside(tab.bounding_box("Say it"), window_box(1366, 660))
 }
 
 test "a saved size that no tape could show is refused, and the contest starts afresh" {

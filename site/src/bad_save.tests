@@ -2,8 +2,8 @@
 import json
 import test_tabs { BrowserTab, css, open_tab, wait }
 import ./helpers {
-  not_saved, open_club, open_sequel, pick, pull_to, saved_text, say, shown, slot_key, start_over,
-  store_club, tell_small_tale,
+  is_inside, not_saved, open_club, open_sequel, pick, pull_to, saved_text, say, shown, slot_key,
+  start_over, store_club, tell_small_tale, window_box,
 }
 import ./rules/club { Club }
 import ./rules/helpers as made { club_of, honest, modest, small, state, trilogy }
@@ -152,8 +152,8 @@ test "the notice comes into view on a phone that's scrolled down" {
   tab.scroll_by(css(".lectern"), 0.0, 2000.0)
   tab.store(:local, slot_key, "torn")
   wait(1s)
-  box = tab.bounding_box(css(".notice"))
-  expect 0.0 <= box.y <= 740.0 - box.height and not tab.overflows_horizontally(css("html"))
+  expect is_inside(tab.bounding_box(css(".notice")), window_box(360, 740))
+  expect not tab.overflows_horizontally(css("html"))
 }
 
 const copy_kept = "Another tab started afresh. Your earlier tales are kept in this browser."

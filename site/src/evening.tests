@@ -3,7 +3,7 @@ import json
 import test_tabs { BrowserTab, open_tab, wait }
 import ./helpers {
   enough_button, exaggerate, expect_unsaved_notice_in_view, explain, pick, pull_to, saved_text, say,
-  shown, slot_key, store_club, unsaved_notice,
+  shown, slot_key, store_club, unsaved_notice, window_box,
 }
 import ./rules/applause { applause }
 import ./rules/enough { just_enough }
@@ -186,10 +186,11 @@ test "every kind of change brings the notice into view until one is saved, dismi
   tab.set_reduced_motion(true)
   tab.set_frame_rate(4)
   tab.resize(width, height)
+  window = window_box(width, height)
   tab.set_storage_full(true)
   for change in changes {
     pick(tab, line_up(tab, change))
-    expect_unsaved_notice_in_view(tab, height)
+    expect_unsaved_notice_in_view(tab, window)
     if is_dismissed { pick(tab, "Dismiss") }
     if change == :finish { pick(tab, "On to the contest of 1909") }
     wait(1m)

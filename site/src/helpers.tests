@@ -1,6 +1,6 @@
 // Steps that the page tests share.
 import json
-import test_tabs { BrowserTab, css, open_tab, wait }
+import test_tabs { BoundingBox, BrowserTab, css, open_tab, wait }
 import ./rules/club { Club, Kind }
 import ./rules/helpers as made { club_of }
 import ./rules/tale { Move }
@@ -98,11 +98,25 @@ pub fn tell_small_tale(tab: BrowserTab) {
   pick(tab, "Swear it’s all true")
 }
 
+pub fn is_within_width(box: BoundingBox, frame: BoundingBox) -> Bool {
+  frame.x <= box.x <= frame.x + frame.width - box.width
+}
+
+pub fn is_inside(box: BoundingBox, frame: BoundingBox) -> Bool {
+  is_within_width(box, frame) and frame.y <= box.y <= frame.y + frame.height - box.height
+}
+
+pub fn middle(box: BoundingBox) -> (F64, F64) { (box.x + box.width / 2.0, box.y + box.height / 2.0) }
+
+pub fn window_box(width: Int, height: Int) -> BoundingBox {
+  BoundingBox { x: 0.0, y: 0.0, width: F64(width), height: F64(height) }
+}
+
 // The notice is all in the window, and clear of the picture, the tape and every other button.
-pub fn expect_unsaved_notice_in_view(tab: BrowserTab, window_height: Int) {
+pub fn expect_unsaved_notice_in_view(tab: BrowserTab, window: BoundingBox) {
   wait(1s)
   box = tab.bounding_box(unsaved_notice)
-  expect 0.0 <= box.y <= F64(window_height) - box.height
+  expect is_inside(box, window)
   for other in tab.bounding_boxes(css(".stage, .tape, button:not([role=alert] *)")) {
     expect not box.overlaps(other)
   }

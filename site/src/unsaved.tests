@@ -2,6 +2,7 @@
 import test_tabs { css, open_tab, wait }
 import ./helpers {
   expect_unsaved_notice_in_view, open_club, pick, saved_text, say, shown, slot_key, unsaved_notice,
+  window_box,
 }
 import ./rules/helpers as made { small }
 
@@ -13,26 +14,27 @@ test "the notice keeps clear of Say it, comes back at each unsaved move, and goe
   tab = open_tab("/")
   tab.set_reduced_motion(true)
   tab.resize(width, height)
+  window = window_box(width, height)
   tab.set_storage_full(true)
   expect not tab.is_visible(unsaved_notice)
   say(tab, 3)
-  expect_unsaved_notice_in_view(tab, height)
+  expect_unsaved_notice_in_view(tab, window)
   say(tab, 2)
   expect shown(tab, ".measurement b") == "3 ft | 2 ft"
-  expect_unsaved_notice_in_view(tab, height)
+  expect_unsaved_notice_in_view(tab, window)
   pick(tab, "Dismiss")
   expect not tab.is_visible(unsaved_notice)
   say(tab, 2)
-  expect_unsaved_notice_in_view(tab, height)
+  expect_unsaved_notice_in_view(tab, window)
   say(tab, 10)
   pick(tab, "Dismiss")
   pick(tab, "Swear it’s all true")
   expect shown(tab, ".figures > :last-child .figure") == "38"
-  expect_unsaved_notice_in_view(tab, height)
+  expect_unsaved_notice_in_view(tab, window)
 
   tab.set_storage_full(false)
   pick(tab, "On to the contest of 1909")
-  expect_unsaved_notice_in_view(tab, height)
+  expect_unsaved_notice_in_view(tab, window)
   say(tab, 3)
   expect not tab.is_visible(unsaved_notice)
   tab.reload()

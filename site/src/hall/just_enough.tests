@@ -1,7 +1,7 @@
 import test_tabs { BrowserTab, css, open_tab }
 import ../helpers {
-  enough_button, exaggerate, explain, objection, open_club, open_sequel, pick, pull_to, saved_text,
-  say, shown,
+  enough_button, exaggerate, explain, is_inside, objection, open_club, open_sequel, pick, pull_to,
+  saved_text, say, shown, window_box,
 }
 import ../rules/helpers as made { small, state, whopper }
 
@@ -120,13 +120,9 @@ test "all of the button can be read on a laptop and a phone" {
   expect offer(tab) == "Just enough: ox 60 ft, barn 120 ft, pine 240 ft, +102 applause"
 
   button = tab.bounding_box(enough_button)
-  expect 0.0 <= button.x <= F64(width) - button.width
-  expect 0.0 <= button.y <= F64(height) - button.height
+  expect is_inside(button, window_box(width, height))
   expect not button.overlaps(tab.bounding_box(css(".stage")))
-  for words in tab.bounding_boxes(css(".enough > *")) {
-    expect button.x <= words.x <= button.x + button.width - words.width
-    expect button.y <= words.y <= button.y + button.height - words.height
-  }
+  for words in tab.bounding_boxes(css(".enough > *")) { expect is_inside(words, button) }
 
   expect not tab.overflows_horizontally(css("html"))
 }

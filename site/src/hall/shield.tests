@@ -2,8 +2,8 @@
 import json
 import test_tabs { BoundingBox, BrowserTab, css, open_tab, wait }
 import ../helpers {
-  enough_button, objection, open_club, pick, pull_to, reading, saved_text, say, shown, slot_key,
-  store_club, take_back, tape,
+  enough_button, middle, objection, open_club, pick, pull_to, reading, saved_text, say, shown,
+  slot_key, store_club, take_back, tape,
 }
 import ../rules/helpers as made { club_of, small, state }
 
@@ -20,22 +20,27 @@ fn shared_spot(one: BoundingBox, other: BoundingBox) -> (F64, F64) {
   )
 }
 
-// Presses twice at a spot in the window, the first time on `target`.
-fn press_twice(tab: BrowserTab, hand: Hand, target: Str, spot: (F64, F64)) {
+// Presses whatever is at a spot in the window.
+fn press_at(tab: BrowserTab, hand: Hand, spot: (F64, F64), hold: Duration = 50ms) {
+  layer = css(if tab.is_visible(css("dialog")) { "dialog" } else { "html" })
+  box = tab.bounding_box(layer)
+  (x, y) = (spot.0 - box.x, spot.1 - box.y)
   if hand == :mouse {
-    box = tab.bounding_box(target)
-    tab.point_at(target, spot.0 - box.x, spot.1 - box.y)
-    tab.double_click(target)
-    return
+    tab.point_at(layer, x, y)
+    tab.pointer_down()
+  } else {
+    tab.finger_down(layer, x, y)
   }
 
-  // A finger never lands on quite the same spot.
-  for (touched, slip) in [("{target}", 0.0), (css("html"), 3.0)] {
-    box = tab.bounding_box(touched)
-    tab.finger_down(touched, spot.0 - box.x + slip, spot.1 - box.y)
-    tab.finger_up()
-    wait(200ms)
-  }
+  wait(hold)
+  if hand == :mouse { tab.pointer_up() } else { tab.finger_up() }
+}
+
+// A quick double press. A finger never lands on quite the same spot again.
+fn double_press(tab: BrowserTab, hand: Hand, spot: (F64, F64)) {
+  press_at(tab, hand, spot)
+  wait(200ms)
+  press_at(tab, hand, (spot.0 + if hand == :finger { 3.0 } else { 0.0 }, spot.1))
 }
 
 fn open_at_fish(size: Int, window: (Int, Int)) -> BrowserTab {
@@ -61,16 +66,14 @@ test "a double click on Say it and another on Just enough each count once" {
 
 test "a double click doesn't move the tape that takes its place, but a later press does" {
   set_time_limit(120s)
-  (hand, window) = (each(Hand.mouse, :finger), each((1366, 800), (390, 844)))
+  (hand, window) = (each(Hand.all), each((1366, 800), (390, 844)))
   tab = open_at_fish(8, window)
   button = tab.bounding_box(enough_button)
   spot = (button.x + button.width * 0.9, button.y + 4.0)
-  press_twice(tab, hand, enough_button, spot)
+  double_press(tab, hand, spot)
   expect shown(tab, "#applause") == "85" and reading(tab) == 1 and tab.is_disabled("Say it")
-  wait(500ms)
-  track = tab.bounding_box(tape)
-  tab.point_at(tape, spot.0 - track.x, spot.1 - track.y)
-  tab.click(tape)
+  wait(750ms)
+  press_at(tab, hand, spot)
   expect tab.is_enabled("Say it")
 }
 
@@ -78,7 +81,7 @@ test "nor does it pick an answer to the next objection" {
   tab = open_at_fish(30, (390, 844))
   button = tab.bounding_box(enough_button)
   spot = (button.x + button.width / 2.0, button.y + button.height - 4.0)
-  press_twice(tab, each(Hand.mouse, :finger), enough_button, spot)
+  double_press(tab, each(Hand.all), spot)
   expect shown(tab, "#applause") == "543"
   expect button.overlaps(tab.bounding_box("Explain: oily fish"))
 }
@@ -88,7 +91,7 @@ test "a double click in a tab that's out of date doesn't give sizes that it neve
   newer = club_of([], [state(:fish, 30)])
   store_club(tab, newer, is_heard: false)
   button = tab.bounding_box(enough_button)
-  press_twice(tab, each(Hand.mouse, :finger), enough_button, shared_spot(button, button))
+  double_press(tab, each(Hand.all), middle(button))
   expect saved_text(tab) == json.encode(newer)
   expect shown(tab, ".enough").starts_with("Just enough: boat 68 ft")
 }
@@ -103,7 +106,7 @@ test "a press from the keyboard leaves nothing in the pointer's way" {
 
 // Presses a button twice, just where Just enough is about to be, and sees that it came there.
 fn press_over(tab: BrowserTab, hand: Hand, label: Str, button: BoundingBox) {
-  press_twice(tab, hand, label, shared_spot(tab.bounding_box(label), button))
+  double_press(tab, hand, shared_spot(tab.bounding_box(label), button))
   expect tab.bounding_box(enough_button) == button
 }
 
@@ -115,7 +118,7 @@ test "a double click on Say it doesn't press the Just enough that takes its plac
   tab = open_club([], [])
   tab.resize(390, 844)
   pull_to(tab, 22)
-  press_over(tab, each(Hand.mouse, :finger), "Say it", button)
+  press_over(tab, each(Hand.all), "Say it", button)
   expect shown(tab, "#applause, .speech h2") == "285 | Gus objects"
 }
 
@@ -126,24 +129,8 @@ test "nor does one on a button that uncovers it" {
   button = tab.bounding_box(enough_button)
   tab.click(opener)
   wait(1s)
-  press_over(tab, each(Hand.mouse, :finger), closer, button)
+  press_over(tab, each(Hand.all), closer, button)
   expect shown(tab, "#applause, .speech h2") == "285 | Gus objects"
-}
-
-// Presses whatever is at a spot in the window.
-fn press_at(tab: BrowserTab, hand: Hand, spot: (F64, F64), hold: Duration = 50ms) {
-  layer = css(if tab.is_visible(css("dialog")) { "dialog" } else { "html" })
-  box = tab.bounding_box(layer)
-  (x, y) = (spot.0 - box.x, spot.1 - box.y)
-  if hand == :mouse {
-    tab.point_at(layer, x, y)
-    tab.pointer_down()
-  } else {
-    tab.finger_down(layer, x, y)
-  }
-
-  wait(hold)
-  if hand == :mouse { tab.pointer_up() } else { tab.finger_up() }
 }
 
 test "an unhurried double tap on Just enough doesn't swear to the tale, but a later tap does" {
@@ -192,7 +179,7 @@ test "a slow double click doesn't move the next boast's tape, and quick clicks o
   wait(1s)
   plus = tab.bounding_box("A little more")
   for _ in 0..5 {
-    press_at(tab, :mouse, shared_spot(plus, plus))
+    press_at(tab, :mouse, middle(plus))
     wait(100ms)
   }
 
@@ -212,7 +199,7 @@ test "a quick press at the same spot works after a key, and so does one on a but
   button = tab.bounding_box("Say it")
   for size in [2, 3] {
     pull_to(tab, size)
-    press_at(tab, :mouse, shared_spot(button, button))
+    press_at(tab, :mouse, middle(button))
   }
 
   expect shown(tab, ".measurement b") == "3 ft | 2 ft | 3 mi"
@@ -227,7 +214,7 @@ test "quick presses of plus and minus all count, however wide the window is" {
   tab = open_at_fish(3, (width, 1000))
   (plus, minus) = (tab.bounding_box("A little more"), tab.bounding_box("A little less"))
   for button in List.filled(12, plus) + List.filled(4, minus) {
-    press_at(tab, hand, shared_spot(button, button))
+    press_at(tab, hand, middle(button))
   }
 
   expect reading(tab) == 9
@@ -238,7 +225,7 @@ test "plus stays under the pointer as the applause to be won grows beside it" {
   tab = open_at_fish(22, (each(992, 1024, 1060), 900))
   tab.click("Retract the fish")
   plus = tab.bounding_box("A little more")
-  for _ in 0..14 { press_at(tab, :mouse, shared_spot(plus, plus)) }
+  for _ in 0..14 { press_at(tab, :mouse, middle(plus)) }
 
   expect reading(tab) == 36
 }
@@ -254,9 +241,9 @@ test "two clicks on a picture's Zoom in both count, however quick they are" {
   fish = css("article:first-child .measured.fish")
   length = tab.bounding_box(fish).width
   zoom_in = tab.bounding_box(css("article:first-child [aria-label='Zoom in']"))
-  press_at(tab, :mouse, shared_spot(zoom_in, zoom_in))
+  press_at(tab, :mouse, middle(zoom_in))
   wait(pause)
-  press_at(tab, :mouse, shared_spot(zoom_in, zoom_in))
+  press_at(tab, :mouse, middle(zoom_in))
   wait(2s)
   expect (tab.bounding_box(fish).width / length).is_near(4.0, 0.01)
 }
@@ -281,9 +268,9 @@ test "a double press on a dialog's backdrop doesn't swear to the tale behind it"
   tab = open_club([], small)
   swear = tab.bounding_box("Swear it’s all true")
   tab.click("Record book")
-  press_at(tab, hand, shared_spot(swear, swear))
+  press_at(tab, hand, middle(swear))
   wait(600ms)
-  press_at(tab, hand, shared_spot(swear, swear))
+  press_at(tab, hand, middle(swear))
   expect not tab.is_visible(css("dialog")) and tab.is_visible("Swear it’s all true")
 }
 
@@ -343,7 +330,7 @@ test "a double press on any button leaves just what its first half did" {
   tab.resize(window.0, window.1)
   for button in tab.bounding_boxes(css(bring_up(tab, screen))) {
     _ = bring_up(tab, screen)
-    (x, y) = shared_spot(button, button)
+    (x, y) = middle(button)
     press_at(tab, hand, (x, y))
     wait(700ms)
     once = outcome(tab)

@@ -1,6 +1,6 @@
 // The record's mark and the green band, measured on the screen against the tape's printed numbers.
-import test_tabs { BoundingBox, BrowserTab, css, open_tab, wait }
-import ../helpers { open_club, pick, pull_to, reading, shown, tape }
+import test_tabs { BrowserTab, css, open_tab, wait }
+import ../helpers { is_inside, middle, open_club, pick, pull_to, reading, shown, tape }
 import ../rules/helpers as made { honest, modest, retract, whopper }
 import ../rules/measures { Measure }
 
@@ -9,7 +9,8 @@ with test_tabs
 const record_mark = css(".track .record")
 const band = css(".settling")
 
-fn middle(box: BoundingBox) -> F64 { box.x + box.width / 2.0 }
+// How far across the window something's middle is.
+fn across(tab: BrowserTab, target: Str) -> F64 { middle(tab.bounding_box(target)).0 }
 
 fn is_near(one: F64, other: F64) -> Bool { (one - other).abs() <= 1.0 }
 
@@ -18,10 +19,10 @@ fn printed_at(tab: BrowserTab, size: Int) -> F64 {
   last = css(".mark:not(:has(+ .mark))")
   number = tab.texts(last)[0].to_int() else panic("a mark is a number")
   start = tab.bounding_box(tape).x
-  start + (middle(tab.bounding_box(last)) - start) * F64(size) / F64(number)
+  start + (across(tab, last) - start) * F64(size) / F64(number)
 }
 
-fn hook_at(tab: BrowserTab) -> F64 { middle(tab.bounding_box(css(".hook"))) }
+fn hook_at(tab: BrowserTab) -> F64 { across(tab, css(".hook")) }
 
 // Lets the tape come to rest.
 fn rest_at(tab: BrowserTab, size: Int) {
@@ -45,7 +46,7 @@ test "the record and the band stand at their own numbers, and beyond the hook sh
   tab.set_reduced_motion(true)
   tab.resize(width, height)
   rest_at(tab, 100)
-  expect is_near(middle(tab.bounding_box(record_mark)), printed_at(tab, 9))
+  expect is_near(across(tab, record_mark), printed_at(tab, 9))
   tab.click("Say it")
   pick(tab, "Retract the fish")
   expect shown(tab, ".hint") == "3 to 9 ft would settle it."
@@ -54,7 +55,7 @@ test "the record and the band stand at their own numbers, and beyond the hook sh
 
   for size in [9, 5] {
     rest_at(tab, size)
-    (mark, settling) = (middle(tab.bounding_box(record_mark)), tab.bounding_box(band))
+    (mark, settling) = (across(tab, record_mark), tab.bounding_box(band))
     expect is_near(settling.x + settling.width, mark)
     expect if size == 9 { is_near(hook_at(tab), mark) } else { hook_at(tab) < mark - 10.0 }
     drag_to(tab, mark - tab.bounding_box(tape).x)
@@ -75,8 +76,8 @@ fn expect_stands_for(tab: BrowserTab, measure: Measure, size: Int, x: F64) {
 
 // The record's label is all on the lectern, and pointing at it fails if anything lies over it.
 fn expect_label_readable(tab: BrowserTab) {
-  (label, lectern) = (tab.bounding_box(record_mark), tab.bounding_box(css(".lectern")))
-  expect lectern.x <= label.x <= lectern.x + lectern.width - label.width
+  label = tab.bounding_box(record_mark)
+  expect is_inside(label, tab.bounding_box(css(".lectern")))
   for share in [0.05, 0.3, 0.5, 0.95] {
     tab.point_at(record_mark, label.width * share, label.height * 0.75)
   }
@@ -96,7 +97,7 @@ test "however far a tape is pulled, no mark contradicts its numbers, and the lab
   for share in [0.3, 0.5, 0.75, 0.999] {
     drag_to(tab, tab.bounding_box(tape).width * share)
     under = tab.bounding_box(band)
-    expect_stands_for(tab, measure, best, middle(tab.bounding_box(record_mark)))
+    expect_stands_for(tab, measure, best, across(tab, record_mark))
     expect_stands_for(tab, measure, low, under.x)
     expect_stands_for(tab, measure, high, under.x + under.width)
     expect_label_readable(tab)

@@ -1,23 +1,11 @@
 // These measure the tags as a browser lays them out.
-import test_tabs { BoundingBox, BrowserTab, css, wait }
-import ../helpers { open_club, open_sequel, pick, store_club, tape }
+import test_tabs { BrowserTab, css, wait }
+import ../helpers { is_inside, open_club, open_sequel, pick, store_club, tape }
 import ../rules/club { Club }
 import ../rules/helpers as made { club_of, honest, modest, random_game, retract, state, whopper }
 import ../rules/tale { Move }
 
 with test_tabs
-
-fn overlaps(one: BoundingBox, other: BoundingBox) -> Bool {
-  one.x < other.x + other.width
-    and other.x < one.x + one.width
-    and one.y < other.y + other.height
-    and other.y < one.y + one.height
-}
-
-fn is_inside(box: BoundingBox, frame: BoundingBox) -> Bool {
-  frame.x <= box.x <= frame.x + frame.width - box.width
-    and frame.y <= box.y <= frame.y + frame.height - box.height
-}
 
 // The words of each tag in `part` of the page that's cut off, or that something else overlaps.
 fn spoiled_tags(tab: BrowserTab, part: Str) -> List<Text> {
@@ -29,7 +17,7 @@ fn spoiled_tags(tab: BrowserTab, part: Str) -> List<Text> {
     tag = tags[i]
 
     // One of the covers is the tag itself.
-    if not is_inside(tag, frame) or covers.count(it => overlaps(it, tag)) != 1 {
+    if not is_inside(tag, frame) or covers.count(it => it.overlaps(tag)) != 1 {
       spoiled.push(words)
     }
   }
@@ -100,8 +88,8 @@ fn shadow_faults(tab: BrowserTab, part: Str) -> List<Str> {
 
   var faults = List<Str>()
   if shadow.y <= water.y or shadow.x + shadow.width >= bank { faults.push("it's out of the water") }
-  if covers.any(it => overlaps(it, shadow)) { faults.push("it's covered") }
-  if covers.any(it => overlaps(it, caption)) { faults.push("its caption is covered") }
+  if covers.any(it => it.overlaps(shadow)) { faults.push("it's covered") }
+  if covers.any(it => it.overlaps(caption)) { faults.push("its caption is covered") }
   if not is_inside(shadow, frame) or not is_inside(caption, frame) { faults.push("it's cut off") }
   faults
 }
