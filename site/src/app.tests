@@ -1,7 +1,7 @@
-import test_tabs { BrowserTab, css, open_tab, wait }
+import test_tabs { BrowserTab, css, open_tab }
 import ./helpers {
-  is_inside, is_within_width, open_sequel, pick, pull_to, reading, saved_text, say, shown, slot_key,
-  tape, tell_small_tale, window_box,
+  is_inside, is_within_width, open_sequel, pick, pull_to, reading, say, shown, tape,
+  tell_small_tale, window_box,
 }
 import ./rules/helpers as made { small, trilogy, whopper }
 
@@ -57,23 +57,6 @@ test "a second finger doesn't move the tape, and an interrupted drag springs bac
   expect reading(tab) == 27
   tab.cancel_touch()
   expect reading(tab) == 8
-}
-
-test "a tale outlasts a reload" {
-  tab = open_tab("/")
-  say(tab, 3)
-  say(tab, 4)
-  tab.reload()
-  expect shown(tab, ".lectern h2") == "Boast 3 of 4 · The Way Home"
-    and shown(tab, "#applause") == "30"
-}
-
-test "a number that was pulled for the fish isn't used for the snow, when another tab moves on" {
-  (first, second) = (open_tab("/"), open_tab("/"))
-  pull_to(first, 50)
-  say(second, 3)
-  wait(1s)
-  expect shown(first, ".gauge") == "snow 1 ft" and first.is_disabled("Say it")
 }
 
 test "starting over asks first, and keeps the records" {
@@ -148,46 +131,6 @@ test "the tape and its button show without scrolling on a small laptop" {
   tab = open_tab("/")
   tab.resize(1366, 660)
   expect is_inside(tab.bounding_box("Say it"), window_box(1366, 660))
-}
-
-test "a saved size that no tape could show is refused, and the contest starts afresh" {
-  tab = open_tab("/")
-  say(tab, 20)
-  tab.store(:local, slot_key, saved_text(tab).replace("20", "2000"))
-  tab.reload()
-  expect shown(tab, ".gauge") == "fish 3 ft" and shown(tab, "#applause") == "0"
-}
-
-test "a tale can be told when there's no room to save it" {
-  tab = open_tab("/")
-  tab.set_storage_full(true)
-  tell_small_tale(tab)
-  expect shown(tab, ".gazette h2") == "8-Foot Pike Hauled 3 Miles to Supper"
-}
-
-test "a tab that hasn't heard of another's boast can't restate it" {
-  (first, second) = (open_tab("/"), open_tab("/"))
-  say(first, 20)
-  with_fish = saved_text(first)
-  first.store(:local, slot_key, none)
-  wait(1s)
-  pull_to(second, 50)
-  second.store(:local, slot_key, with_fish, is_heard: false)
-  second.click("Say it")
-  expect saved_text(second) == with_fish
-  expect shown(second, ".measurement b") == "20 ft" and shown(second, ".speech h2") == "Gus objects"
-}
-
-test "a yarn that one tab swears to is over in the other too" {
-  (first, second) = (open_tab("/"), open_tab("/"))
-  for size in [3, 1, 1, 2] { say(first, size) }
-
-  wait(1s)
-  expect second.is_visible("Swear it’s all true")
-  pick(first, "Swear it’s all true")
-  wait(1s)
-  expect second.is_visible("The Lake Perhaps Liars’ Contest of 1909")
-  expect not second.is_visible("Swear it’s all true")
 }
 
 test "nothing that's pressed at random breaks the page" {

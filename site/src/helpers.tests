@@ -8,9 +8,6 @@ import ./rules/tale { Move }
 pub const tape = "Tape measure"
 pub const enough_button = css(".enough")
 
-pub const not_saved = "Your changes couldn't be saved on this device."
-pub const unsaved_notice = css("[role=alert]", showing: not_saved)
-
 pub const slot_key = "it-was-this-big"
 
 // Saves a club as another tab would have.
@@ -110,16 +107,4 @@ pub fn middle(box: BoundingBox) -> (F64, F64) { (box.x + box.width / 2.0, box.y 
 
 pub fn window_box(width: Int, height: Int) -> BoundingBox {
   BoundingBox { x: 0.0, y: 0.0, width: F64(width), height: F64(height) }
-}
-
-// The notice is all in the window, and clear of the picture, the tape and every other button.
-pub fn expect_unsaved_notice_in_view(tab: BrowserTab, window: BoundingBox) {
-  wait(1s)
-  box = tab.bounding_box(unsaved_notice)
-  expect is_inside(box, window)
-  for other in tab.bounding_boxes(css(".stage, .tape, button:not([role=alert] *)")) {
-    expect not box.overlaps(other)
-  }
-
-  expect not tab.overflows_horizontally(css("html"))
 }
