@@ -103,7 +103,9 @@ pub fn is_inside(box: BoundingBox, frame: BoundingBox) -> Bool {
   is_within_width(box, frame) and frame.y <= box.y <= frame.y + frame.height - box.height
 }
 
-pub fn middle(box: BoundingBox) -> (F64, F64) { (box.x + box.width / 2.0, box.y + box.height / 2.0) }
+pub fn middle(box: BoundingBox) -> (F64, F64) {
+  (box.x + box.width / 2.0, box.y + box.height / 2.0)
+}
 
 pub fn window_box(width: Int, height: Int) -> BoundingBox {
   BoundingBox { x: 0.0, y: 0.0, width: F64(width), height: F64(height) }

@@ -76,7 +76,7 @@ test "a yarn can't be sworn to while a challenge stands" {
   expect not tab.is_visible("Swear it’s all true")
   pick(tab, "Take back the 14 ft supper table")
   say(tab, 13)
-  tab.double_click("Swear it’s all true")
+  pick(tab, "Swear it’s all true")
   expect tab.is_visible("On to the contest of 1909")
 }
 

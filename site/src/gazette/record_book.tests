@@ -52,7 +52,7 @@ test "applause sorts by number, and not by its text" {
   pick(tab, "Record book")
   pick(tab, css("dialog th:last-child button"))
   expect shown(tab, "dialog tbody td:last-child") == "192 | 631 | 3,212"
-  tab.click(css("dialog th:last-child button"))
+  pick(tab, css("dialog th:last-child button"))
   expect shown(tab, "dialog tbody td:last-child") == "3,212 | 631 | 192"
 }
 

@@ -1,4 +1,4 @@
-import test_tabs { BrowserTab, css, open_tab, wait }
+import test_tabs { BrowserTab, css, open_tab }
 import ../helpers {
   chalked, exaggerate, explain, objection, open_club, open_sequel, pick, pull_to, reading, say,
   shown, take_back, tape,
@@ -117,23 +117,6 @@ test "the explanations run out after four" {
   expect tab.is_visible("That’s a local fact. No tape will stretch it.")
   explain(tab, "rich soil")
   expect tab.is_visible("The room has swallowed all it can.") and tab.count(css(".answer.sly")) == 0
-}
-
-test "an explanation is only previewed by a double click, even where Say it takes its place" {
-  tab = after_fish(20)
-  tab.resize(390, 1200)
-  pick(tab, "Explain: mostly air")
-  button = tab.bounding_box("Say it")
-  pick(tab, "Never mind")
-  (x, y) = (button.x + button.width / 2.0, button.y + button.height / 2.0)
-  wait(1s)
-  tab.point_at(css("html"), x, y)
-  for _ in 0..2 {
-    tab.pointer_down()
-    tab.pointer_up()
-  }
-
-  expect shown(tab, ".lectern h2") == "A sly explanation" and shown(tab, "#applause") == "255"
 }
 
 test "a retracted boast keeps the applause of the explanations that it led to" {

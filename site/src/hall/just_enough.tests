@@ -10,7 +10,7 @@ with test_tabs
 // What the button says. It's empty if there isn't one.
 fn offer(tab: BrowserTab) -> Text { shown(tab, ".enough") }
 
-test "three presses tell the same yarn as six pulls of the tape" {
+test "three presses of Just enough tell the same yarn as six pulls of the tape" {
   set_time_limit(180s)
   tab = open_tab("/")
   say(tab, 22)
@@ -46,7 +46,7 @@ test "three presses tell the same yarn as six pulls of the tape" {
   expect saved_text(tab) == saved_text(by_hand)
 }
 
-test "it works from the keyboard, and stops at the lard" {
+test "Just enough works from the keyboard, and stops at the lard" {
   tab = open_tab("/")
   pull_to(tab, 30)
   tab.press("enter")
@@ -59,7 +59,7 @@ test "it works from the keyboard, and stops at the lard" {
   expect offer(tab) == "" and tab.is_focused(css(".lectern"))
 }
 
-test "it isn't offered until some size on the tape would do" {
+test "Just enough isn't offered until some size on the tape would do" {
   tab = open_tab("/")
   say(tab, 100)
   expect shown(tab, ".speech h2") == "Gus objects"
@@ -73,7 +73,7 @@ test "it isn't offered until some size on the tape would do" {
     == "fish | 100 ft | boat | 236 ft | pine | 236 ft"
 }
 
-test "it follows an explanation, and uses none itself" {
+test "Just enough follows an explanation, and uses none itself" {
   tab = open_tab("/")
   say(tab, 20)
   expect offer(tab) == "Just enough: boat 37 ft, frying pan 20 ft, +59 applause"
@@ -85,7 +85,7 @@ test "it follows an explanation, and uses none itself" {
   expect shown(tab, "#explain small") == "3 of 4 left"
 }
 
-test "it leaves a prop that has been stated to be retracted openly" {
+test "Just enough leaves a prop that has been stated to be retracted openly" {
   tab = open_tab("/")
   say(tab, 22)
   pick(tab, enough_button)
@@ -96,7 +96,7 @@ test "it leaves a prop that has been stated to be retracted openly" {
   expect tab.is_visible("You said 12 ft for the ox, and that stands.")
 }
 
-test "an inherited prop is said to have grown" {
+test "Just enough says that an inherited prop has grown" {
   tab = open_sequel([small], [])
   say(tab, 11)
   expect offer(tab) == "Just enough: boat 15 ft, frying pan 11 ft, +5 applause"
@@ -107,7 +107,7 @@ test "an inherited prop is said to have grown" {
   )
 }
 
-test "all of the button can be read on a laptop and a phone" {
+test "all of the Just enough button can be read on a laptop and a phone" {
   set_time_limit(120s)
   (width, height) = each((1366, 800), (390, 844))
   tab = open_sequel([whopper], [])
@@ -127,7 +127,7 @@ test "all of the button can be read on a laptop and a phone" {
   expect not tab.overflows_horizontally(css("html"))
 }
 
-test "the widest prop fits the narrowest column" {
+test "Just enough's widest prop fits the narrowest column" {
   tab = open_club([], [state(:fish, 3), state(:snow, 5), state(:road, 40)])
   tab.resize(each(320, 640, 992), 800)
   expect offer(tab)

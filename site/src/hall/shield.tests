@@ -5,7 +5,7 @@ import ../helpers {
   enough_button, middle, objection, open_club, pick, pull_to, reading, saved_text, say, shown,
   slot_key, store_club, take_back, tape,
 }
-import ../rules/helpers as made { club_of, small, state }
+import ../rules/helpers as made { club_of, modest, small, state, whopper }
 
 with test_tabs
 
@@ -50,6 +50,19 @@ fn open_at_fish(size: Int, window: (Int, Int)) -> BrowserTab {
   tab
 }
 
+test "a double click states one boast" {
+  tab = open_tab("/")
+  pull_to(tab, 3)
+  tab.double_click("Say it")
+  expect shown(tab, ".lectern h2") == "Boast 2 of 4 · The Storm" and tab.is_disabled("Say it")
+}
+
+test "a double click on Swear leaves the front page open" {
+  tab = open_club([], small)
+  tab.double_click("Swear it’s all true")
+  expect tab.is_visible("On to the contest of 1909")
+}
+
 test "a double click on Say it and another on Just enough each count once" {
   tab = open_tab("/")
   pull_to(tab, 8)
@@ -77,7 +90,7 @@ test "a double click doesn't move the tape that takes its place, but a later pre
   expect tab.is_enabled("Say it")
 }
 
-test "nor does it pick an answer to the next objection" {
+test "a double press on Just enough doesn't pick an answer to the next objection" {
   tab = open_at_fish(30, (390, 844))
   button = tab.bounding_box(enough_button)
   spot = (button.x + button.width / 2.0, button.y + button.height - 4.0)
@@ -122,7 +135,7 @@ test "a double click on Say it doesn't press the Just enough that takes its plac
   expect shown(tab, "#applause, .speech h2") == "285 | Gus objects"
 }
 
-test "nor does one on a button that uncovers it" {
+test "a double press that closes a dialog doesn't press the Just enough behind it" {
   (opener, closer, height) =
     each(("Start over", "Keep telling it", 1130), ("Record book", "Close", 1550))
   tab = open_at_fish(22, (390, height))
@@ -153,6 +166,17 @@ test "an unhurried double tap on Just enough doesn't swear to the tale, but a la
   wait(1s)
   press_at(tab, :finger, spot)
   expect tab.is_visible(css(".gazette"))
+}
+
+test "an explanation is only previewed by a double click, even where Say it takes its place" {
+  tab = open_at_fish(20, (390, 1200))
+  pick(tab, "Explain: mostly air")
+  spot = middle(tab.bounding_box("Say it"))
+  pick(tab, "Never mind")
+  wait(1s)
+  for _ in 0..2 { press_at(tab, :mouse, spot, hold: 0ms) }
+
+  expect shown(tab, ".lectern h2") == "A sly explanation" and shown(tab, "#applause") == "255"
 }
 
 test "an unhurried double tap only previews an explanation" {
@@ -246,6 +270,15 @@ test "two clicks on a picture's Zoom in both count, however quick they are" {
   press_at(tab, :mouse, middle(zoom_in))
   wait(2s)
   expect (tab.bounding_box(fish).width / length).is_near(4.0, 0.01)
+}
+
+test "two quick clicks on a heading of the record book both count" {
+  tab = open_club([whopper, modest], [])
+  pick(tab, "Record book")
+  wait(1s)
+  for _ in 0..2 { tab.click(css("dialog th:last-child button")) }
+
+  expect shown(tab, "dialog tbody td:last-child") == "3,212 | 631 | 192"
 }
 
 test "a second click is dropped 30 pixels from the first, and pulls the tape at 35" {

@@ -1,10 +1,103 @@
-// The record's mark and the green band, measured on the screen against the tape's printed numbers.
+// Pulling the tape, and where the record's mark and the green band stand on it.
 import test_tabs { BrowserTab, css, open_tab, wait }
-import ../helpers { is_inside, middle, open_club, pick, pull_to, reading, shown, tape }
-import ../rules/helpers as made { honest, modest, retract, whopper }
-import ../rules/measures { Measure }
+import ../helpers {
+  is_inside, middle, open_club, open_sequel, pick, pull_to, reading, say, shown, tape, window_box,
+}
+import ../rules/helpers as made { honest, less_modest, modest, retract, trilogy, whopper }
+import ../rules/measures { Measure, boasts }
 
 with test_tabs
+
+test "the words, the picture and the applause follow the tape" {
+  tab = open_tab("/")
+  expect tab.is_disabled("Say it") and shown(tab, "#to-beat") == "192"
+  pull_to(tab, 14)
+  expect shown(tab, ".line") == "“I hooked a pike on Lake Perhaps, and it was 14 ft long.”"
+  expect shown(tab, ".gauge") == "fish 14 ft" and shown(tab, ".gain") == "+165 applause"
+  expect shown(tab, "#applause") == "0"
+  tab.click("Say it")
+  expect shown(tab, "#applause") == "165"
+}
+
+test "the tape stops at its ends, and comes straight back from them" {
+  tab = open_tab("/")
+  tab.click("A little less")
+  expect reading(tab) == 3
+  tab.click("A little more")
+  expect reading(tab) == 4
+  tab.press_in(tape, "end")
+  tab.press("PageUp")
+  tab.press("left")
+  expect reading(tab) == 99
+}
+
+test "the tape follows a drag, and stays where it's let go" {
+  tab = open_tab("/")
+  width = tab.bounding_box(tape).width
+  tab.point_at(tape, width * 0.1, 40.0)
+  tab.pointer_down()
+  tab.point_at(tape, width * 0.55, 40.0)
+  tab.pointer_up()
+  tab.point_at(tape, width * 0.9, 40.0)
+  expect reading(tab) == 27
+}
+
+test "a second finger doesn't move the tape, and an interrupted drag springs back" {
+  tab = open_tab("/")
+  pull_to(tab, 8)
+  width = tab.bounding_box(tape).width
+  tab.finger_down(tape, width * 0.55, 40.0)
+  tab.finger_down(tape, width * 0.9, 40.0, finger: 2)
+  expect reading(tab) == 27
+  tab.cancel_touch()
+  expect reading(tab) == 8
+}
+
+test "the tape and its button show without scrolling on a small laptop" {
+  tab = open_tab("/")
+  tab.resize(1366, 660)
+  expect is_inside(tab.bounding_box("Say it"), window_box(1366, 660))
+}
+
+test "the mark on the tape is last year's size for whatever is being measured" {
+  tab = open_club([less_modest, modest], [])
+  sizes: List<(Measure, Int, Int)> = [
+    (:fish, 22, 23), (:boat, 45, 50), (:pine, 70, 80), (:pan, 24, 25), (:snow, 11, 13),
+    (:ox, 14, 16), (:barn, 26, 29), (:road, 3, 5), (:stack, 31, 40), (:board, 37, 60),
+  ]
+  for (measure, last_year, this_year) in sizes {
+    if not boasts.has(measure) { pick(tab, "Stretch the {measure.label}") }
+    expect shown(tab, ".track .record") == "record {last_year}"
+    say(tab, this_year)
+  }
+
+  for (measure, last_year, _) in sizes {
+    pick(tab, "Retract the {measure.label}")
+    expect shown(tab, ".track .record") == "record {last_year}"
+  }
+}
+
+test "the record's mark is where the tape ends when it's pulled to the record" {
+  tab = open_club([modest], less_modest[..4])
+  mark = tab.attribute(css(".track .record"), "style")
+  pull_to(tab, 11)
+  expect mark
+    == tab.attribute(css(".track .ribbon"), "style").map(it => it.replace("width", "left"))
+  expect mark is some(style) and style.starts_with("left: 47.05")
+}
+
+test "a prop that last year's yarn didn't measure has no mark" {
+  tab = open_tab("/")
+  say(tab, 20)
+  pick(tab, "Stretch the boat")
+  expect tab.count(css(".track")) == 1 and tab.count(css(".track .record")) == 0
+}
+
+test "a prop that last year's yarn only inherited has its mark too" {
+  tab = open_sequel(trilogy[..2], [])
+  pick(tab, "Retract the ox")
+  expect shown(tab, ".track .record") == "record 46"
+}
 
 const record_mark = css(".track .record")
 const band = css(".settling")

@@ -49,7 +49,7 @@ test "every size can be read in every picture of a game, on a laptop and on a ph
   expect_readable_game(Club(), each(1366, 360), each(0..8))
 }
 
-test "so can those of a sequel" {
+test "every size can be read in every picture of a sequel, on a laptop and on a phone" {
   set_time_limit(120s)
   expect_readable_game(
     club_of([each(whopper, random_game(1))], [], kind: :sequel),

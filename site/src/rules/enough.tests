@@ -4,23 +4,23 @@ import ./tale { Move }
 
 fn listed(tale: Tale) -> List<Move> { just_enough(tale).map(it => Move.state(it)) }
 
-test "it answers one listener after another, until nobody objects" {
+test "Just enough answers one listener after another, until nobody objects" {
   tale = tale_of([state(:fish, 22)])
   expect listed(tale) == [state(:boat, 43), state(:pine, 43), state(:pan, 22)]
   expect challenge(tale.after_stating(just_enough(tale))) is none
 }
 
-test "there's nothing to give while nobody objects" {
+test "Just enough has nothing to give while nobody objects" {
   expect listed(Tale {}).is_empty() and listed(tale_of(small)).is_empty()
 }
 
-test "it stops at a local fact, and doesn't go on to the objections behind it" {
+test "Just enough stops at a local fact, and doesn't go on to the objections behind it" {
   tale = tale_of([state(:fish, 100), :explain(:hollow)])
   expect listed(tale) == [state(:boat, 236), state(:pine, 236)]
   expect challenge(tale.after_stating(just_enough(tale)))?.objection == :rings
 }
 
-test "it stops where no size on the tape would do" {
+test "Just enough stops where no size on the tape would do" {
   expect listed(tale_of([state(:fish, 100)])).is_empty()
 
   // A 54 ft ox gets home by dark, but would eat 432 ft of flapjacks.
@@ -29,12 +29,12 @@ test "it stops where no size on the tape would do" {
   expect challenge(tale.after_stating(just_enough(tale)))?.objection == :fodder
 }
 
-test "it doesn't change a prop that fell short, or one that was retracted" {
+test "Just enough doesn't change a prop that fell short, or one that was retracted" {
   expect listed(tale_of([state(:fish, 20), state(:boat, 30)])).is_empty()
   expect listed(sequel_to(small, [retract(:pan, 4), state(:fish, 8)])).is_empty()
 }
 
-test "it stops at a prop that the same press has given a size" {
+test "Just enough stops at a prop that the same press has given a size" {
   tale = tale_of([
     state(:fish, 22), state(:boat, 43), state(:pine, 43), state(:pan, 22), state(:snow, 20),
   ])
@@ -42,7 +42,7 @@ test "it stops at a prop that the same press has given a size" {
   expect challenge(tale.after_stating(just_enough(tale)))?.objection == :wading
 }
 
-test "inherited props grow, as far as their tapes' ends" {
+test "Just enough grows inherited props, as far as their tapes' ends" {
   expect listed(sequel_to(small, [state(:fish, 11)])) == [state(:boat, 15), state(:pan, 11)]
   expect listed(sequel_to(whopper, [state(:fish, 100), state(:snow, 60)]))
     == [state(:ox, 60), state(:barn, 120), state(:pine, 240)]
@@ -61,7 +61,7 @@ fn pulled_by_hand(take tale: Tale) -> List<Move> {
   moves
 }
 
-test "at every point of a game, it gives what the hints would" (seed: u16) {
+test "at every point of a game, Just enough gives what the hints would" (seed: u16) {
   set_time_limit(120s)
   start = each(Tale {}, sequel_to(small, []), sequel_to(whopper, []))
   game = Tale { ..start, moves: random_game(seed, start: start) }

@@ -100,14 +100,14 @@ test "every objection has an explanation that eases it" {
   }
 }
 
-test "the sizes that would settle an objection" {
+test "the sizes that would settle an objection are a range, if there are any" {
   tale = tale_of([state(:fish, 20)])
   expect settling_sizes(:cargo, :boat, tale) == (37, 250)
   expect settling_sizes(:cargo, :fish, tale) == (3, 9)
   expect settling_sizes(:cargo, :boat, tale_of([state(:fish, 100)])) is none
 }
 
-test "a size settles an objection just when it's within those" (
+test "a size settles an objection just when it's within its settling sizes" (
   sizes: List<Measurement>,
   objection: Objection,
   given: Measurement,
