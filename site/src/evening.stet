@@ -1,5 +1,6 @@
 // Tonight's tale, and the move that the teller is lining up.
-import ./rules/club { Change, Club, Kind, allows }
+import ./rules/allowed { allows }
+import ./rules/club { Change, Club, Kind }
 import ./rules/explanations { Explanation }
 import ./rules/measures { Measure, Measurement }
 import ./rules/sums { challenge }

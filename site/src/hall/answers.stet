@@ -1,8 +1,8 @@
 // The ways to answer a challenge.
 import icons { Icon }
 import ../evening
+import ../rules/allowed { explanations_for, explanations_left, most_explanations }
 import ../rules/applause { applause }
-import ../rules/club { explanations_for, explanations_left, most_explanations }
 import ../rules/enough { just_enough }
 import ../rules/explanations { Explanation }
 import ../rules/measures { Measure, Measurement }

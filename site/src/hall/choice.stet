@@ -1,6 +1,7 @@
 // The choice between a fresh tale and the sequel, with all that the sequel would inherit.
 import ../evening
-import ../rules/club { Kind, most_explanations }
+import ../rules/allowed { most_explanations }
+import ../rules/club { Kind }
 import ../rules/measures { heirlooms }
 import ../rules/tale { Tale }
 

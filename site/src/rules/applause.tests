@@ -1,3 +1,4 @@
+import ./allowed { is_complete }
 import ./helpers {
   club_of, random_game, retract, sample, small, small_sequel, state, tale_of, trilogy,
 }
@@ -21,6 +22,18 @@ test "the ranks meet at their edges" {
   expect rank(1300) == "Barefaced Liar" and rank(1999) == "Barefaced Liar"
   expect rank(2000) == "Living Legend" and rank(2699) == "Living Legend"
   expect rank(2700) == "Liar Laureate"
+}
+
+test "the highest rank can be reached, with a fish as long as the tape" {
+  tale = club_of(
+    [],
+    [
+      state(:fish, 100), :explain(:hollow), :explain(:oily), state(:boat, 200), state(:pine, 200),
+      :explain(:soil), :explain(:curled), state(:pan, 50), state(:snow, 46), state(:ox, 46),
+      state(:barn, 100), state(:road, 12), state(:stack, 192), state(:board, 150),
+    ],
+  ).tale
+  expect is_complete(tale) and rank(applause(tale)) == "Liar Laureate"
 }
 
 test "an inherited prop earns or loses its own rate, from its inherited size" {

@@ -1,5 +1,5 @@
 // Just enough: the smallest exaggerations that answer one challenge after another.
-import ./club { allows }
+import ./allowed { allows }
 import ./measures { Measure, Measurement, boasts }
 import ./sums { challenge, conflict }
 import ./tale { Tale }

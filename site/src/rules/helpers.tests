@@ -1,5 +1,6 @@
 import random
-import ./club { Change, Club, Kind, allows, is_complete }
+import ./allowed { allows, is_complete }
+import ./club { Change, Club, Kind }
 import ./explanations { Explanation }
 import ./measures { Measure, Measurement }
 import ./sums { challenge, settling_sizes }
