@@ -53,9 +53,9 @@ test "the choice, the ribbons and the record book fit a laptop and a phone" {
   tab = open_sequel(trilogy[..2], trilogy[2])
   tab.resize(width, height)
   expect_readable(tab, ".scores", "div", 3)
-  expect_readable(tab, ".ledger", ".rosette", 2)
+  expect_readable(tab, ".ledger", ".ribbon", 2)
   pick(tab, "Swear it’s all true")
-  expect_readable(tab, ".gazette", ".rosette", 2)
+  expect_readable(tab, ".gazette", ".ribbon", 2)
   pick(tab, "Record book")
   expect_readable(tab, "dialog", "tbody td", 32)
 }

@@ -74,7 +74,7 @@ pub fn speak() {
   if @can_speak { tell(:play(move)) }
 }
 
-pub fn settle(listed: [Measurement]) { tell(:settle(listed)) }
+pub fn give_just_enough(listed: [Measurement]) { tell(:just_enough(listed)) }
 
 fn tell(change: Change) {
   if not save.apply(change, save.club) { return }

@@ -4,7 +4,7 @@ import extra/zoomable { Zoomable }
 import widgets/toasts
 import ../front_page
 import ../hall/prose { Prose }
-import ../hall/rosettes { Rosette }
+import ../hall/ribbon { Ribbon }
 import ../picture/picture { Picture }
 import ../picture/shots { Shot }
 import ../rules/applause { applause, is_tallest, ribbons, title }
@@ -64,7 +64,7 @@ view Prizes(yarn: Tale) {
   live won = ribbons(yarn)
 
   <p class="prizes">
-    for boast in @won { <Rosette words="Ribbon for the {boast.label}"/> }
+    for boast in @won { <Ribbon words="Ribbon for the {boast.label}"/> }
     if @won.is_empty() { <i>"No ribbons this year."</i> }
   </p>
 }

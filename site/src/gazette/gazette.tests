@@ -130,7 +130,7 @@ test "a sequel's front page has its part and its ribbons, and opens with what it
   pick(tab, "Swear it’s all true")
   expect shown(tab, ".part") == "Part 2 of a tale begun in 1908"
   expect shown(tab, ".figure") == "12 ft | 5 ft | 4 mi | 46 ft | 656"
-  expect shown(tab, ".rosette")
+  expect shown(tab, ".ribbon")
     == "Ribbon for the fish | Ribbon for the road | Ribbon for the supper table"
   expect shown(tab, ".prose b") == "10 ft | 11 ft | 12 ft | 17 ft | 5 ft | 4 mi | 46 ft"
   expect shown(tab, ".prose del") == "11 ft | 15 ft"
@@ -178,7 +178,7 @@ test "part 3 makes the Teller of the Tallest Tale, and the earlier yarns read as
     == "Part 3 of a tale begun in 1908 | Teller of the Tallest Tale"
   expect shown(tab, ".standfirst")
     == "Named Teller of the Tallest Tale. This is the local record for 1911."
-  expect shown(tab, ".figures > :last-child .figure") == "3,785" and tab.count(css(".rosette")) == 2
+  expect shown(tab, ".figures > :last-child .figure") == "3,785" and tab.count(css(".ribbon")) == 2
   expect shown(tab, "article:first-child .gauge") == "boat 200 ft | pine 200 ft | fish 100 ft"
   expect [read_paper(tab, 1908), read_paper(tab, 1909)] == earlier
 }

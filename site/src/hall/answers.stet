@@ -8,7 +8,7 @@ import ../rules/explanations { Explanation }
 import ../rules/measures { Measure, Measurement }
 import ../rules/objections { Objection }
 import ../rules/sums { conflict }
-import ../words/listeners { warning }
+import ../words/listeners { backfire_warning }
 import ../words/score { signed }
 import ../words/teller { excuse }
 
@@ -47,7 +47,7 @@ view Exaggerations(objection: Objection) {
 view JustEnough(sizes: [Measurement]) {
   live gain = applause(evening.tale.after_stating(sizes)) - applause(evening.tale)
 
-  <button class="plain answer enough" on.click={evening.settle(sizes)}>
+  <button class="plain answer enough" on.click={evening.give_just_enough(sizes)}>
     <b>"Just enough: "</b>
     for given in sizes key given.measure {
       <span>"{given.measure.label} {given.measure.show(given.size)},"</span>
@@ -79,7 +79,7 @@ view Explanations(objection: Objection) {
 
 view Excuse(explanation: Explanation, objection: Objection) {
   live is_enough = conflict(objection, evening.tale.after(:explain(explanation))) is none
-  live backfire = warning(explanation)
+  live backfire = backfire_warning(explanation)
 
   <button
     class="plain answer sly"

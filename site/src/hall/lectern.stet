@@ -11,7 +11,7 @@ import ../words/score { signed }
 import ../words/teller { chapter_title, excuse }
 import ../words/yarn { lead_in }
 import ./answers { Answers }
-import ./rosettes { Prospect }
+import ./ribbon { Prospect }
 import ./tape { Tape }
 
 pub view Lectern() {

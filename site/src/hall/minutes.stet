@@ -8,7 +8,7 @@ import ../words/listeners { topic }
 import ../words/teller { chapter_title, prologue_title }
 import ../words/yarn { chapters, prologue }
 import ./prose { Prose }
-import ./rosettes { Rosette }
+import ./ribbon { Ribbon }
 
 pub view YarnSoFar() {
   <section class="yarn paper">
@@ -42,7 +42,7 @@ view Measured(measure: Measure, size: Int) {
   <li class="measurement">
     <span>{measure.label}</span>
     if evening.tale.stated(measure) is none { <small>"last year’s"</small> }
-    if has_ribbon(measure, evening.tale) { <Rosette words="ribbon"/> }
+    if has_ribbon(measure, evening.tale) { <Ribbon words="ribbon"/> }
     <b>{measure.show(size)}</b>
     <button
       class="link"

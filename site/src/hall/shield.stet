@@ -21,7 +21,7 @@ data Press { control: Element, click: MouseEvent, ended_at: MonotonicTime }
 // The last press that counted, unless something else has been done since.
 var last_press: Press? = none
 
-// This is settled as a press starts, so it doesn't matter how long that's held.
+// This is decided as a press starts, so it doesn't matter how long that's held.
 var is_dropping = false
 
 fn control_of(event: Event) -> Element? { event.target?.as<Element>()?.closest(controls) }

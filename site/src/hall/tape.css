@@ -12,7 +12,7 @@
 }
 .track.held { cursor: grabbing }
 
-.ribbon {
+.strip {
   position: absolute;
   bottom: 2px;
   height: 30px;
@@ -20,7 +20,7 @@
   background: linear-gradient(#ffe070, var(--tape));
   box-shadow: 0 2px 3px #0003;
 }
-.track:not(.held) .ribbon { transition: width 0.12s }
+.track:not(.held) .strip { transition: width 0.12s }
 
 .ticks { position: absolute; inset: 0 0 auto; height: 6px; background-image: linear-gradient(90deg, var(--ink) 1px, transparent 0) }
 .mark { position: absolute; top: 0; padding-top: 11px; translate: -50%; font-size: 0.8rem; font-weight: 700; line-height: 1.2 }

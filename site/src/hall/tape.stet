@@ -82,7 +82,7 @@ pub view Tape(
           style.right="{100.0 - place_of(high, reading) * 100.0}%"
         ></span>
       }
-      <Ribbon reading={reading}/>
+      <Strip reading={reading}/>
     </div>
   </div>
 }
@@ -97,10 +97,10 @@ view Case() {
   </svg>
 }
 
-view Ribbon(reading: Measurement) {
+view Strip(reading: Measurement) {
   live step = numbering(reading)
 
-  <div class="ribbon" style.width="{reach_of(reading.measure, reading.size) * 100.0}%">
+  <div class="strip" style.width="{reach_of(reading.measure, reading.size) * 100.0}%">
     for mark in 1..=(reading.size - 1) / @step {
       <span class="mark" style.left="{F64(mark * @step) * 100.0 / F64(reading.size)}%">
         "{mark * @step}"

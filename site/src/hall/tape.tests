@@ -81,8 +81,7 @@ test "the record's mark is where the tape ends when it's pulled to the record" {
   tab = open_club([modest], less_modest[..4])
   mark = tab.attribute(css(".track .record"), "style")
   pull_to(tab, 11)
-  expect mark
-    == tab.attribute(css(".track .ribbon"), "style").map(it => it.replace("width", "left"))
+  expect mark == tab.attribute(css(".track .strip"), "style").map(it => it.replace("width", "left"))
   expect mark is some(style) and style.starts_with("left: 47.05")
 }
 

@@ -2,7 +2,7 @@ text { font-family: var(--font-sans); text-anchor: middle }
 
 .gauge path { fill: none }
 .edge { stroke: var(--ink); stroke-width: 10 }
-.ribbon { stroke: var(--tape); stroke-width: 7.5 }
+.gauge-body { stroke: var(--tape); stroke-width: 7.5 }
 .ticks { stroke: var(--ink); stroke-width: 7.5 }
 .gauge rect { fill: var(--tape); stroke: var(--ink); stroke-width: 1.5 }
 .gauge text { fill: var(--ink); font-size: 17px; font-weight: 700 }

@@ -52,7 +52,7 @@ view Gauge(tag: Tag, line: Line, camera: Camera) {
 
   <g class="gauge">
     <path class="edge" d={@path}/>
-    <path class="ribbon" d={@path}/>
+    <path class="gauge-body" d={@path}/>
     <path class="ticks" d={@path} stroke-dasharray="1.5 {tick_spacing(camera) - 1.5}"/>
     <g transform="translate({tag.x} {tag.y})">
       <g class="lettering">

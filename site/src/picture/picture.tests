@@ -72,7 +72,7 @@ test "each thing is to scale as it's measured, in the frame, and spanned by its 
     pick(tab, "A little more")
     expect shown(tab, ".gauge") == "{measure.label} {size} ft"
     (from, to) = ends(tab, ".measured.{measure.name}", is_upright)
-    (tape_from, tape_to) = ends(tab, ".gauge .ribbon", is_upright)
+    (tape_from, tape_to) = ends(tab, ".gauge-body", is_upright)
     (frame_from, frame_to) = ends(tab, ".picture", is_upright)
     slack = (to - from) * 0.025
     expect is_about((to - from) / foot(tab), F64(size))
@@ -120,7 +120,7 @@ test "the road is drawn at the scale of its bar" {
   wait(2s)
   expect shown(tab, ".scale-bar") == "2 mi"
   bar = tab.bounding_box(css(".scale-bar path")).width
-  expect is_about(tab.bounding_box(css(".gauge .ribbon")).width / bar, 6.0)
+  expect is_about(tab.bounding_box(css(".gauge-body")).width / bar, 6.0)
 }
 
 test "a curled fish is drawn about half its length across, as the cook reckons it" {

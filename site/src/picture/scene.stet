@@ -162,7 +162,7 @@ pub fn Scene.shadow(self, camera: Camera) -> Spot? {
   Spot { ..fish, x: min(fish.x, bank - 1.0 - fish.size / 2.0), y }
 }
 
-// The boat settles as it's loaded, by the carpenter's own sum, until it's nearly awash.
+// The boat rides lower as it's loaded, by the carpenter's own sum, until it's nearly awash.
 fn draft(tale: Tale) -> F64 {
   load = reckon(:cargo, tale).map(sum => F64(sum.needed()) / F64(sum.available())) else 0.0
   feet(tale, :boat) * boat_side * (0.25 + 0.35 * min(load, 2.0))

@@ -87,7 +87,7 @@ pub fn Club.offered_sequel(self) -> Tale? {
   if @tale.moves.is_empty() { @yarns.last()?.sequel() } else { none }
 }
 
-// Settles which kind of tale is told, if there's still a choice, and says whether that's a change.
+// Picks which kind of tale is told, if there's still a choice, and says whether that's a change.
 pub fn Club.choose(edit self, kind: Kind) -> Bool {
   claim is_outcome(old self, :choose(kind), self)
   claim result == (self != old self)
@@ -147,8 +147,8 @@ pub fn Club.play(edit self, move: Move) -> Bool {
 }
 
 // States every size that was `listed` if they're just enough, or else none, and says which it did.
-pub fn Club.settle(edit self, listed: [Measurement]) -> Bool {
-  claim is_outcome(old self, :settle(listed), self)
+pub fn Club.give_just_enough(edit self, listed: [Measurement]) -> Bool {
+  claim is_outcome(old self, :just_enough(listed), self)
   claim result == (self != old self)
 
   // No size that was stated changes, and neither does any boast or explanation.
@@ -210,7 +210,7 @@ pub fn Club.start_over(edit self) {
 }
 
 // All that the page can do to a club.
-pub type Change = choose(Kind) | play(Move) | settle(List<Measurement>) | finish | start_over
+pub type Change = choose(Kind) | play(Move) | just_enough(List<Measurement>) | finish | start_over
 
 // Says that a change has done just what the rules call for, which is nothing if they refuse it.
 pub spec fn is_outcome(was: Club, change: Change, now: Club) -> Bool {
@@ -221,7 +221,7 @@ pub spec fn is_outcome(was: Club, change: Change, now: Club) -> Bool {
     :play(move) if allows(was.tale, move) => now.tale.moves == was.tale.moves + [move]
       and now.tale.prequel == was.tale.prequel
       and now.yarns == was.yarns
-    :settle(listed) if listed == just_enough(was.tale) => now.tale.moves
+    :just_enough(listed) if listed == just_enough(was.tale) => now.tale.moves
         == was.tale.moves + listed.map(it => Move.state(it))
       and now.tale.prequel == was.tale.prequel
       and now.yarns == was.yarns
@@ -244,7 +244,7 @@ pub fn Club.apply(edit self, change: Change, seen: Club) -> Bool {
   match change {
     :choose(kind) => @choose(kind)
     :play(move) => @play(move)
-    :settle(listed) => @settle(listed)
+    :just_enough(listed) => @give_just_enough(listed)
     :finish => @finish()
     :start_over => {
       @start_over()

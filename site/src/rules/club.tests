@@ -32,12 +32,12 @@ test "just enough is taken whole, and no other list of sizes is taken at all" {
   listed = just_enough(club.tale)
   bigger = listed[..2] + [Measurement { measure: :pan, size: 23 }]
   others: List<List<Measurement>> = [[], listed[..2], listed.reversed(), bigger]
-  for other in others { expect not club.settle(other) and club == before }
+  for other in others { expect not club.give_just_enough(other) and club == before }
 
-  expect club.settle(listed)
+  expect club.give_just_enough(listed)
   expect club
     == club_of([], [state(:fish, 22), state(:boat, 43), state(:pine, 43), state(:pan, 22)])
-  expect not club.settle(listed) and not club.settle([])
+  expect not club.give_just_enough(listed) and not club.give_just_enough([])
 }
 
 // Every move that's worth trying with a number, most of which the rules will refuse.

@@ -47,7 +47,7 @@ pub fn line_up(tab: BrowserTab, change: Change) -> Text {
     }
     :choose(:fresh) => return "A fresh tale"
     :choose(:sequel) => return "The sequel"
-    :settle(_) => return enough_button
+    :just_enough(_) => return enough_button
     :finish => return "Swear it’s all true"
     :play(:explain(explanation)) => { pick(tab, "Explain: {explanation.label}") }
     :play(:retract(given)) => {

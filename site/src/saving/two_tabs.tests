@@ -129,7 +129,7 @@ test "a kind of tale is chosen, and its fish said, just when the tab was showing
 test "an out-of-date tab's Just enough is refused, even if its sizes would do for the newer tale" {
   set_time_limit(120s)
   fish = Tale { moves: [state(:fish, 22)] }
-  press = Change.settle(just_enough(fish))
+  press = Change.just_enough(just_enough(fish))
   pressing: List<Change> = [
     :play(state(:fish, 22)),
     press,

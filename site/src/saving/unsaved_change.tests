@@ -59,7 +59,7 @@ test "every kind of change brings the unsaved notice into view, dismissed or not
   (width, height) = each((1280, 720), (800, 600), (390, 664))
   is_dismissed = each(false, true)
   pan = Measurement { measure: :pan, size: 6 }
-  changes = session[..9] + [:choose(:sequel), :choose(:fresh), session[9], :settle([pan])]
+  changes = session[..9] + [:choose(:sequel), :choose(:fresh), session[9], :just_enough([pan])]
   tab = open_tab("/")
   tab.set_reduced_motion(true)
   tab.set_frame_rate(4)

@@ -112,7 +112,7 @@ pub fn reminders(sum: Sum) -> List<Text> {
 }
 
 // Says whose sums an explanation would make worse, and by how much. It's empty if there are none.
-pub fn warning(explanation: Explanation) -> Text {
+pub fn backfire_warning(explanation: Explanation) -> Text {
   Objection.all
     .filter_map(it => if effect(explanation, it) is some(:backfires(number)) {
       "It would {multiplying(number)} {it.listener.called}’s sum for the {topic(it)}."

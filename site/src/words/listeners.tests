@@ -55,14 +55,15 @@ test "a listener says that I swore to each inherited size in the sum, once, unti
 }
 
 test "each backfire is warned of, with its listener and its factor" {
-  expect Explanation.all.map(it => (it, warning(it))).filter(it => not it.1.is_empty()) == [
-    (:hollow, "It would triple Mabel’s sum for the helpings."),
-    (:popcorn, "It would double Miss Pruitt’s sum for the ox’s load."),
-    (:snowshoes, "It would double Miss Pruitt’s sum for the travel time."),
-    (:cold, "It would double Mabel’s sum for the ox’s feed."),
-    (:downhill, "It would double Mabel’s sum for the stack’s sway."),
-    (:bears, "It would double Mabel’s sum for the helpings."),
-  ]
+  expect Explanation.all.map(it => (it, backfire_warning(it))).filter(it => not it.1.is_empty())
+    == [
+      (:hollow, "It would triple Mabel’s sum for the helpings."),
+      (:popcorn, "It would double Miss Pruitt’s sum for the ox’s load."),
+      (:snowshoes, "It would double Miss Pruitt’s sum for the travel time."),
+      (:cold, "It would double Mabel’s sum for the ox’s feed."),
+      (:downhill, "It would double Mabel’s sum for the stack’s sway."),
+      (:bears, "It would double Mabel’s sum for the helpings."),
+    ]
 }
 
 test "a listener concedes only when the last move settled their objection" {

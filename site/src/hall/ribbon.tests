@@ -6,7 +6,7 @@ with test_tabs
 
 // The applause and the number of ribbons, and then each boast that has one in the ledger.
 fn standing(tab: BrowserTab) -> Text {
-  shown(tab, "#applause, #ribbons, .measurement:has(.rosette) > span")
+  shown(tab, "#applause, #ribbons, .measurement:has(.ribbon) > span")
 }
 
 test "a ribbon follows the size as it stands, and shows before it's won or lost" {
