@@ -8,7 +8,7 @@ import ../hall/ribbon { Ribbon }
 import ../picture/picture { Picture }
 import ../picture/shots { Shot }
 import ../rules/applause { applause, is_tallest, ribbons, title }
-import ../rules/measures { Measure, boasts }
+import ../rules/measures { boasts }
 import ../rules/tale { Tale }
 import ../saving/save
 import ../words/score { score }
@@ -118,23 +118,10 @@ view Actions(year: Int, yarn: Tale) {
   </div>
 }
 
-// A chapter's plate shows its boast, and whichever of the things nearby were given or inherited a
-// size.
-fn plate(boast: Measure, yarn: Tale) -> Shot {
-  nearby: List<Measure> = match boast {
-    :fish => [:boat, :pine]
-    :snow => [:ox, :barn]
-    :board => [:pan, :stack]
-    else => []
-  }
-
-  Shot { ..Shot.of(boast), subjects: nearby.filter(it => yarn.held(it) is not none) + [boast] }
-}
-
 view Story(chapter: Chapter, yarn: Tale, previous: Tale?) {
   <article>
     <Zoomable class="plate" label={chapter_title(chapter.boast)}>
-      <Picture tale={yarn} shot={plate(chapter.boast, yarn)} record={previous}/>
+      <Picture tale={yarn} shot={Shot.of_plate(chapter.boast, yarn)} record={previous}/>
     </Zoomable>
     <h3>{chapter_title(chapter.boast)}</h3>
     <Prose passages={chapter.passages}/>

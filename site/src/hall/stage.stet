@@ -8,14 +8,7 @@ import ./crowd { Crowd }
 import ./stretch { reach_of }
 
 pub view Stage() {
-  live objection = evening.challenged?.objection
-  live shot = match (evening.on_tape, @objection) {
-    (some(:fish), none) if evening.tale.inherited(:boat) is not none => Shot.of_objection(:cargo)
-    (some(measure), _) => Shot.of_pull(measure, @objection)
-    (none, some(raised)) => Shot.of_objection(raised)
-    (none, none) => Shot.of_objection(:helpings)
-  }
-
+  live shot = Shot.of_stage(evening.tale, evening.on_tape, evening.challenged?.objection)
   live delight = afterglow(if evening.can_speak { evening.imagined } else { evening.tale })
 
   <div class="stage">

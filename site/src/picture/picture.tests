@@ -93,6 +93,10 @@ test "the front page draws the yarn, and the record that it replaced, to one sca
   }
 }
 
+test "a tale that's ready to be sworn to is shown at supper, with its fish and its table" {
+  expect shown(open_club([], modest), ".gauge") == "fish 22 ft | supper table 37 ft"
+}
+
 test "the table has a guest to every foot" {
   tab = open_modest_tale()
   heads = ["g:has(> .board) > g > .guests", "g:has(> .board) > .guests"].sum(

@@ -26,6 +26,9 @@ pub const bank_slope = 0.6
 // The space between one thing and the next.
 const gap = 4.0
 
+// On the trail, this much open snow lies ahead of the ox, so that she isn't seen at home already.
+const snow_ahead = 100.0
+
 // `x` is a thing's middle, `y` is its underside, and `size` is its measurement in feet.
 pub data Spot { x: F64, y: F64 = 0.0, size: F64 }
 
@@ -66,6 +69,15 @@ fn stand(edit edge: F64, size: F64, width: F64, y: F64 = 0.0) -> Spot {
   Spot { x: edge - width / 2.0, y, size }
 }
 
+// Where home begins. Only the view of the county has room for the whole road.
+fn home_edge(place: Place, trail_end: F64, road_end: F64) -> F64 {
+  match place {
+    :county => road_end
+    :trail => trail_end + snow_ahead
+    :lake | :barnyard | :kitchen => trail_end
+  }
+}
+
 pub fn lay_out(tale: Tale, record: Tale?, place: Place) -> Scene {
   // Wherever the talk is, each thing is laid out at its own size in feet.
   claim result.fish().size == F64(tale.size(:fish))
@@ -97,11 +109,14 @@ pub fn lay_out(tale: Tale, record: Tale?, place: Place) -> Scene {
   trail_snow = stand(edit edge, depth, gap + (fish + ox_size) * 0.3)
   stack =
     stand(edit edge, feet(tale, :stack), pan_size, y: if place == :trail { sled.y } else { 0.0 })
-  if place == :county { edge = shore + road.size }
-  snow_end = if place == :trail { edge + 100.0 } else { edge - pan_size - gap }
-  if place == :trail { edge = snow_end }
-  pan = stand(edit edge, pan_size, max(fish, pan_size * (1.0 + 2.0 * pan_handle)) + gap)
-  board = stand(edit edge, feet(tale, :board), feet(tale, :board))
+
+  var home = home_edge(place, edge, shore + road.size)
+
+  // On the trail the flapjacks are out in the snow, which lies all the way home. Elsewhere it stops
+  // short of them, to leave them and the kitchen on bare ground.
+  snow_end = if place == :trail { home } else { home - pan_size - gap }
+  pan = stand(edit home, pan_size, max(fish, pan_size * (1.0 + 2.0 * pan_handle)) + gap)
+  board = stand(edit home, feet(tale, :board), feet(tale, :board))
 
   snow = if place == :barnyard { yard_snow } else { trail_snow }
   Scene {

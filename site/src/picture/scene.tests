@@ -50,6 +50,17 @@ test "a mile of road is 5,280 feet" {
   expect lay_out(tale_of([state(:road, 3)]), none, :county).road.size == 15_840.0
 }
 
+test "home is at the road's end in the county, 100 ft on along the trail, and otherwise next door" {
+  tale = tale_of([state(:fish, 3), state(:snow, 2), state(:road, 3)])
+  (kitchen, trail, county) =
+    (lay_out(tale, none, :kitchen), lay_out(tale, none, :trail), lay_out(tale, none, :county))
+  next_door = kitchen.extent(:stack).right
+  expect (trail.pan.x - kitchen.pan.x).is_near(100.0, 0.01)
+  expect (county.pan.x - kitchen.pan.x).is_near(county.extent(:road).right - next_door, 0.01)
+  expect trail.snow_end.is_near(next_door + 100.0, 0.01)
+  expect kitchen.snow_end < kitchen.extent(:stack).left
+}
+
 test "snowshoes keep the ox out of two thirds of the snow" {
   moves = [state(:fish, 3), state(:snow, 12)]
   expect lay_out(tale_of(moves), none, :trail).ox.y == 0.0

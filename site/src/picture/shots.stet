@@ -1,6 +1,7 @@
 // What the picture looks at, for each thing that's being talked about.
 import ../rules/measures { Measure }
 import ../rules/objections { Objection }
+import ../rules/tale { Tale }
 
 pub type Place = lake | barnyard | trail | county | kitchen
 
@@ -23,12 +24,12 @@ table disputed_place(objection: Objection) -> Place {
   :frying or :lard or :toppling or :helpings or :census => :kitchen
 }
 
-pub fn Shot.of(measure: Measure) -> Shot {
+fn Shot.of(measure: Measure) -> Shot {
   Shot { place: usual_place(measure), subjects: [measure] }
 }
 
 // Miles and feet can't both be made out at one scale, so the road is shown alone or not at all.
-pub fn Shot.of_objection(objection: Objection) -> Shot {
+fn Shot.of_objection(objection: Objection) -> Shot {
   place = disputed_place(objection)
   Shot { place, subjects: objection.measures().filter(it => (it == :road) == (place == :county)) }
 }
@@ -39,4 +40,30 @@ pub fn Shot.of_pull(measure: Measure, objection: Objection?) -> Shot {
 
   shot = Shot.of_objection(objection else return Shot.of(measure))
   if shot.subjects.has(measure) { shot } else { Shot.of(measure) }
+}
+
+// What the stage shows at any point in a tale.
+pub fn Shot.of_stage(tale: Tale, on_tape: Measure?, objection: Objection?) -> Shot {
+  match (on_tape, objection) {
+    // The fish will be weighed against last year's boat, so that's measured beside it.
+    (some(:fish), none) if tale.inherited(:boat) is not none => Shot { place: :lake, subjects: [:fish, :boat] }
+    (some(measure), _) => Shot.of_pull(measure, objection)
+    (none, some(raised)) => Shot.of_objection(raised)
+
+    // There's nothing left to measure or answer, so the tale ends with the fish served for supper.
+    (none, none) => Shot { place: :kitchen, subjects: [:fish, :board] }
+  }
+}
+
+// A chapter's plate in the Gazette shows its boast, and whichever of the things nearby were given
+// or inherited a size.
+pub fn Shot.of_plate(boast: Measure, yarn: Tale) -> Shot {
+  nearby: List<Measure> = match boast {
+    :fish => [:boat, :pine]
+    :snow => [:ox, :barn]
+    :board => [:pan, :stack]
+    else => []
+  }
+
+  Shot { ..Shot.of(boast), subjects: nearby.filter(it => yarn.held(it) is not none) + [boast] }
 }
