@@ -118,6 +118,9 @@ view Actions(year: Int, yarn: Tale) {
   </div>
 }
 
+// Zoomable draws these. Quick presses of them all count, since shield.stet lets them by.
+pub const zoom_buttons = ".zoomable-buttons button"
+
 view Story(chapter: Chapter, yarn: Tale, previous: Tale?) {
   <article>
     <Zoomable class="plate" label={chapter_title(chapter.boast)}>

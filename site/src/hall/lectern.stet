@@ -34,6 +34,9 @@ pub view Lectern() {
   </section>
 }
 
+// Quick presses of these all count, since shield.stet lets them by.
+pub const plus_and_minus = ".stepper"
+
 view Pulling(reading: Measurement) {
   live measure = reading.measure
   live is_retraction = evening.answer is some(:retract(_))

@@ -1,6 +1,9 @@
 // Keeps the second half of a double press from setting anything off. It listens at the window, so
 // it covers every button and whatever takes one's place, in a dialog too.
 import browser
+import ../gazette/gazette { zoom_buttons }
+import ../gazette/record_book { heading_buttons }
+import ./lectern { plus_and_minus }
 
 // A press that starts within 0.7 seconds has to be dropped, and one after a second has to work.
 // This is halfway, so that a busy page can be a little late for either.
@@ -12,9 +15,8 @@ const most_slip = 32.0
 // A dialog is one too, since a press on its backdrop closes it.
 const controls = "button, dialog"
 
-// The buttons that take one more step at each press: the tape's plus and minus, a picture's zoom
-// and the record book's headings.
-const steppers = ".stepper, .zoomable-buttons button, th button"
+// The buttons that take one more step at each press, so that quick presses of them all count.
+const steppers = "{plus_and_minus}, {zoom_buttons}, {heading_buttons}"
 
 data Press { control: Element, click: MouseEvent, ended_at: MonotonicTime }
 
@@ -34,9 +36,15 @@ fn is_second_half(down: MouseEvent, first: Press) -> Bool {
   (x, y) = (first.click.client_x, first.click.client_y)
   if max((down.client_x - x).abs(), (down.client_y - y).abs()) > most_slip { return false }
 
-  // While nothing has taken the first control's place, its neighbors can still be pressed.
   is_replaced = document.element_from_point(x, y)?.closest(controls) != first.control
-  is_replaced or (control == first.control and first.control.matches("button"))
+  if is_replaced { return true }
+
+  // A dialog that's still open was pressed on its words and not its backdrop, which set nothing
+  // off. A second press there is harmless, and selects a word.
+  if not first.control.matches("button") { return false }
+
+  // While the first button is still in its place, its neighbors can be pressed.
+  control == first.control
 }
 
 fn start_press(down: MouseEvent) {
