@@ -41,7 +41,8 @@ fn entries(club: Club) -> List<Entry> {
   found
 }
 
-// The table draws these, for sorting. Quick presses of them all count, since shield.stet lets them by.
+// The table draws these, for sorting. Quick presses of them all count, since shield.stet lets them
+// by.
 pub const heading_buttons = "th button"
 
 pub view RecordBook(on.close) {

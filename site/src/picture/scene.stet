@@ -112,8 +112,8 @@ pub fn lay_out(tale: Tale, record: Tale?, place: Place) -> Scene {
 
   var home = home_edge(place, edge, shore + road.size)
 
-  // On the trail the flapjacks are out in the snow, which lies all the way home. Elsewhere it stops
-  // short of them, to leave them and the kitchen on bare ground.
+  // On the trail the snow lies all the way home. Elsewhere it stops a pan's width short, so that
+  // flapjacks which are beside the kitchen stand on bare ground.
   snow_end = if place == :trail { home } else { home - pan_size - gap }
   pan = stand(edit home, pan_size, max(fish, pan_size * (1.0 + 2.0 * pan_handle)) + gap)
   board = stand(edit home, feet(tale, :board), feet(tale, :board))

@@ -24,9 +24,7 @@ table disputed_place(objection: Objection) -> Place {
   :frying or :lard or :toppling or :helpings or :census => :kitchen
 }
 
-fn Shot.of(measure: Measure) -> Shot {
-  Shot { place: usual_place(measure), subjects: [measure] }
-}
+fn Shot.of(measure: Measure) -> Shot { Shot { place: usual_place(measure), subjects: [measure] } }
 
 // Miles and feet can't both be made out at one scale, so the road is shown alone or not at all.
 fn Shot.of_objection(objection: Objection) -> Shot {
@@ -46,7 +44,10 @@ pub fn Shot.of_pull(measure: Measure, objection: Objection?) -> Shot {
 pub fn Shot.of_stage(tale: Tale, on_tape: Measure?, objection: Objection?) -> Shot {
   match (on_tape, objection) {
     // The fish will be weighed against last year's boat, so that's measured beside it.
-    (some(:fish), none) if tale.inherited(:boat) is not none => Shot { place: :lake, subjects: [:fish, :boat] }
+    (some(:fish), none) if tale.inherited(:boat) is not none => Shot {
+      place: :lake,
+      subjects: [:fish, :boat],
+    }
     (some(measure), _) => Shot.of_pull(measure, objection)
     (none, some(raised)) => Shot.of_objection(raised)
 
