@@ -1,6 +1,8 @@
-// One game that meets all 14 objections, read back from the page against sums done by hand.
+// Whole games, read back from the page against sums done by hand. One meets all 14 objections.
 import test_tabs { BrowserTab, css, open_tab }
-import ./helpers { chalked, exaggerate, explain, pick, say, shown, take_back }
+import ./helpers {
+  chalked, enough_button, exaggerate, explain, objection, pick, say, shown, take_back,
+}
 
 with test_tabs
 
@@ -114,4 +116,33 @@ test "every objection is raised in its turn, and the yarn has all that was said"
   expect shown(tab, ".prose b")
     == "16 ft | 45 ft | 26 ft | 24 ft | 12 ft | 56 ft | 120 ft | 19 mi | 50 ft | 150 ft"
   expect tab.count(css(".prose i")) == 14
+}
+
+// The applause, and then who objects, with the two sides of their sum.
+fn standing(tab: BrowserTab) -> (Text, Text) { (shown(tab, "#applause"), objection(tab)) }
+
+test "the first tale in README.md goes as it's shown there" {
+  set_time_limit(120s)
+  tab = open_tab("/")
+  say(tab, 13)
+  expect standing(tab) == ("150", "Gus objects | 1,098 lb | 432 lb")
+  explain(tab, "mostly air")
+  expect standing(tab) == ("190", "Mabel objects | 13 ft | 3 ft")
+  exaggerate(tab, "frying pan", 13)
+  expect standing(tab) == ("210", "")
+  say(tab, 8)
+  expect standing(tab) == ("280", "Miss Pruitt objects | 8 ft | 5 ft")
+  expect shown(tab, ".enough") == "Just enough: ox 8 ft, +9 applause"
+  pick(tab, enough_button)
+  expect standing(tab) == ("289", "")
+  say(tab, 3)
+  expect standing(tab) == ("329", "Mabel objects | 240 flapjacks | 100 flapjacks")
+  expect shown(tab, ".enough") == "Just enough: flapjack stack 5 ft, +3 applause"
+  pick(tab, enough_button)
+  expect standing(tab) == ("332", "")
+  say(tab, 40)
+  expect standing(tab) == ("370", "")
+  pick(tab, "Swear it’s all true")
+  expect shown(tab, ".gazette h2, .standfirst b, .figures > :last-child .figure")
+    == "13-Foot Pike Hauled 3 Miles to Supper | Promising Fibber | 370"
 }
