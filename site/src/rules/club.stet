@@ -1,5 +1,4 @@
-// The club, which has the tale that's being told and every finished yarn, and each way to change
-// it.
+// What a club does: how its tale is chosen, added to, sworn to or thrown away.
 import json { Json }
 import ./allowed { allows, is_complete }
 import ./enough { just_enough }
